@@ -1,0 +1,3 @@
+# The Town Carillon
+
+A tower of undamped bells to play in a browser, written in Stet. SPEC.md has the brief.
