@@ -52,3 +52,15 @@ pub fn Tower.strike(edit self, strike: Strike) -> Bool {
   @strikes.push(strike)
   true
 }
+
+// The strikes from one time to another, both included.
+pub fn Tower.between(self, from: Int, to: Time) -> List<Strike> {
+  claim every strike in result { @strikes.has(strike) and from <= strike.at <= to }
+  claim every strike in @strikes {
+    if from <= strike.at <= to { result.has(strike) }
+  }
+
+  first = @strikes.partition_point(strike => strike.at < from)
+  end = @strikes.partition_point(strike => strike.at <= to)
+  @strikes[first..max(first, end)]
+}

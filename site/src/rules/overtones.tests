@@ -1,0 +1,44 @@
+import ./helpers { Attempt, play, tower_after }
+import ./square { Spot }
+
+fn partials(overtones: [Overtone]) -> List<Partial> { overtones.map(overtone => overtone.partial) }
+
+test "a bell starts with every overtone, and ends with only its hum" {
+  tower = tower_after([(0, 1000)])
+  door = Spot.door.place
+  expect audible(tower, door, 999).is_empty()
+  expect partials(audible(tower, door, 1000)) == Partial.all
+  expect partials(audible(tower, door, 9000)) == [:hum, :tierce]
+  expect partials(audible(tower, door, 11_000)) == [:hum]
+  expect audible(tower, door, 13_000).is_empty()
+}
+
+test "an overtone's loudness is what's left above the noise" {
+  // The door is 30 m from the belfry, which costs 1.94 dB. So after two seconds, the hum has
+  // 68 - 4 for a medium stroke - 2 × 3.2 - 1.94 - 26 of murmur.
+  strike = Strike { bell: 0, force: :medium, at: 0 }
+  expect loudness(strike, :hum, Spot.door.place, 2000) == 2966
+}
+
+test "the fountain drowns a ring that can still be heard at the door" {
+  tower = tower_after([(0, 0)])
+  expect audible(tower, Spot.door.place, 7000).size == 2
+  expect audible(tower, Spot.fountain.place, 7000).is_empty()
+}
+
+test "a soft stroke doesn't quiet what a hard one left ringing" {
+  (hard, soft) =
+    (Strike { bell: 0, force: :hard, at: 0 }, Strike { bell: 0, force: :soft, at: 1000 })
+  var tower = Tower()
+  expect tower.strike(hard) and tower.strike(soft)
+
+  // Only the two highest overtones lose more than a soft stroke's 11 dB in a second.
+  strikes = audible(tower, Spot.door.place, 1000).map(overtone => overtone.strike)
+  expect strikes == [hard, hard, hard, hard, hard, soft, soft]
+}
+
+test "each bell has at most one of each overtone" (attempts: List<Attempt>, place: Place) {
+  (tower, now) = play(attempts)
+  names = audible(tower, place, now).map(overtone => (overtone.strike.bell, overtone.partial))
+  expect Set.of(names).size == names.size
+}
