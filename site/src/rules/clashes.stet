@@ -1,0 +1,143 @@
+// Clashes between overtones that are ringing, and warnings of those that a next stroke would make.
+// Two overtones clash when they're a semitone apart, since they then beat against each other too
+// fast to count and too slowly to blend.
+import ./bells { Partial, bell_count, hertz }
+import ./overtones { Loudness, Overtone, audible, is_heard }
+import ./square { Place }
+import ./tower { Force, Strike, Time, Tower }
+
+// The beating is only as strong as the quieter tone. Squaring its decibels lets one loud pair
+// count for more than several faint ones, as it does to the ear.
+fn harshness(one: Loudness, other: Loudness) -> Int {
+  claim 0 <= result <= 2500
+  claim (result > 0) == (one > 0 and other > 0)
+
+  quieter = min(one, other)
+  (quieter * quieter).ceil_div(100 * 100)
+}
+
+pub data Clash { lower: Overtone, upper: Overtone }
+
+pub fn Clash.harshness(self) -> Int { harshness(@lower.loudness, @upper.loudness) }
+
+pub fn Clash.beats_a_second(self) -> F64 { hertz(@upper.pitch()) - hertz(@lower.pitch()) }
+
+// The clash is between two different strikes that really happened, and both can still be heard.
+pub spec fn is_real(clash: Clash, tower: Tower, place: Place, now: Time) -> Bool {
+  is_heard(clash.lower, tower, place, now)
+    and is_heard(clash.upper, tower, place, now)
+    and clash.lower.strike.bell != clash.upper.strike.bell
+    and clash.upper.pitch() == clash.lower.pitch() + 1
+}
+
+// Every pair of audible overtones that are beating against each other.
+pub fn clashes(tower: Tower, place: Place, now: Time) -> List<Clash> {
+  spec heard = audible(tower, place, now)
+  claim every clash in result { is_real(clash, tower, place, now) }
+  claim every lower in heard {
+    every upper in heard {
+      if upper.pitch() == lower.pitch() + 1 { result.has(Clash { lower, upper }) }
+    }
+  }
+
+  ringing = audible(tower, place, now)
+  var found = List<Clash>()
+  for lower in ringing {
+    for upper in ringing {
+      if upper.pitch() == lower.pitch() + 1 { found.push(Clash { lower, upper }) }
+    }
+  }
+
+  found
+}
+
+// How muddy these clashes sound together.
+pub fn mud(clashes: [Clash]) -> Int { clashes.sum(clash => clash.harshness()) }
+
+// `fresh` would sound if a bell were struck now. Its strike hasn't happened, which is why this is
+// a warning and not a Clash.
+pub data Warning { ringing: Overtone, fresh: Overtone }
+
+pub fn Warning.harshness(self) -> Int { harshness(@ringing.loudness, @fresh.loudness) }
+
+// What a stroke would clash with, among the overtones that are ringing.
+pub fn warnings(ringing: [Overtone], stroke: Strike, place: Place) -> List<Warning> {
+  claim every warning in result {
+    ringing.has(warning.ringing)
+      and warning.fresh == Overtone.of(stroke, warning.fresh.partial, place, stroke.at)
+      and would_clash(warning.fresh, warning.ringing)
+  }
+
+  claim every other in ringing {
+    every partial: Partial {
+      fresh = Overtone.of(stroke, partial, place, stroke.at)
+      if would_clash(fresh, other) { result.has(Warning { ringing: other, fresh }) }
+    }
+  }
+
+  var found = List<Warning>()
+  for at, partial in Partial.all {
+    invariant every other in ringing {
+      every done: Partial {
+        earlier = Overtone.of(stroke, done, place, stroke.at)
+        if Int(done) < at and would_clash(earlier, other) {
+          found.has(Warning { ringing: other, fresh: earlier })
+        }
+      }
+    }
+
+    found.append(warnings_of(Overtone.of(stroke, partial, place, stroke.at), ringing))
+  }
+
+  found
+}
+
+spec fn would_clash(fresh: Overtone, ringing: Overtone) -> Bool {
+  fresh.loudness > 0 and (fresh.pitch() - ringing.pitch()).abs() == 1
+}
+
+fn warnings_of(fresh: Overtone, ringing: [Overtone]) -> List<Warning> {
+  claim every warning in result {
+    ringing.has(warning.ringing) and warning.fresh == fresh and would_clash(fresh, warning.ringing)
+  }
+
+  claim every other in ringing {
+    if would_clash(fresh, other) { result.has(Warning { ringing: other, fresh }) }
+  }
+
+  if fresh.loudness == 0 { return [] }
+  pitch = fresh.pitch()
+  ringing
+    .filter(other => other.pitch() - pitch is 1 | -1)
+    .map(other => Warning { ringing: other, fresh })
+}
+
+// The warnings for every baton, from the heaviest bell's to the lightest's.
+pub fn forecast(tower: Tower, place: Place, now: Time, force: Force) -> List<List<Warning>> {
+  claim result.size == bell_count
+  claim every bell in 0..bell_count {
+    result[bell] == warnings(audible(tower, place, now), Strike { bell, force, at: now }, place)
+  }
+
+  claim every for_bell in result {
+    every warning in for_bell { is_heard(warning.ringing, tower, place, now) }
+  }
+
+  ringing = audible(tower, place, now)
+  List.filled_by(bell_count, bell => warnings(ringing, Strike { bell, force, at: now }, place))
+}
+
+pub table Tint | label: Str    | mark: Str {
+  clear        | "clear"       | ""
+  faint        | "faint clash" | "·"
+  rough        | "rough clash" | "~"
+  harsh        | "harsh clash" | "≈"
+}
+
+pub fn tint(warnings: [Warning]) -> Tint {
+  claim (result == :clear) == warnings.is_empty()
+
+  if warnings.is_empty() { return :clear }
+  total = warnings.sum(warning => warning.harshness())
+  if total < 600 { :faint } else if total < 2000 { :rough } else { :harsh }
+}
