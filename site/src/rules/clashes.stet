@@ -139,5 +139,5 @@ pub fn tint(warnings: [Warning]) -> Tint {
 
   if warnings.is_empty() { return :clear }
   total = warnings.sum(warning => warning.harshness())
-  if total < 600 { :faint } else if total < 2000 { :rough } else { :harsh }
+  if total < 600 { :faint } else if total < 2400 { :rough } else { :harsh }
 }

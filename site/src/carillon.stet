@@ -1,0 +1,46 @@
+// The state of the instrument: what has been struck, what the time is, and who's listening where.
+import ./rules/bells { Bell, return_time }
+import ./rules/clashes
+import ./rules/overtones { longest_ring }
+import ./rules/square { Spot }
+import ./rules/tower { Force, Strike, Time, Tower }
+
+var opened_at = Clock.monotonic()
+
+pub var tower = Tower()
+pub var listener = Spot.door.place
+
+// How hard a key or a tap strikes.
+pub var touch = Force.medium
+
+// The time that the page is drawn for. It stands still while the tower is silent.
+pub var now: Time = 0
+
+pub live ringing = overtones.audible(@tower, @listener, @now)
+pub live forecast = clashes.forecast(@tower, @listener, @now, @touch)
+
+live is_ringing = @tower.strikes.last() is some(last) and @now < last.at + longest_ring
+
+task keep_time {
+  run while @is_ringing
+
+  loop {
+    _ = await Window.next_frame()
+    @now = read_clock()
+  }
+}
+
+fn read_clock() -> Time { (Clock.monotonic() - @opened_at).ms() }
+
+// Does nothing if the bell's clapper hasn't returned.
+pub fn strike(bell: Bell, force: Force) {
+  @now = read_clock()
+  _ = @tower.strike(Strike { bell, force, at: @now })
+}
+
+pub fn set_touch(force: Force) { @touch = force }
+
+// How far the clapper still has to swing back, from 1 as it strikes to 0 when it's ready.
+pub fn clapper_swing(bell: Bell) -> F64 {
+  F64(@tower.clapper_wait(bell, @now)) / F64(return_time(bell))
+}

@@ -1,0 +1,67 @@
+// The keyboard of wooden batons.
+import ./carillon
+import ./layout
+import ./rules/bells { Bell, bell_count, is_sharp, note_name }
+import ./rules/clashes { Tint }
+import ./rules/tower { Force }
+
+pub fn play_key(event: KeyEvent) {
+  if event.repeat or event.ctrl or event.alt or event.meta { return }
+  bell = layout.bell_for_key(event.code) else return
+
+  // Without this, a letter would also pick an option in a list that has the focus.
+  event.prevent_default()
+  carillon.strike(bell, carillon.touch)
+}
+
+pub view Keyboard() {
+  <div class="keyboard" role="group" aria-label="Batons">
+    for bell in 0..bell_count { <Baton bell={bell}/> }
+  </div>
+}
+
+view Baton(bell: Bell) {
+  live tint = clashes.tint(carillon.forecast[bell])
+  live swing = carillon.clapper_swing(bell)
+
+  <button
+    class="plain baton"
+    class.sharp={is_sharp(bell)}
+    class.upper={bell >= 12}
+    class.returning={@swing > 0.0}
+    data-tint={@tint.name}
+    aria-label={note_name(bell)}
+    aria-description={@tint.label}
+    style.--column={layout.first_column(bell) + 1}
+    style.--drop={@swing}
+    on.click={carillon.strike(bell, carillon.touch)}
+  >
+    <span class="handle">
+      <span class="mark">{@tint.mark}</span>
+      <span class="note">{note_name(bell)}</span>
+    </span>
+    <span class="key">{layout.key_of(bell)}</span>
+  </button>
+}
+
+pub view TouchPicker() {
+  <div class="segmented" role="group" aria-label="How hard keys and taps strike">
+    for force in Force.all {
+      <button
+        class="small"
+        aria-pressed={force == carillon.touch}
+        on.click={carillon.set_touch(force)}
+      >
+        {force.label}
+      </button>
+    }
+  </div>
+}
+
+pub view TintLegend() {
+  <ul class="legend hint" aria-label="What a baton's color means">
+    for tint in Tint.all {
+      <li data-tint={tint.name}><span class="swatch">{tint.mark}</span>{tint.label}</li>
+    }
+  </ul>
+}
