@@ -16,6 +16,8 @@
 
 h1 { color: var(--bronze); font-size: 1.75rem; }
 
+.volume { display: flex; gap: 0.5rem; align-items: center; align-self: center; width: 9rem; color: var(--dim-ink); }
+
 main { display: grid; gap: 0.75rem; min-width: 0; }
 
 .instrument { overflow: hidden; border-radius: 14px; background: var(--panel); }

@@ -1,8 +1,14 @@
+import icons { Icon }
 import ./belfry { Belfry }
+import ./carillon
 import ./keyboard { Keyboard, TintLegend, TouchPicker }
+import ./sound
+
+// No handler can sound a bell without asking the tower.
+claim never uses sound.ring except [carillon.strike]
 
 view Page() {
-  <div class="page dark" on.keydown={keyboard.play_key(event)}>
+  <div class="page dark" on.keydown={keyboard.play_key(event)} on.pointerup={sound.wake()}>
     <header class="masthead">
       <hgroup>
         <h1>"The Town Carillon"</h1>
@@ -10,6 +16,7 @@ view Page() {
           "Nothing damps these bells, so every note has to live with the ones before it."
         </p>
       </hgroup>
+      <Volume/>
     </header>
     <main>
       <section class="instrument" aria-label="The carillon">
@@ -19,4 +26,18 @@ view Page() {
       </section>
     </main>
   </div>
+}
+
+view Volume() {
+  <label class="volume">
+    <Icon name={if sound.volume_percent == 0 { icons.volume_x } else { icons.volume_2 }}/>
+    <input
+      type="range"
+      aria-label="Volume"
+      min="0"
+      max="100"
+      value={sound.volume_percent}
+      on.input={sound.set_volume(value)}
+    />
+  </label>
 }

@@ -4,6 +4,7 @@ import ./rules/clashes
 import ./rules/overtones { longest_ring }
 import ./rules/square { Spot }
 import ./rules/tower { Force, Strike, Time, Tower }
+import ./sound
 
 var opened_at = Clock.monotonic()
 
@@ -34,8 +35,12 @@ fn read_clock() -> Time { (Clock.monotonic() - @opened_at).ms() }
 
 // Does nothing if the bell's clapper hasn't returned.
 pub fn strike(bell: Bell, force: Force) {
+  claim before sound.ring(sounded, _) { last Tower.strike(_, sounded) returned true }
+
   @now = read_clock()
-  _ = @tower.strike(Strike { bell, force, at: @now })
+  stroke = Strike { bell, force, at: @now }
+  if not @tower.strike(stroke) { return }
+  sound.ring(stroke, @listener)
 }
 
 pub fn set_touch(force: Force) { @touch = force }

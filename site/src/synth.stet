@@ -1,0 +1,115 @@
+// Makes a bell's sound out of sine waves, with the same levels and fading that the rules use.
+import browser
+import random
+import ./rules/bells { Partial, fade_rate, hertz, pitch_of }
+import ./rules/overtones { level_at_bell }
+import ./rules/square { Place, murmur }
+import ./rules/tower { Strike }
+
+// The rules' level that's played at full scale. It leaves room for a chord.
+const full_scale = 8800
+
+// A tone is only stopped once it's far too quiet to hear from anywhere.
+const silence: Int = murmur - 2000
+
+const attack_seconds = 0.006
+
+// The gain that changes a level by this many hundredths of a decibel.
+pub fn gain_of(level: Int) -> F64 { 10.0.pow(F64(level) / 2000.0) }
+
+// One overtone of one bell. Another stroke adds to the same voice, as it does to the same bronze.
+pub type Voice {
+  partial: Partial,
+  strike: Strike,
+  tones: List<OscillatorNode>,
+  envelope: GainNode,
+  distance: GainNode,
+  ends_at: F64 = 0.0,
+}
+
+pub fn Voice.start(strike: Strike, partial: Partial, place: Place, output: AudioNode) -> Voice {
+  context = output.context
+  envelope = GainNode(context, gain: 0.0)
+  distance = GainNode(context, gain: gain_of(-place.loss(strike.bell, partial)))
+  envelope.connect(distance).connect(output)
+
+  // No bell is perfectly round, so each overtone has a weak twin that makes it shimmer.
+  frequency = hertz(pitch_of(strike.bell, partial))
+  tone = OscillatorNode(context, frequency: frequency)
+  twin = OscillatorNode(context, frequency: frequency + 0.4 + frequency.sqrt() / 30.0)
+  tone.connect(envelope)
+  twin.connect(GainNode(context, gain: 0.2)).connect(envelope)
+  tone.start()
+  twin.start()
+
+  var voice = Voice { partial, strike, tones: [tone, twin], envelope, distance }
+  voice.swell()
+  voice
+}
+
+// A voice that's about to stop can't be relied on to take another stroke.
+pub fn Voice.is_spent(self) -> Bool { @envelope.context.current_time > @ends_at - 0.25 }
+
+// A stroke that's weaker than what's still ringing leaves the voice as it is.
+pub fn Voice.strike_again(edit self, strike: Strike) {
+  if level_at_bell(strike, @partial, strike.at) < level_at_bell(@strike, @partial, strike.at) {
+    return
+  }
+
+  @strike = strike
+  @swell()
+}
+
+fn Voice.swell(edit self) {
+  now = @envelope.context.current_time
+  level = level_at_bell(@strike, @partial, @strike.at)
+  rate = F64(fade_rate(@strike.bell, @partial))
+
+  // A sound falls to 1/e of its size when it has lost 8.686 decibels.
+  @envelope.gain.set_target_at_time(gain_of(level - full_scale), now, attack_seconds / 5.0)
+  @envelope.gain.set_target_at_time(0.0, now + attack_seconds * 3.0, 868.6 / rate)
+  @ends_at = now + F64(level - silence) / rate
+  for tone in @tones { tone.stop(@ends_at) }
+}
+
+pub fn Voice.hear_from(self, place: Place) {
+  glide(@distance.gain, gain_of(-place.loss(@strike.bell, @partial)), @distance.context)
+}
+
+// Changes a setting smoothly enough that it doesn't click.
+pub fn glide(setting: AudioParam, value: F64, context: BaseAudioContext) {
+  setting.set_target_at_time(value, context.current_time, 0.03)
+}
+
+// The untuned tones of iron hitting bronze, as multiples of the bell's note. They're gone in a
+// fraction of a second, so the rules don't track them.
+const clank_ratios = [2.52, 2.69, 5.42, 6.71, 8.13, 10.6]
+
+pub fn clank(strike: Strike, place: Place, output: AudioNode) {
+  context = output.context
+  now = context.current_time
+  level = 6200 - strike.force.softening * 3 / 2 - place.loss(strike.bell, :octave)
+  for ratio in clank_ratios {
+    tone = OscillatorNode(context, frequency: ratio * hertz(strike.bell))
+    envelope = GainNode(context, gain: gain_of(level - full_scale))
+    envelope.gain.set_target_at_time(0.0, now, 0.22 / ratio)
+    tone.connect(envelope).connect(output)
+    tone.start(now)
+    tone.stop(now + 0.7)
+  }
+}
+
+// Stereo noise that falls to 1/e of its size `fade` times a second.
+pub fn noise(context: BaseAudioContext, seconds: F64, fade: F64) -> AudioBuffer {
+  rate = context.sample_rate
+  length = (seconds * rate).to_int_clamped(1, 1_000_000)
+  buffer = AudioBuffer(length: length, number_of_channels: 2, sample_rate: rate)
+  var dice = random.new(1)
+  for channel in 0..2 {
+    samples =
+      List.filled_by(length, i => F32((dice.float() * 2.0 - 1.0) * (-fade * F64(i) / rate).exp()))
+    buffer.copy_to_channel(samples, channel)
+  }
+
+  buffer
+}

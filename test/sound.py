@@ -1,0 +1,106 @@
+#!/usr/bin/env python3
+"""Records the built page's sound in Chromium, and measures what's in it."""
+import json
+import os
+import queue
+import shutil
+import signal
+import subprocess
+import tempfile
+import threading
+from http.server import SimpleHTTPRequestHandler, ThreadingHTTPServer
+from pathlib import Path
+
+SITE = Path(os.environ["SITE"])
+PROBE = Path(__file__).parent / "sound" / "probe.js"
+CHROMIUM = os.environ.get("CHROME_PATH") or shutil.which("chromium")
+
+# These are frequencies in hertz. The first four are overtones of the bell C4, and the last isn't.
+HUM, PRIME, TIERCE, NOMINAL, MAJOR_THIRD = 130.81, 261.63, 311.13, 523.25, 329.63
+
+
+def serve(job, results):
+    """Serves the site with the probe added to its page."""
+    page = (SITE / "index.html").read_text().replace("<head>", '<head><script src="/probe"></script>')
+    added = {
+        "/": ("text/html; charset=utf-8", page),
+        "/probe": ("text/javascript", PROBE.read_text()),
+        "/job": ("application/json", json.dumps(job)),
+    }
+
+    class Handler(SimpleHTTPRequestHandler):
+        def do_GET(self):
+            if self.path not in added:
+                return super().do_GET()
+            content_type, body = added[self.path]
+            self.send_response(200)
+            self.send_header("Content-Type", content_type)
+            self.end_headers()
+            self.wfile.write(body.encode())
+
+        def do_POST(self):
+            results.put(json.loads(self.rfile.read(int(self.headers["Content-Length"]))))
+
+        def log_message(self, *_):
+            pass
+
+    server = ThreadingHTTPServer(("127.0.0.1", 0), lambda *args: Handler(*args, directory=SITE))
+    threading.Thread(target=server.serve_forever, daemon=True).start()
+    return server
+
+
+def record(score, readings=()):
+    """Plays (seconds, steps) pairs, and returns the peak and the level at each (hertz, seconds)."""
+    results = queue.Queue()
+    server = serve({"score": score, "readings": readings}, results)
+    with tempfile.TemporaryDirectory(ignore_cleanup_errors=True) as profile:
+        browser = subprocess.Popen(
+            [CHROMIUM, "--headless", "--no-sandbox", f"--user-data-dir={profile}",
+             "--disable-background-networking", f"http://127.0.0.1:{server.server_port}/"],
+            stdout=subprocess.DEVNULL, stderr=subprocess.DEVNULL, start_new_session=True)
+        try:
+            result = results.get(timeout=120)
+        finally:
+            os.killpg(browser.pid, signal.SIGKILL)
+            browser.wait()
+            server.shutdown()
+    assert "error" not in result, result
+    print(result)
+    return result["peak"], result["levels"]
+
+
+def press(*keys):
+    return [["keydown", f"Digit{key}" if key.isdigit() else f"Key{key}"] for key in keys]
+
+
+def test_a_bell_has_a_strong_minor_third():
+    _, (prime, tierce, major_third) = record([(0, press("Z"))], [(PRIME, 1), (TIERCE, 1), (MAJOR_THIRD, 1)])
+    assert tierce > -30 and tierce > prime - 3
+    assert major_third < tierce - 30
+
+
+def test_only_a_returned_clapper_changes_a_ring():
+    readings = [(HUM, 1), (HUM, 6), (NOMINAL, 1), (NOMINAL, 6)]
+    _, held = record([(0, press("Z"))], readings)
+    _, released = record([(0, press("Z")), (0.1, [["keyup", "KeyZ"]]), (0.6, press("Z"))], readings)
+    assert all(abs(one - other) < 0.01 for one, other in zip(held, released))
+
+    # The rules fade these by 3.2 and 7.6 dB a second. A tone's shimmer can add or take 3.5 dB.
+    assert abs(held[0] - held[1] - 16) < 3.5 and abs(held[2] - held[3] - 38) < 3.5
+
+    _, again = record([(0, press("Z")), (5, press("Z"))], readings)
+    assert abs(again[1] - held[0]) < 3.5 and abs(again[3] - held[2]) < 3.5
+
+
+def test_every_bell_at_once_does_not_distort():
+    peak, _ = record([(0, [["click", "Hard"]] + press(*"ZSXDCVGBHNJMQ2W3ER5T6Y7UI"))])
+    assert 0.2 < peak < 1
+
+
+if CHROMIUM is None:
+    Path(os.environ["SKIP_FILE"]).write_text("Chromium wasn't found.")
+else:
+    for name, test in list(globals().items()):
+        if name.startswith("test_"):
+            print(name)
+            test()
