@@ -24,10 +24,12 @@
   padding: 0;
   border-radius: 8px;
   background: none;
-  cursor: pointer;
+  cursor: grab;
+  touch-action: none;
   -webkit-tap-highlight-color: transparent;
 }
 
+.baton:active { cursor: grabbing; }
 .baton.sharp { grid-row: 1; }
 
 /* The wire that runs up to the clapper. */

@@ -3,6 +3,7 @@ import ./carillon
 import ./layout
 import ./rules/bells { Bell, bell_count, is_sharp, note_name }
 import ./rules/clashes { Tint }
+import ./rules/pull { Pull }
 import ./rules/tower { Force }
 
 pub fn play_key(event: KeyEvent) {
@@ -21,8 +22,29 @@ pub view Keyboard() {
 }
 
 view Baton(bell: Bell) {
+  var hand: Pull? = none
+
   live tint = clashes.tint(carillon.forecast[bell])
   live swing = carillon.clapper_swing(bell)
+  live drop = max(@swing, @hand?.fraction() else 0.0)
+
+  fn grab(event: PointerEvent) {
+    if event.button == 0 { @hand = Pull(event.id, event.client_y) }
+  }
+
+  fn follow(event: PointerEvent) {
+    if edit @hand is some(held) and held.pointer == event.id {
+      force = held.follow(event.client_y, event.time_stamp) else return
+      carillon.strike(bell, force)
+    }
+  }
+
+  fn let_go(event: PointerEvent) {
+    held = @hand else return
+    if held.pointer != event.id { return }
+    if held.is_tap() { carillon.strike(bell, carillon.touch) }
+    @hand = none
+  }
 
   <button
     class="plain baton"
@@ -33,8 +55,13 @@ view Baton(bell: Bell) {
     aria-label={note_name(bell)}
     aria-description={@tint.label}
     style.--column={layout.first_column(bell) + 1}
-    style.--drop={@swing}
-    on.click={carillon.strike(bell, carillon.touch)}
+    style.--drop={@drop}
+    on.pointerdown={grab(event)}
+    on.pointermove={follow(event)}
+    on.pointerup={let_go(event)}
+    on.pointercancel={@hand = none}
+    // Enter and Space make a click that no pointer is behind.
+    on.click={if event.click_count == 0 { carillon.strike(bell, carillon.touch) }}
   >
     <span class="handle">
       <span class="mark">{@tint.mark}</span>

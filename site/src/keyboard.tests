@@ -53,3 +53,59 @@ test "a soft touch leaves a shorter ring" {
   wait(2s)
   expect tinted(tab, "clear").size == 25
 }
+
+fn grab(tab: BrowserTab, note: Str) {
+  tab.point_at(note, 20.0, 30.0)
+  tab.pointer_down()
+}
+
+test "a baton strikes when it's pulled to the bottom, and not again when it's let go" {
+  tab = open_tab("/")
+  grab(tab, "C6")
+  tab.point_at("C6", 20.0, 50.0)
+  expect returning(tab).is_empty()
+  tab.point_at("C6", 20.0, 75.0)
+  expect returning(tab) == ["C6"]
+  wait(1s)
+  tab.pointer_up()
+  expect returning(tab).is_empty()
+}
+
+test "a baton that's let go halfway down doesn't strike" {
+  tab = open_tab("/")
+  grab(tab, "C4")
+  tab.point_at("C4", 20.0, 50.0)
+  expect tab.attribute(css("[aria-label=C4]"), "style")?.contains("--drop: 0.5") == true
+  tab.pointer_up()
+  expect tinted(tab, "clear").size == 25
+}
+
+test "a slow pull is a soft stroke, whichever touch is chosen" {
+  tab = open_tab("/")
+  tab.click("Hard")
+  grab(tab, "C4")
+  tab.point_at("C4", 20.0, 50.0)
+  wait(400ms)
+  tab.point_at("C4", 20.0, 75.0)
+  wait(8s)
+  expect tinted(tab, "faint") == ["C♯4"]
+  wait(2s)
+  expect tinted(tab, "clear").size == 25
+}
+
+test "two fingers pull two batons, and a touch that's interrupted strikes nothing" {
+  tab = open_tab("/")
+  tab.finger_down("D4", 20.0, 30.0)
+  tab.cancel_touch()
+  tab.finger_down("C4", 20.0, 30.0, finger: 1)
+  tab.finger_down("G4", 20.0, 30.0, finger: 2)
+  tab.finger_move("G4", 20.0, 80.0, finger: 2)
+  tab.finger_up(finger: 1)
+  expect returning(tab) == ["C4", "G4"]
+}
+
+test "Enter plays the baton that has the focus" {
+  tab = open_tab("/")
+  tab.press_in("D4", "enter")
+  expect returning(tab) == ["D4"]
+}
