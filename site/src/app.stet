@@ -3,6 +3,7 @@ import ./belfry { Belfry }
 import ./carillon
 import ./keyboard { Keyboard, TintLegend, TouchPicker }
 import ./sound
+import ./spectrum { Spectrum }
 
 // No handler can sound a bell without asking the tower.
 claim never uses sound.ring except [carillon.strike]
@@ -24,6 +25,7 @@ view Page() {
         <Keyboard/>
         <footer><TintLegend/><TouchPicker/></footer>
       </section>
+      <Spectrum/>
     </main>
   </div>
 }

@@ -6,6 +6,13 @@ import ./rules/clashes { Tint }
 import ./rules/pull { Pull }
 import ./rules/tower { Force }
 
+// The baton that has the pointer or the focus, whose warnings are explained.
+pub var pointed_at: Bell? = none
+
+fn look_away_from(bell: Bell) {
+  if @pointed_at == bell { @pointed_at = none }
+}
+
 pub fn play_key(event: KeyEvent) {
   if event.repeat or event.ctrl or event.alt or event.meta { return }
   bell = layout.bell_for_key(event.code) else return
@@ -56,6 +63,10 @@ view Baton(bell: Bell) {
     aria-description={@tint.label}
     style.--column={layout.first_column(bell) + 1}
     style.--drop={@drop}
+    on.pointerenter={@pointed_at = bell}
+    on.pointerleave={look_away_from(bell)}
+    on.focus={if @hand is none { @pointed_at = bell }}
+    on.blur={look_away_from(bell)}
     on.pointerdown={grab(event)}
     on.pointermove={follow(event)}
     on.pointerup={let_go(event)}

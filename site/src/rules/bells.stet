@@ -5,8 +5,10 @@ pub const bell_count = 25
 // A bell is known by its note, in semitones above middle C. Bell 0 is the heaviest.
 pub type Bell = Int where 0 <= it < bell_count
 
-// Any pitch, also in semitones above middle C.
-pub type Pitch = Int where -12 <= it <= 48
+// An overtone's pitch is also in semitones above middle C.
+pub const lowest_pitch = -12
+pub const highest_pitch = 48
+pub type Pitch = Int where lowest_pitch <= it <= highest_pitch
 
 // How long the heaviest and the lightest clapper take to swing back, in milliseconds.
 const slowest_return = 720

@@ -1,0 +1,55 @@
+import test_tabs { BrowserTab, css, open_tab, wait }
+
+with test_tabs
+
+fn shown_caption(tab: BrowserTab) -> Text { tab.texts(css(".caption")).join("") }
+
+fn counts(tab: BrowserTab) -> Text { tab.texts(css(".counts")).join("") }
+
+fn style_at(tab: BrowserTab, pitch: Str, part: Str) -> Text? {
+  tab.attribute(css("[data-pitch=\"{pitch}\"] {part}"), "style")
+}
+
+test "one bell puts seven overtones in the air, and they fade one by one" {
+  tab = open_tab("/")
+  expect counts(tab) == "0 overtones · 0 clashes · mud 0" and shown_caption(tab) == "All is quiet."
+  tab.press("z")
+  expect counts(tab) == "7 overtones · 0 clashes · mud 0"
+
+  // The hum is 36.06 dB above the murmur, and the tierce 39.95, of the chart's 50.
+  expect style_at(tab, "C3", ".bar") == "height: 72.1%;"
+  expect style_at(tab, "E♭4", ".bar.tierce") == "height: 79.9%;"
+  wait(10s)
+  expect counts(tab) == "1 overtone · 0 clashes · mud 0" and tab.count(css(".bar")) == 1
+}
+
+test "a major third shows its three clashes, and names the worst" {
+  tab = open_tab("/")
+  tab.press("z")
+  tab.press("c")
+
+  // The quieter tones are at 38.91, 28.16 and 19.65 dB, whose squares add up to 2,694.
+  expect counts(tab) == "14 overtones · 3 clashes · mud 27"
+  expect tab.count(css(".beating")) == 3 and style_at(tab, "E♭4", ".beating") == "height: 77.8%;"
+  expect shown_caption(tab)
+    == "The worst clash: the tierce of C4 beats against the prime of E4, 19 times a second."
+}
+
+test "pointing at a baton shows its overtones, and says what it would clash with" {
+  tab = open_tab("/")
+  tab.press("z")
+  tab.hover("E4")
+  expect shown_caption(tab)
+    == "E4 would make a harsh clash: its prime would beat against the tierce of C4."
+  expect tab.texts(css("[data-pitch=G4] .ghost-bar")) == ["tierce"]
+  tab.hover("G4")
+  expect shown_caption(tab) == "G4 is clear of everything that you can hear."
+  tab.hover(css("h1"))
+  expect tab.count(css(".ghost-bar")) == 0
+}
+
+test "tabbing to a baton explains it too" {
+  tab = open_tab("/")
+  tab.focus("D4")
+  expect shown_caption(tab) == "D4 is clear of everything that you can hear."
+}
