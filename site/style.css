@@ -18,9 +18,15 @@
   --harsh: #f0384f;
 }
 
-body {
-  background: var(--night);
-  color: var(--ink);
+:root, .dark {
+  --background: var(--night);
+  --foreground: var(--ink);
+  --muted: #262c4e;
+  --secondary: #262c4e;
+  --accent: #343b66;
+  --card: var(--panel);
+  --border: var(--rule);
+  --muted-foreground: var(--dim-ink);
 }
 
 h1, h2, h3 { font-weight: 600; letter-spacing: 0; }

@@ -92,6 +92,13 @@ def test_only_a_returned_clapper_changes_a_ring():
     assert abs(again[1] - held[0]) < 3.5 and abs(again[3] - held[2]) < 3.5
 
 
+def test_walking_changes_the_balance_of_bells_that_are_already_ringing():
+    readings = [(PRIME, 2), (4 * NOMINAL, 2)]
+    _, west = record([(0, press("Z", "I")), (1, [["click", "West side"]])], readings)
+    _, east = record([(0, press("Z", "I")), (1, [["click", "East side"]])], readings)
+    assert west[0] > east[0] + 8 and east[1] > west[1] + 8
+
+
 def test_every_bell_at_once_does_not_distort():
     peak, _ = record([(0, [["click", "Hard"]] + press(*"ZSXDCVGBHNJMQ2W3ER5T6Y7UI"))])
     assert 0.2 < peak < 1

@@ -18,7 +18,23 @@ h1 { color: var(--bronze); font-size: 1.75rem; }
 
 .volume { display: flex; gap: 0.5rem; align-items: center; align-self: center; width: 9rem; color: var(--dim-ink); }
 
-main { display: grid; gap: 0.75rem; min-width: 0; }
+main {
+  display: grid;
+  grid-template-columns: minmax(0, 1fr) 296px;
+  gap: 0.75rem;
+}
+
+main > * { grid-column: 1; }
+
+/* The map stays in view, so that the listener can be moved while the review is being read. */
+aside {
+  position: sticky;
+  top: 0.75rem;
+  display: grid;
+  grid-area: 1 / 2 / span 3;
+  gap: 0.75rem;
+  align-self: start;
+}
 
 .instrument { overflow: hidden; border-radius: 14px; background: var(--panel); }
 
@@ -29,6 +45,16 @@ main { display: grid; gap: 0.75rem; min-width: 0; }
   align-items: center;
   justify-content: space-between;
   padding: 0.5rem 1rem;
+}
+
+@media (max-width: 1000px) {
+  main { grid-template-columns: minmax(0, 1fr); }
+
+  aside {
+    position: static;
+    grid-area: auto;
+    grid-template-columns: repeat(auto-fit, minmax(min(280px, 100%), 1fr));
+  }
 }
 
 @media (max-width: 640px) {

@@ -1,4 +1,5 @@
 import icons { Icon }
+import ./town { Town }
 import ./belfry { Belfry }
 import ./carillon
 import ./keyboard { Keyboard, TintLegend, TouchPicker }
@@ -25,7 +26,8 @@ view Page() {
         <Keyboard/>
         <footer><TintLegend/><TouchPicker/></footer>
       </section>
-      <Spectrum/>
+      <div class="air"><Spectrum/></div>
+      <aside><Town/></aside>
     </main>
   </div>
 }

@@ -2,7 +2,7 @@
 import ./rules/bells { Bell, return_time }
 import ./rules/clashes
 import ./rules/overtones { longest_ring }
-import ./rules/square { Spot }
+import ./rules/square { Place, Spot }
 import ./rules/tower { Force, Strike, Time, Tower }
 import ./sound
 
@@ -41,6 +41,11 @@ pub fn strike(bell: Bell, force: Force) {
   stroke = Strike { bell, force, at: @now }
   if not @tower.strike(stroke) { return }
   sound.ring(stroke, @listener)
+}
+
+pub fn walk_to(place: Place) {
+  @listener = place
+  sound.hear_from(place)
 }
 
 pub fn set_touch(force: Force) { @touch = force }

@@ -7,7 +7,12 @@ import ./rules/tower { Strike }
 import ./synth { Voice, glide }
 
 // Each bell has a panner of its own, which puts it to the left or the right.
-data Mixer { context: AudioContext, panners: List<StereoPannerNode>, volume: GainNode }
+data Mixer {
+  context: AudioContext,
+  panners: List<StereoPannerNode>,
+  fountain: GainNode,
+  volume: GainNode,
+}
 
 // A browser allows sound only after a click or a key press, so this is made for the first strike.
 var mixer: Mixer? = none
@@ -30,6 +35,18 @@ pub fn ring(strike: Strike, place: Place) {
       @voices[(strike.bell, partial)] = Voice.start(strike, partial, place, panner)
     }
   }
+}
+
+pub fn hear_from(place: Place) {
+  ready = @mixer else return
+  for _, voice in @voices { voice.hear_from(place) }
+  for bell, panner in ready.panners { glide(panner.pan, pan_of(bell, place), ready.context) }
+  glide(ready.fountain.gain, fountain_gain(place), ready.context)
+}
+
+// The fountain is heard just where the rules say that it hides overtones.
+fn fountain_gain(place: Place) -> F64 {
+  0.012 * (synth.gain_of(place.noise() - square.murmur) - 1.0)
 }
 
 // A phone keeps sound suspended until a finger has lifted, and suspends it again for a call.
@@ -71,5 +88,8 @@ fn build_mixer(place: Place) -> Mixer {
 
   panners = List.filled_by(bell_count, bell => StereoPannerNode(context, pan: pan_of(bell, place)))
   for panner in panners { panner.connect(air) }
-  Mixer { context, panners, volume }
+
+  fountain = GainNode(context, gain: fountain_gain(place))
+  synth.splashing(context).connect(fountain).connect(limiter)
+  Mixer { context, panners, fountain, volume }
 }

@@ -99,6 +99,12 @@ pub fn clank(strike: Strike, place: Place, output: AudioNode) {
   }
 }
 
+pub fn splashing(context: BaseAudioContext) -> AudioNode {
+  water = AudioBufferSourceNode(context, buffer: noise(context, 2.0, 0.0), loop_value: true)
+  water.start()
+  water.connect(BiquadFilterNode(context, type: :bandpass, frequency: 1400, q: 0.4))
+}
+
 // Stereo noise that falls to 1/e of its size `fade` times a second.
 pub fn noise(context: BaseAudioContext, seconds: F64, fade: F64) -> AudioBuffer {
   rate = context.sample_rate

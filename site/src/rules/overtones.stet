@@ -35,6 +35,12 @@ pub proof fn overtones_only_fade(
   claim loudness(strike, partial, place, later) <= loudness(strike, partial, place, now)
 }
 
+// How loud a medium stroke of a bell is at a place, going by its loudest overtone.
+pub fn presence(bell: Bell, place: Place) -> Loudness {
+  stroke = Strike { bell, force: :medium, at: 0 }
+  Partial.all.map(partial => loudness(stroke, partial, place, 0)).max() else 0
+}
+
 pub data Overtone { strike: Strike, partial: Partial, loudness: Loudness }
 
 pub fn Overtone.pitch(self) -> Pitch { pitch_of(@strike.bell, @partial) }

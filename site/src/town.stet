@@ -1,0 +1,127 @@
+// The map of the square, on which the listener is moved about.
+import ./carillon
+import ./rules/bells { Bell, bell_count, note_name }
+import ./rules/overtones
+import ./rules/square { Place, Spot, fountain }
+import ./scenery { Scenery }
+
+// The map is drawn in meters, and shows the houses round the square as well.
+const left = -8.0
+const top = -22.0
+const width = 116.0
+const height = 106.0
+
+const stride = 4
+
+fn place_under(event: PointerEvent) -> Place {
+  x = left + event.x * width / event.width
+  y = top + event.y * height / event.height
+  Place.nearest(x.round().to_int_clamped(), y.round().to_int_clamped())
+}
+
+fn step(east: Int, south: Int) {
+  here = carillon.listener
+  carillon.walk_to(Place.nearest(here.x + east * stride, here.y + south * stride))
+}
+
+fn surroundings(place: Place) -> Str {
+  if place.is_in_arcade() { return "The arcade's roof muffles the high overtones." }
+  if place.noise() > square.murmur { return "The fountain drowns the quietest overtones." }
+  if place.x <= 35 { return "The heavy bells hang on this side." }
+  if place.x >= 65 { return "The light bells hang on this side." }
+  "No bells are hidden behind the tower."
+}
+
+pub view Town() {
+  live meters = carillon.listener.meters_to(square.tower).to_fixed(0)
+
+  <section class="panel" aria-labelledby="square">
+    <header>
+      <h2 id="square">"The square"</h2>
+      <p class="hint">"Drag to walk"</p>
+    </header>
+    <TownMap/>
+    <div class="spots" role="group" aria-label="Places to stand">
+      for spot in Spot.all {
+        <button
+          class="small"
+          aria-pressed={spot.place == carillon.listener}
+          on.click={carillon.walk_to(spot.place)}
+        >
+          {spot.label}
+        </button>
+      }
+    </div>
+    <p class="hint where" role="status">
+      "{@meters} m from the tower. {surroundings(carillon.listener)}"
+    </p>
+    <Balance/>
+  </section>
+}
+
+view TownMap() {
+  var dragging_pointer: Int? = none
+
+  fn start_walk(event: PointerEvent) {
+    if event.button != 0 { return }
+    @dragging_pointer = event.id
+    carillon.walk_to(place_under(event))
+  }
+
+  <svg
+    viewBox="{left} {top} {width} {height}"
+    role="application"
+    aria-label="Map of the square"
+    aria-description="The arrow keys move the listener."
+    tabindex="0"
+    on.pointerdown={start_walk(event)}
+    on.pointermove={if @dragging_pointer == event.id { carillon.walk_to(place_under(event)) }}
+    on.pointerup={@dragging_pointer = none}
+    on.pointercancel={@dragging_pointer = none}
+    on.keydown.left.prevent={step(-1, 0)}
+    on.keydown.right.prevent={step(1, 0)}
+    on.keydown.up.prevent={step(0, -1)}
+    on.keydown.down.prevent={step(0, 1)}
+  >
+    <Scenery/>
+    <Waves/>
+    <g class="listener" transform="translate({carillon.listener.x} {carillon.listener.y})">
+      <circle class="aura" r="6"/>
+      <ellipse class="shoulders" rx="3.6" ry="2.1"/>
+      <circle class="head" cy="-0.4" r="1.8"/>
+    </g>
+  </svg>
+}
+
+// A ring spreads from the tower for each strike, far more slowly than its sound does.
+view Waves() {
+  lifetime = 1600
+
+  for strike in carillon.tower.between(carillon.now - lifetime, carillon.now)
+      key "{strike.at} {strike.bell}" {
+    age = F64(carillon.now - strike.at) / F64(lifetime)
+    <circle
+      class="wave"
+      cx={F64(square.tower.x) + 6.0 * square.side_of(strike.bell)}
+      cy="-8"
+      r={8.0 + 80.0 * age}
+      opacity={0.6 * (1.0 - age)}
+    />
+  }
+}
+
+view Balance() {
+  <figure>
+    <div class="balance" role="img" aria-label="How loud each bell is from here">
+      for bell in 0..bell_count {
+        <div
+          data-bell={note_name(bell)}
+          style.height="{overtones.presence(bell, carillon.listener) / 50}%"
+        ></div>
+      }
+    </div>
+    <figcaption class="hint">
+      <span>"heavy"</span><span>"the balance from here"</span><span>"light"</span>
+    </figcaption>
+  </figure>
+}

@@ -1,0 +1,51 @@
+import test_tabs { BrowserTab, css, open_tab, role, wait }
+
+with test_tabs
+
+const map = css("svg[role=application]")
+
+fn standing(tab: BrowserTab) -> Text? { tab.attribute(css(".listener"), "transform") }
+
+fn bar(tab: BrowserTab, bell: Str) -> Text? { tab.attribute(css("[data-bell={bell}]"), "style") }
+
+test "the listener follows a drag, stays in the square, and stops when it's let go" {
+  tab = open_tab("/")
+  tab.point_at(map, 20.0, 40.0)
+  tab.pointer_down()
+  expect standing(tab) == "translate(20 40)"
+  expect tab.texts(css(".where")) == ["50 m from the tower. The heavy bells hang on this side."]
+  tab.point_at(map, 107.0, -20.0)
+  tab.pointer_up()
+  tab.point_at(map, 50.0, 50.0)
+  expect standing(tab) == "translate(100 0)"
+}
+
+test "the arrow keys walk as far as the edge" {
+  tab = open_tab("/")
+  tab.click("Arcade")
+  tab.press_in(map, "left")
+  tab.press("down")
+  tab.press("down")
+  expect standing(tab) == "translate(30 76)"
+}
+
+test "the balance tips toward the bells on the listener's side" {
+  // A nominal starts 45 dB above the murmur, on a scale of 50. That of C4 loses 6.88 dB on its way
+  // to the west side, and 20.02 dB to the east. That of C6 loses 21.48 dB and 8.34 dB.
+  tab = open_tab("/")
+  tab.click("West side")
+  expect bar(tab, "C4") == "height: 76%;" and bar(tab, "C6") == "height: 47%;"
+  tab.click("East side")
+  expect bar(tab, "C4") == "height: 49%;" and bar(tab, "C6") == "height: 73%;"
+}
+
+test "warnings go while the fountain drowns their overtones, and come back at the door" {
+  tab = open_tab("/")
+  tab.set_frame_rate(4)
+  tab.press("z")
+  wait(7s)
+  tab.click("Fountain")
+  expect tab.count(css(".baton[data-tint=clear]")) == 25
+  tab.click("Tower door")
+  expect tab.texts(css(".baton[data-tint=faint] .note")).has("E4")
+}
