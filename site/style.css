@@ -26,6 +26,7 @@
   --accent: #343b66;
   --card: var(--panel);
   --border: var(--rule);
+  --primary-text: var(--bronze);
   --muted-foreground: var(--dim-ink);
 }
 
