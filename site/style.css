@@ -27,6 +27,7 @@
   --card: var(--panel);
   --border: var(--rule);
   --primary-text: var(--bronze);
+  --destructive: #ffa3ad;
   --muted-foreground: var(--dim-ink);
 }
 

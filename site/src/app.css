@@ -24,8 +24,6 @@ main {
   gap: 0.75rem;
 }
 
-main > * { grid-column: 1; }
-
 /* The map stays in view, so that the listener can be moved while the review is being read. */
 aside {
   position: sticky;

@@ -3,6 +3,7 @@ import ./town { Town }
 import ./belfry { Belfry }
 import ./carillon
 import ./keyboard { Keyboard, TintLegend, TouchPicker }
+import ./reviewer { Reviewer }
 import ./sound
 import ./spectrum { Spectrum }
 
@@ -26,8 +27,9 @@ view Page() {
         <Keyboard/>
         <footer><TintLegend/><TouchPicker/></footer>
       </section>
-      <div class="air"><Spectrum/></div>
+      <Spectrum/>
       <aside><Town/></aside>
+      <Reviewer/>
     </main>
   </div>
 }

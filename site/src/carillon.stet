@@ -3,6 +3,7 @@ import ./rules/bells { Bell, return_time }
 import ./rules/clashes
 import ./rules/overtones { longest_ring }
 import ./rules/square { Place, Spot }
+import ./rules/takes { Takes }
 import ./rules/tower { Force, Strike, Time, Tower }
 import ./sound
 
@@ -10,6 +11,14 @@ var opened_at = Clock.monotonic()
 
 pub var tower = Tower()
 pub var listener = Spot.door.place
+
+pub var takes = Takes()
+
+// The review shows the latest take, unless another has been picked since the last strike.
+var picked_take: Int? = none
+
+pub live reviewed =
+  @takes.all.first_where(listed => listed.number == @picked_take) else @takes.all.last()
 
 // How hard a key or a tap strikes.
 pub var touch = Force.medium
@@ -41,7 +50,13 @@ pub fn strike(bell: Bell, force: Force) {
   stroke = Strike { bell, force, at: @now }
   if not @tower.strike(stroke) { return }
   sound.ring(stroke, @listener)
+  @takes.record(@now)
+  @picked_take = none
 }
+
+pub fn cut_take() { @takes.cut() }
+
+pub fn review_take(number: Int) { @picked_take = number }
 
 pub fn walk_to(place: Place) {
   @listener = place

@@ -2,6 +2,8 @@
 import ./rules/bells { note_name }
 import ./rules/clashes { Clash, Warning }
 import ./rules/overtones { Overtone }
+import ./rules/takes { Take }
+import ./rules/tower { Strike }
 
 // As in "the tierce of C4".
 pub fn overtone(named: Overtone) -> Text {
@@ -19,3 +21,15 @@ pub fn warning(named: Warning) -> Text {
 
 // Mud is shown in hundreds, rounded up so that only a moment with no clash at all scores 0.
 pub fn mud_score(mud: Int) -> Int { mud.ceil_div(100) }
+
+pub fn seconds(milliseconds: Int) -> Text { "{(F64(milliseconds) / 1000.0).to_fixed(1)} s" }
+
+// A bell may still be ringing from before the take that's being reviewed.
+pub fn strike(named: Strike, reviewed: Take) -> Text {
+  (note, offset) = (note_name(named.bell), named.at - reviewed.from)
+  if offset < 0 {
+    "{note}, {seconds(-offset)} before this take"
+  } else {
+    "{note} at {seconds(offset)}"
+  }
+}

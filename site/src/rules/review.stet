@@ -5,6 +5,7 @@ import ./square { Place }
 import ./tower { Strike, Time, Tower }
 
 const most_moments = 3
+const most_culprits = 3
 
 // Moments closer than this many milliseconds are the same muddle, and only its worst is marked.
 const moment_spacing = 1500
@@ -61,14 +62,14 @@ fn peaks(readings: [Reading]) -> List<Reading> {
   found
 }
 
-pub fn involves(clash: Clash, bell: Bell) -> Bool {
+fn involves(clash: Clash, bell: Bell) -> Bool {
   clash.lower.strike.bell == bell or clash.upper.strike.bell == bell
 }
 
 // `mud` is that of all the clashes that the bell has a part in.
 pub data Culprit { bell: Bell, mud: Int }
 
-// The bells that have a part in these clashes, from the most to blame to the least.
+// The bells that have the largest parts in these clashes, from the most to blame down.
 pub fn culprits(among: [Clash]) -> List<Culprit> {
   claim every culprit in result {
     culprit.mud > 0 and culprit.mud == mud(among.filter(clash => involves(clash, culprit.bell)))
@@ -83,5 +84,13 @@ pub fn culprits(among: [Clash]) -> List<Culprit> {
   }
 
   found.sort_by(culprit => -culprit.mud)
+  found.truncate(most_culprits)
   found
+}
+
+// The strikes by which the culprits came to be in these clashes.
+pub fn strikes_to_blame(among: [Clash]) -> List<Strike> {
+  bells = culprits(among).map(culprit => culprit.bell)
+  strikes = among.map(clash => clash.lower.strike) + among.map(clash => clash.upper.strike)
+  strikes.filter(strike => bells.has(strike.bell))
 }

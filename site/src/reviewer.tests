@@ -1,0 +1,97 @@
+import test_tabs { BrowserTab, css, open_tab, wait }
+
+with test_tabs
+
+fn open_page() -> BrowserTab {
+  tab = open_tab("/")
+  tab.set_frame_rate(4)
+  tab
+}
+
+// Plays C4 and E4 together, and then after twelve seconds the semitone G5 and G♯5.
+fn play_two_muddles(tab: BrowserTab) {
+  tab.press("z")
+  tab.press("c")
+  wait(12s)
+  tab.press("t")
+  tab.press("6")
+}
+
+fn summary(tab: BrowserTab) -> Text {
+  (counted, _) = tab.texts(css(".summary")).join("").cut(',')
+  counted
+}
+
+test "the review is empty at first, and finds nothing in an open fifth" {
+  tab = open_page()
+  expect tab.has_text(css("#review"), "Play a few notes")
+  tab.press("z")
+  wait(500ms)
+  tab.press("b")
+  expect summary(tab) == "2 strikes in 0.5 s"
+  expect tab.is_visible("Not one clash can be heard from here.")
+}
+
+test "a stroke that came before its clapper was back isn't in the review" {
+  tab = open_page()
+  tab.press("z")
+  wait(700ms)
+  tab.press("z")
+  expect summary(tab) == "1 strike in 0.0 s"
+  wait(20ms)
+  tab.press("z")
+  expect summary(tab) == "2 strikes in 0.7 s"
+}
+
+test "the muddiest moments are ranked and marked, with the bells to blame" {
+  tab = open_page()
+  play_two_muddles(tab)
+  expect tab.texts(css(".moment .heading strong")) == ["At 12.0 s", "At 0.0 s"]
+  expect tab.texts(css(".moment:nth-child(2) .heading .hint")) == ["mud 27"]
+  expect tab.texts(css(".moment:nth-child(2) .culprit")) == ["C4 in 100% of it", "E4 in 100% of it"]
+
+  // The picture is 15 seconds wide.
+  expect tab.attribute(css(".marker.chosen circle"), "cx") == "80%"
+  expect tab.count(css(".blamed[cx=\"80%\"]")) == 2 and tab.count(css(".blamed")) == 2
+  tab.click(css(".moment:nth-child(2)"))
+  expect tab.attribute(css(".marker.chosen circle"), "cx") == "0%"
+  expect tab.count(css(".blamed[cx=\"0%\"]")) == 2 and tab.count(css(".blamed")) == 2
+
+  // The mud starts at 2,694 of the 8,000 that fill the picture.
+  expect tab.attribute(css(".mud"), "d")?.starts_with("M 0 100 L 0 67 ") == true
+}
+
+test "the review follows the listener, even when the chosen moment can no longer be heard" {
+  tab = open_page()
+  tab.press("z")
+  wait(7s)
+  tab.press("c")
+  expect tab.count(css(".moment")) == 1
+  tab.click("Fountain")
+  expect tab.count(css(".moment")) == 0 and tab.count(css(".blamed")) == 0
+}
+
+test "ending a take leaves its bells ringing and its clappers on their way" {
+  tab = open_page()
+  tab.press("z")
+  wait(100ms)
+  tab.click("End this take")
+  expect tab.is_disabled("End this take")
+  tab.press("z")
+  tab.press("c")
+  expect tab.value("Take") == "2" and summary(tab) == "1 strike in 0.0 s"
+  expect tab.texts(css(".culprit strong")) == ["C4", "E4"]
+}
+
+test "an earlier take can be looked at, until the next strike" {
+  tab = open_page()
+  tab.press("z")
+  tab.press("c")
+  wait(14s)
+  tab.press("b")
+  tab.type("Take", "Take 1: Your playing")
+  expect summary(tab) == "2 strikes in 0.0 s"
+  wait(1s)
+  tab.press_in("Take", "t")
+  expect tab.value("Take") == "2" and summary(tab) == "2 strikes in 1.0 s"
+}

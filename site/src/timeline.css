@@ -1,0 +1,16 @@
+svg[role="img"] { width: calc(100% - 44px); margin-left: 40px; overflow: visible; }
+
+text { font-size: 0.7rem; }
+.tick { text-anchor: middle; }
+.rule { stroke: var(--rule); }
+.mud { fill: #a9683f88; stroke: #d08a58; stroke-linejoin: round; vector-effect: non-scaling-stroke; }
+
+.strike { fill: var(--bronze); stroke: var(--panel); }
+.strike.blamed { fill: var(--harsh); stroke: #fff; stroke-width: 1.5; }
+
+.marker { cursor: pointer; }
+.marker line { stroke: var(--dim-ink); stroke-dasharray: 2 3; }
+.marker circle { fill: #454c7c; }
+.marker text { fill: #fff; font-weight: 700; text-anchor: middle; }
+.marker.chosen line { stroke: var(--harsh); stroke-dasharray: none; }
+.marker.chosen circle { fill: #cf2139; }
