@@ -38,3 +38,5 @@
 .culprit .hint { text-align: end; white-space: nowrap; }
 .share { height: 6px; border-radius: 3px; background: var(--rule); }
 .share span { display: block; height: 100%; border-radius: 3px; background: var(--rough); }
+
+h3 { margin-top: 0.5rem; font-size: 1rem; }

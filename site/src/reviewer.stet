@@ -1,5 +1,6 @@
 // The review of a take, as it would have sounded from where the listener is now.
 import ./carillon
+import ./clash_table { ClashTable }
 import ./rules/bells { note_name }
 import ./rules/clashes { mud }
 import ./rules/review { MuddyMoment }
@@ -72,6 +73,10 @@ view TakeReview(shown: Take) {
       />
     }
   </div>
+  if @chosen is some(moment) {
+    <h3>"What clashed at {words.seconds(moment.at - shown.from)}"</h3>
+    <ClashTable key={moment.at} listed={moment.clashes} shown={shown}/>
+  }
 }
 
 view MomentCard(shown: Take, moment: MuddyMoment, rank: Int, is_chosen: Bool, on.choose) {

@@ -81,6 +81,7 @@ test "ending a take leaves its bells ringing and its clappers on their way" {
   tab.press("c")
   expect tab.value("Take") == "2" and summary(tab) == "1 strike in 0.0 s"
   expect tab.texts(css(".culprit strong")) == ["C4", "E4"]
+  expect tab.has_text(css("tbody"), "C4, 0.1 s before this take")
 }
 
 test "an earlier take can be looked at, until the next strike" {
@@ -94,4 +95,19 @@ test "an earlier take can be looked at, until the next strike" {
   wait(1s)
   tab.press_in("Take", "t")
   expect tab.value("Take") == "2" and summary(tab) == "2 strikes in 1.0 s"
+}
+
+test "the table names the two strikes in each clash of the chosen moment, harshest first" {
+  tab = open_page()
+  play_two_muddles(tab)
+  expect tab.texts(css("tbody tr:first-child td"))[..4]
+    == ["G5 at 12.0 s", "nominal", "G♯5 at 12.0 s", "nominal"]
+  tab.click(css(".moment:nth-child(2)"))
+
+  // The three clashes have harshnesses of 1,514, 793 and 387.
+  expect tab.texts(css("tbody tr")) == [
+    "C4 at 0.0 s tierce E4 at 0.0 s prime 19 56.2%",
+    "E4 at 0.0 s twelfth C4 at 0.0 s top octave 59 29.4%",
+    "E4 at 0.0 s quint C4 at 0.0 s nominal 29 14.4%",
+  ]
 }
