@@ -18,7 +18,9 @@
   --harsh: #f0384f;
 }
 
-:root, .dark {
+:root, body { background: var(--night); color-scheme: dark; }
+
+.dark {
   --background: var(--night);
   --foreground: var(--ink);
   --muted: #262c4e;
@@ -26,8 +28,6 @@
   --accent: #343b66;
   --card: var(--panel);
   --border: var(--rule);
-  --primary-text: var(--bronze);
-  --destructive: #ffa3ad;
   --muted-foreground: var(--dim-ink);
 }
 

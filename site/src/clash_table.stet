@@ -1,11 +1,19 @@
 // Every clash in one muddy moment, with the two strikes that made it.
+import fields
+import extra/data_table { Query }
 import ./rules/clashes { Clash }
 import ./rules/takes { Take }
 import ./words
-import extra/data_table { Query }
-import fields
 
-data Row { lower: Text, lower_overtone: Text, upper: Text, upper_overtone: Text, beats: Int, share: F64 }
+data Row {
+  lower: Text,
+  lower_overtone: Text,
+  upper: Text,
+  upper_overtone: Text,
+  beats: Int,
+  share: F64,
+}
+
 Row is fields.Fields
 
 fn row_of(clash: Clash, shown: Take, total: Int) -> Row {
@@ -19,7 +27,9 @@ fn row_of(clash: Clash, shown: Take, total: Int) -> Row {
   }
 }
 
-fn id_of(row: Row) -> Text { "{row.lower} {row.lower_overtone} {row.upper} {row.upper_overtone}" }
+fn id_of(row: Row) -> Text {
+  "{row.lower} {row.lower_overtone} {row.upper} {row.upper_overtone}"
+}
 
 fn rows_of(listed: [Clash], shown: Take) -> List<Row> {
   total = clashes.mud(listed)
@@ -37,7 +47,14 @@ pub view ClashTable(listed: List<Clash>, shown: Take) {
     data_table.column("beats", "Beats a second", numeric: true),
     data_table.column("share", "Share of the mud", numeric: true),
   ]
-  live table = data_table.table(rows_of(listed, shown), row => id_of(row), @columns, @query, default_sort: "-share", on.query: @query = value)
+  live table = data_table.table(
+    rows_of(listed, shown),
+    row => id_of(row),
+    @columns,
+    @query,
+    default_sort: "-share",
+    on.query: @query = value,
+  )
 
   <data_table.Table table={@table} label="Clashes at this moment">
     view cell(row, field) {

@@ -80,7 +80,12 @@ pub view Timeline(
     </svg>
     for rank, moment in found.moments key rank {
       x = across(shown, moment.at)
-      <g class="marker" class.chosen={rank == chosen} on.click={on.choose(rank)}>
+      <g
+        role="presentation"
+        class="marker"
+        class.chosen={rank == chosen}
+        on.click={on.choose(rank)}
+      >
         <line x1="{x}%" x2="{x}%" y1="20" y2={mud_top + mud_height}/>
         <circle cx="{x}%" cy="11" r="10"/>
         <text x="{x}%" y="15">"{rank + 1}"</text>
