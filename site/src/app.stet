@@ -2,6 +2,7 @@ import icons { Icon }
 import ./town { Town }
 import ./belfry { Belfry }
 import ./carillon
+import ./drum { Drum }
 import ./keyboard { Keyboard, TintLegend, TouchPicker }
 import ./reviewer { Reviewer }
 import ./sound
@@ -28,7 +29,7 @@ view Page() {
         <footer><TintLegend/><TouchPicker/></footer>
       </section>
       <Spectrum/>
-      <aside><Town/></aside>
+      <aside><Drum/><Town/></aside>
       <Reviewer/>
     </main>
   </div>

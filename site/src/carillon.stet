@@ -43,18 +43,25 @@ task keep_time {
 fn read_clock() -> Time { (Clock.monotonic() - @opened_at).ms() }
 
 // Does nothing if the bell's clapper hasn't returned.
-pub fn strike(bell: Bell, force: Force) {
+pub fn strike(bell: Bell, force: Force, is_recorded: Bool = true) {
   claim before sound.ring(sounded, _) { last Tower.strike(_, sounded) returned true }
 
   @now = read_clock()
   stroke = Strike { bell, force, at: @now }
   if not @tower.strike(stroke) { return }
   sound.ring(stroke, @listener)
+  if not is_recorded { return }
   @takes.record(@now)
   @picked_take = none
 }
 
-pub fn cut_take() { @takes.cut() }
+pub fn clapper_wait(bell: Bell) -> Duration {
+  Duration.from_ms(@tower.clapper_wait(bell, read_clock()))
+}
+
+pub fn start_take(title: Str) { @takes.cut(next_title: title) }
+
+pub fn end_take() { @takes.cut() }
 
 pub fn review_take(number: Int) { @picked_take = number }
 

@@ -39,4 +39,5 @@
 .share { height: 6px; border-radius: 3px; background: var(--rule); }
 .share span { display: block; height: 100%; border-radius: 3px; background: var(--rough); }
 
-h3 { margin-top: 0.5rem; font-size: 1rem; }
+.detail { margin-top: 0.5rem; }
+h3 { font-size: 1rem; }

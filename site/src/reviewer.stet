@@ -1,6 +1,7 @@
 // The review of a take, as it would have sounded from where the listener is now.
 import ./carillon
 import ./clash_table { ClashTable }
+import ./drum { ReplayButton }
 import ./rules/bells { note_name }
 import ./rules/clashes { mud }
 import ./rules/review { MuddyMoment }
@@ -31,7 +32,8 @@ view TakePicker(shown: Take) {
         <option value="{listed.number}">"Take {listed.number}: {listed.title}"</option>
       }
     </select>
-    <button class="small" disabled={not carillon.takes.is_open} on.click={carillon.cut_take()}>
+    <ReplayButton label="Hear this take" strikes={carillon.tower.between(shown.from, shown.to)}/>
+    <button class="small" disabled={not carillon.takes.is_open} on.click={drum.stop()}>
       "End this take"
     </button>
   </div>
@@ -74,7 +76,10 @@ view TakeReview(shown: Take) {
     }
   </div>
   if @chosen is some(moment) {
-    <h3>"What clashed at {words.seconds(moment.at - shown.from)}"</h3>
+    <header class="detail">
+      <h3>"What clashed at {words.seconds(moment.at - shown.from)}"</h3>
+      <ReplayButton label="Hear this moment" strikes={review.lead_up(carillon.tower, moment)}/>
+    </header>
     <ClashTable key={moment.at} listed={moment.clashes} shown={shown}/>
   }
 }

@@ -1,12 +1,7 @@
-import test_tabs { BrowserTab, css, open_tab, wait }
+import test_tabs { BrowserTab, css, wait }
+import ./helpers { open_page, summary }
 
 with test_tabs
-
-fn open_page() -> BrowserTab {
-  tab = open_tab("/")
-  tab.set_frame_rate(4)
-  tab
-}
 
 // Plays C4 and E4 together, and then after twelve seconds the semitone G5 and G♯5.
 fn play_two_muddles(tab: BrowserTab) {
@@ -15,11 +10,6 @@ fn play_two_muddles(tab: BrowserTab) {
   wait(12s)
   tab.press("t")
   tab.press("6")
-}
-
-fn summary(tab: BrowserTab) -> Text {
-  (counted, _) = tab.texts(css(".summary")).join("").cut(',')
-  counted
 }
 
 test "the review is empty at first, and finds nothing in an open fifth" {

@@ -94,3 +94,9 @@ pub fn strikes_to_blame(among: [Clash]) -> List<Strike> {
   strikes = among.map(clash => clash.lower.strike) + among.map(clash => clash.upper.strike)
   strikes.filter(strike => bells.has(strike.bell))
 }
+
+// The strikes to play in order to hear a moment again, from the first that's to blame for it.
+pub fn lead_up(tower: Tower, moment: MuddyMoment) -> List<Strike> {
+  first = strikes_to_blame(moment.clashes).map(strike => strike.at).min() else return []
+  tower.between(first, moment.at)
+}
