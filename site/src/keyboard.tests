@@ -37,7 +37,8 @@ test "a note tints the batons that would clash with it, until it has faded" {
   tab = open_tab("/")
   expect tinted(tab, "clear").size == 25
   tab.press("z")
-  expect tinted(tab, "harsh") == ["C♯4", "E4", "F♯4", "G♯4", "B4", "C♯5"]
+  expect tinted(tab, "harsh") == ["C♯4"]
+  expect tinted(tab, "rough") == ["E4", "F♯4", "G♯4", "B4", "C♯5", "G♯5", "B5"]
   wait(10s)
   expect tinted(tab, "faint") == ["C♯4"] and tinted(tab, "clear").size == 24
   wait(2s)

@@ -40,7 +40,7 @@ test "pointing at a baton shows its overtones, and says what it would clash with
   tab.press("z")
   tab.hover("E4")
   expect shown_caption(tab)
-    == "E4 would make a harsh clash: its prime would beat against the tierce of C4."
+    == "E4 would make a rough clash: its prime would beat against the tierce of C4."
   expect tab.texts(css("[data-pitch=G4] .ghost-bar")) == ["tierce"]
   tab.hover("G4")
   expect shown_caption(tab) == "G4 is clear of everything that you can hear."

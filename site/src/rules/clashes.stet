@@ -134,10 +134,11 @@ pub table Tint | label: Str    | mark: Str {
   harsh        | "harsh clash" | "≈"
 }
 
+// The limits are set so that, in the middle of a tune, about a quarter of the batons are harsh.
 pub fn tint(warnings: [Warning]) -> Tint {
   claim (result == :clear) == warnings.is_empty()
 
   if warnings.is_empty() { return :clear }
   total = warnings.sum(warning => warning.harshness())
-  if total < 600 { :faint } else if total < 2400 { :rough } else { :harsh }
+  if total < 2000 { :faint } else if total < 5500 { :rough } else { :harsh }
 }

@@ -22,7 +22,7 @@ test "after a C, its octaves, its fifth and its major sixth are clear" {
 
 test "a major third clashes with the bell's own minor third, and a minor third hardly does" {
   tower = tower_after([(0, 0)])
-  expect tinted(tower, door, 0, :harsh).has("E4")
+  expect tinted(tower, door, 0, :rough).has("E4")
   expect tinted(tower, door, 0, :faint).has("E♭4")
 
   worst = clashes(tower_after([(0, 0), (4, 0)]), door, 0).max_by(clash => clash.harshness())
