@@ -13,12 +13,15 @@
   --dim-ink: #a9aecb;
   --bronze: #e2b25a;
   --tierce: #6fd6cf;
-  --faint: #e9a46a;
-  --rough: #f5793b;
+  --faint: #f3cb5c;
+  --rough: #f58a3b;
   --harsh: #f0384f;
 }
 
 :root, body { background: var(--night); color-scheme: dark; }
+
+.panel tr { --row-background: var(--panel); }
+.panel th { background: var(--panel); }
 
 .dark {
   --background: var(--night);

@@ -29,12 +29,26 @@ aside {
   position: sticky;
   top: 0.75rem;
   display: grid;
-  grid-area: 1 / 2 / span 3;
+  grid-area: 1 / 2 / span 4;
   gap: 0.75rem;
   align-self: start;
 }
 
 .instrument { overflow: hidden; border-radius: 14px; background: var(--panel); }
+
+.belfry { position: relative; }
+
+.welcome {
+  position: absolute;
+  inset: auto 0 0.4rem;
+  width: fit-content;
+  margin-inline: auto;
+  padding: 0.25rem 1rem;
+  border: 1px solid var(--bronze);
+  border-radius: 1rem;
+  background: #10142aee;
+  text-align: center;
+}
 
 .instrument footer {
   display: flex;
@@ -57,4 +71,11 @@ aside {
 
 @media (max-width: 640px) {
   .page { padding-inline: 0.5rem; }
+  .welcome { font-size: 0.8rem; }
+  h1 { font-size: 1.5rem; }
+
+  /* The volume stays beside the title, and the line about the bells goes under both. */
+  .masthead hgroup { display: contents; }
+  .masthead .hint { order: 1; }
+  .volume { width: 7rem; }
 }

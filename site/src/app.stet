@@ -3,6 +3,7 @@ import ./town { Town }
 import ./belfry { Belfry }
 import ./carillon
 import ./drum { Drum }
+import ./guide { Guide }
 import ./keyboard { Keyboard, TintLegend, TouchPicker }
 import ./reviewer { Reviewer }
 import ./sound
@@ -24,13 +25,22 @@ view Page() {
     </header>
     <main>
       <section class="instrument" aria-label="The carillon">
-        <Belfry/>
+        <div class="belfry">
+          <Belfry/>
+          if carillon.tower.strikes.is_empty() {
+            <p class="welcome">
+              "Pull a baton down or tap it"
+              <span class="wide-only">", or press the key beneath it"</span>
+            </p>
+          }
+        </div>
         <Keyboard/>
         <footer><TintLegend/><TouchPicker/></footer>
       </section>
       <Spectrum/>
       <aside><Drum/><Town/></aside>
       <Reviewer/>
+      <Guide/>
     </main>
   </div>
 }

@@ -1,14 +1,14 @@
-[data-tint="clear"] { --wood: #ecdcb9; }
+[data-tint="clear"] { --wood: #e8d3b0; }
 [data-tint="faint"] { --wood: var(--faint); }
-[data-tint="rough"] { --wood: var(--rough); --glow: #f5793b55; }
+[data-tint="rough"] { --wood: var(--rough); }
 [data-tint="harsh"] { --wood: var(--harsh); --glow: #f0384faa; }
 
 .keyboard {
   --travel: 18px;
   display: grid;
   grid-template-columns: repeat(30, minmax(0, 1fr));
-  grid-auto-rows: 92px;
-  padding-bottom: 4px;
+  grid-auto-rows: 100px;
+  padding-bottom: 6px;
   background:
     repeating-linear-gradient(0.6deg, #0000 0 7px, #0000001c 8px 9px, #ffffff06 10px 15px),
     linear-gradient(#4b2c19, #311b10);
@@ -36,7 +36,7 @@
 .baton::before {
   content: "";
   position: absolute;
-  inset: -92px auto calc(100% - 10px) calc(50% - 0.5px);
+  inset: -100px auto calc(100% - 10px) calc(50% - 0.5px);
   width: 1px;
   background: #d9cfbb55;
   pointer-events: none;
@@ -48,43 +48,52 @@
 .baton::after {
   content: "";
   position: absolute;
-  inset: 10px auto auto calc(50% - 7px);
-  width: 14px;
-  height: 40px;
+  inset: 8px auto auto calc(50% - 10px);
+  width: 20px;
+  height: 38px;
   border-radius: 3px;
   background: #120904;
   box-shadow: 0 1px 0 #7b4e2b88;
 }
 
-.handle {
+/* The rod casts the shadow and the glow, which the handle's outline would cut off. */
+.rod {
   position: absolute;
   z-index: 1;
-  inset: 12px 0 auto;
+  inset: 10px 0 auto;
+  filter: drop-shadow(0 5px 3px #000a) drop-shadow(0 0 7px var(--glow, #0000));
+  translate: 0 calc(var(--drop) * var(--travel));
+}
+
+.handle {
   display: flex;
   flex-direction: column;
   align-items: center;
   justify-content: end;
-  width: min(38px, 84%);
-  height: 60px;
+  width: min(31px, 84%);
+  height: 70px;
   margin-inline: auto;
   padding-bottom: 11px;
-  border-radius: 34% 34% 50% 50% / 62% 62% 32% 32%;
   background:
-    linear-gradient(90deg, #4a230b99, #ffffff40 34%, #0000 58%, #4a230baa),
-    repeating-linear-gradient(91deg, #0000 0 4px, #5b2f1018 5px 6px),
+    linear-gradient(#2a1308dd, #0000 34%),
+    linear-gradient(90deg, #4a230b88, #0000 28%, #ffffff38 42%, #0000 62%, #4a230b99),
+    repeating-linear-gradient(92deg, #0000 0 3px, #5b2f101c 4px 5px),
     var(--wood);
-  box-shadow: 0 7px 7px #0009, 0 0 16px 2px var(--glow, #0000);
-  color: #26130a;
+  clip-path: polygon(
+    72% 0%, 73% 14%, 80% 34%, 91% 56%, 98% 72%, 99% 81%, 95% 89%,
+    85% 95%, 69% 99%, 50% 100%, 31% 99%, 15% 95%, 5% 89%, 1% 81%,
+    2% 72%, 9% 56%, 20% 34%, 27% 14%, 28% 0%
+  );
+  color: #1d0e06;
   line-height: 1;
-  translate: 0 calc(var(--drop) * var(--travel));
-  transition: background-color 0.15s, box-shadow 0.15s;
+  transition: background-color 0.15s;
 }
 
 .baton:hover .handle { filter: brightness(1.1); }
 .baton.returning .handle { filter: brightness(0.72); }
 
-.mark { height: 18px; font-size: 1.05rem; font-weight: 700; }
-.note { font-size: 0.72rem; font-weight: 700; letter-spacing: -0.03em; }
+.mark { height: 17px; font-size: 1rem; font-weight: 700; }
+.note { font-size: 0.68rem; font-weight: 700; letter-spacing: -0.04em; }
 
 .key {
   position: absolute;
@@ -122,7 +131,7 @@
 
 /* On a phone, the upper octave goes above the lower one, so that a finger fits each baton. */
 @media (max-width: 640px) {
-  .keyboard { grid-template-columns: repeat(16, minmax(0, 1fr)); grid-auto-rows: 84px; }
+  .keyboard { grid-template-columns: repeat(16, minmax(0, 1fr)); grid-auto-rows: 86px; }
   .baton { grid-column: calc(var(--column) + 1) / span 2; grid-row: 4; }
   .baton.sharp { grid-row: 3; }
   .baton.upper { grid-column: calc(var(--column) - 14) / span 2; grid-row: 2; }

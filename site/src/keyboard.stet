@@ -74,9 +74,11 @@ view Baton(bell: Bell) {
     // Enter and Space make a click that no pointer is behind.
     on.click={if event.click_count == 0 { carillon.strike(bell, carillon.touch) }}
   >
-    <span class="handle">
-      <span class="mark">{@tint.mark}</span>
-      <span class="note">{note_name(bell)}</span>
+    <span class="rod">
+      <span class="handle">
+        <span class="mark">{@tint.mark}</span>
+        <span class="note">{note_name(bell)}</span>
+      </span>
     </span>
     <span class="key">{layout.key_of(bell)}</span>
   </button>

@@ -11,7 +11,9 @@ const top = -22.0
 const width = 116.0
 const height = 106.0
 
+// An arrow key walks this many meters, and a wave is drawn for this many milliseconds.
 const stride = 4
+const wave_lifetime = 1600
 
 fn place_under(event: PointerEvent) -> Place {
   x = left + event.x * width / event.width
@@ -86,20 +88,22 @@ view TownMap() {
     <Scenery/>
     <Waves/>
     <g class="listener" transform="translate({carillon.listener.x} {carillon.listener.y})">
-      <circle class="aura" r="6"/>
-      <ellipse class="shoulders" rx="3.6" ry="2.1"/>
-      <circle class="head" cy="-0.4" r="1.8"/>
+      <ellipse class="aura" rx="5" ry="2.4"/>
+      <path
+        class="figure"
+        d="M -1.6 0 V -3 H -2.4 V -5.6 Q -2.4 -7.2 0 -7.2 Q 2.4 -7.2 2.4 -5.6 V -3 H 1.6 V 0 Z"
+      />
+      <circle class="figure" cy="-9.2" r="1.7"/>
+      <text y="6">"you"</text>
     </g>
   </svg>
 }
 
 // A ring spreads from the tower for each strike, far more slowly than its sound does.
 view Waves() {
-  lifetime = 1600
-
-  for strike in carillon.tower.between(carillon.now - lifetime, carillon.now)
+  for strike in carillon.tower.between(carillon.now - wave_lifetime, carillon.now)
       key "{strike.at} {strike.bell}" {
-    age = F64(carillon.now - strike.at) / F64(lifetime)
+    age = F64(carillon.now - strike.at) / F64(wave_lifetime)
     <circle
       class="wave"
       cx={F64(square.tower.x) + 6.0 * square.side_of(strike.bell)}

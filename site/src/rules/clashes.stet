@@ -134,7 +134,8 @@ pub table Tint | label: Str    | mark: Str {
   harsh        | "harsh clash" | "≈"
 }
 
-// The limits are set so that, in the middle of a tune, about a quarter of the batons are harsh.
+// The limits are high enough that the batons still differ in the middle of a tune, when nearly all
+// of them would clash with something.
 pub fn tint(warnings: [Warning]) -> Tint {
   claim (result == :clear) == warnings.is_empty()
 

@@ -1,0 +1,51 @@
+import test_tabs { css, wait }
+import ./helpers { open_page, summary }
+
+with test_tabs
+
+test "the page says how to play, until someone has" {
+  tab = open_page()
+  expect tab.count(css(".welcome")) == 1
+  tab.click("C4")
+  expect tab.count(css(".welcome")) == 0
+}
+
+test "the page fits a phone, with batons that are big enough to touch" {
+  tab = open_page()
+  tab.resize(360, 740)
+  tab.click("Westminster Quarters")
+  wait(2s)
+  expect tab.count(css(".moment")) > 0 and not tab.overflows_horizontally(css("html"))
+
+  batons = tab.bounding_boxes(css(".baton"))
+  expect batons.all(
+    baton => baton.width >= 40.0 and batons.count(other => other.overlaps(baton)) == 1
+  )
+}
+
+test "bells go on fading while the tab is hidden" {
+  tab = open_page()
+  tab.press("z")
+  tab.hide()
+  wait(20s)
+  tab.show()
+  wait(500ms)
+  expect tab.texts(css(".counts")) == ["0 overtones · 0 clashes · mud 0"]
+}
+
+test "a full take of running up the whole keyboard is reviewed" {
+  set_time_limit(180s)
+  tab = open_page()
+  keys = "zsxdcvgbhnjmq2w3er5t6y7u"
+  for i in 0..240 {
+    tab.press("{Char(keys[i % keys.size])}")
+    wait(100ms)
+  }
+
+  expect summary(tab) == "240 strikes in 23.9 s" and tab.count(css(".moment")) == 3
+}
+
+test "nothing that a person does at random breaks the page" {
+  set_time_limit(180s)
+  open_page().run_random_steps(60)
+}
