@@ -41,10 +41,13 @@ pub fn clashes(tower: Tower, place: Place, now: Time) -> List<Clash> {
   }
 
   ringing = audible(tower, place, now)
+  pitches = ringing.map(overtone => overtone.pitch())
   var found = List<Clash>()
-  for lower in ringing {
-    for upper in ringing {
-      if upper.pitch() == lower.pitch() + 1 { found.push(Clash { lower, upper }) }
+  for i, lower_pitch in pitches {
+    for j, upper_pitch in pitches {
+      if upper_pitch == lower_pitch + 1 {
+        found.push(Clash { lower: ringing[i], upper: ringing[j] })
+      }
     }
   }
 

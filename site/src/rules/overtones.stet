@@ -1,6 +1,6 @@
 // Which overtones a listener can still hear, and how loud each one is.
 import ./bells { Bell, Partial, Pitch, bell_count, fade_rate, pitch_of }
-import ./square { Place }
+import ./square { Place, murmur }
 import ./tower { Strike, Time, Tower }
 
 // No overtone can be heard for this many milliseconds.
@@ -17,9 +17,19 @@ pub fn level_at_bell(strike: Strike, partial: Partial, now: Time) -> Int {
 // How far an overtone stands above the noise at a place. It's 0 if it can't be heard there.
 pub fn loudness(strike: Strike, partial: Partial, place: Place, now: Time) -> Loudness {
   claim if result > 0 { strike.at <= now < strike.at + longest_ring }
+  claim if strike.at <= now {
+    result == max(
+      level_at_bell(strike, partial, now) - place.loss(strike.bell, partial) - place.noise(),
+      0,
+    )
+  }
 
   if now < strike.at { return 0 }
-  max(level_at_bell(strike, partial, now) - place.loss(strike.bell, partial) - place.noise(), 0)
+  level = level_at_bell(strike, partial, now)
+
+  // This spares the costly part for the many overtones that can't be heard from anywhere.
+  if level <= murmur { return 0 }
+  max(level - place.loss(strike.bell, partial) - place.noise(), 0)
 }
 
 pub type Loudness = Int where 0 <= it <= 5000
@@ -91,7 +101,7 @@ pub fn audible(tower: Tower, place: Place, now: Time) -> List<Overtone> {
 
 // The loudest of each overtone that one bell's strikes have left.
 fn loudest_of(strikes: [Strike], place: Place, now: Time) -> List<Overtone> {
-  proved require every strike in strikes { strike.bell == strikes[0].bell }
+  proved require every strike in strikes { strike.bell == strikes[0].bell and strike.at <= now }
   claim every overtone in result {
     strikes.has(overtone.strike)
       and overtone == Overtone.of(overtone.strike, overtone.partial, place, now)
@@ -110,7 +120,7 @@ fn loudest_of(strikes: [Strike], place: Place, now: Time) -> List<Overtone> {
       }
     }
 
-    strike = strikes.max_by(strike => loudness(strike, partial, place, now)) else continue
+    strike = strikes.max_by(strike => level_at_bell(strike, partial, now)) else continue
     overtone = Overtone.of(strike, partial, place, now)
     if overtone.loudness > 0 { found.push(overtone) }
   }
