@@ -1,4 +1,5 @@
 import icons { Icon }
+import widgets/toasts
 import ./town { Town }
 import ./belfry { Belfry }
 import ./carillon
@@ -42,6 +43,7 @@ view Page() {
       <Reviewer/>
       <Guide/>
     </main>
+    <toasts.ToastList/>
   </div>
 }
 

@@ -1,4 +1,5 @@
 // The drum plays a tune, or a take again, on the same clappers as the batons.
+import ./sharing
 import icons { Icon }
 import ./carillon
 import ./rules/tower { Strike }
@@ -50,7 +51,11 @@ pub view Drum() {
       <h2 id="drum">"The drum"</h2>
       <p class="hint">"Let the tower play"</p>
     </header>
+    if sharing.is_link_broken {
+      <p class="hint" role="alert">"The take in this link is damaged, so it can't be played."</p>
+    }
     <div class="tunes">
+      if sharing.sent_tune is some(tune) { <div class="sent"><TuneButton tune={tune}/></div> }
       for tune in tunes.all { <TuneButton tune={tune}/> }
     </div>
   </section>

@@ -6,6 +6,7 @@ import ./rules/bells { note_name }
 import ./rules/clashes { mud }
 import ./rules/review { MuddyMoment }
 import ./rules/takes { Take }
+import ./sharing { ShareButton }
 import ./timeline { Timeline }
 import ./words
 
@@ -26,13 +27,16 @@ pub view Reviewer() {
 }
 
 view TakePicker(shown: Take) {
+  live strikes = carillon.tower.between(shown.from, shown.to)
+
   <div class="tools">
     <select aria-label="Take" value={shown.number} on.change={carillon.review_take(value)}>
       for listed in carillon.takes.all {
         <option value="{listed.number}">"Take {listed.number}: {listed.title}"</option>
       }
     </select>
-    <ReplayButton label="Hear this take" strikes={carillon.tower.between(shown.from, shown.to)}/>
+    <ReplayButton label="Hear this take" strikes={@strikes}/>
+    <ShareButton strikes={@strikes}/>
     <button class="small" disabled={not carillon.takes.is_open} on.click={drum.stop()}>
       "End this take"
     </button>

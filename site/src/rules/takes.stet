@@ -4,7 +4,7 @@ import ./overtones { longest_ring }
 import ./tower { Time }
 
 // A longer take would be too crowded to read, and slow to review while it's being played.
-const most_strikes = 240
+pub const most_strikes = 240
 
 const by_hand = "Your playing"
 
