@@ -43,15 +43,17 @@ task keep_time {
 fn read_clock() -> Time { (Clock.monotonic() - @opened_at).ms() }
 
 // Does nothing if the bell's clapper hasn't returned.
-pub fn strike(bell: Bell, force: Force, is_recorded: Bool = true) {
+pub fn strike(bell: Bell, force: Force, is_replay: Bool = false) {
   claim before sound.ring(sounded, _) { last Tower.strike(_, sounded) returned true }
 
   @now = read_clock()
   stroke = Strike { bell, force, at: @now }
   if not @tower.strike(stroke) { return }
   sound.ring(stroke, @listener)
-  if not is_recorded { return }
-  @takes.record(@now)
+
+  // A replay only goes into a take if someone has begun to play along with it.
+  if is_replay and not @takes.is_open { return }
+  @takes.record(@tower)
   @picked_take = none
 }
 

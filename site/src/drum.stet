@@ -1,6 +1,6 @@
 // The drum plays a tune, or a take again, on the same clappers as the batons.
-import ./sharing
 import icons { Icon }
+import ./sharing
 import ./carillon
 import ./rules/tower { Strike }
 import ./rules/tunes { Peg, Tune }
@@ -10,13 +10,13 @@ pub var playing: Text? = none
 
 pub fn play_tune(tune: Tune) {
   carillon.start_take(tune.title)
-  turn(tune.title, tune.pegs, is_recorded: true)
+  turn(tune.title, tune.pegs, is_replay: false)
 }
 
 // A replay makes no take of its own, so the review stays on the one that's being heard.
 pub fn replay(title: Str, strikes: [Strike]) {
   carillon.end_take()
-  turn(title, tunes.pegs_for(strikes), is_recorded: false)
+  turn(title, tunes.pegs_for(strikes), is_replay: true)
 }
 
 // The bells that the drum has struck ring on.
@@ -30,7 +30,7 @@ fn finish() {
   carillon.end_take()
 }
 
-action turn(title: Text, pegs: List<Peg>, is_recorded: Bool) {
+action turn(title: Text, pegs: List<Peg>, is_replay: Bool) {
   restart if running
 
   @playing = title
@@ -39,7 +39,7 @@ action turn(title: Text, pegs: List<Peg>, is_recorded: Bool) {
 
     // Someone who's playing along may have just used this clapper.
     while carillon.clapper_wait(peg.bell) > 0s { await sleep(carillon.clapper_wait(peg.bell)) }
-    carillon.strike(peg.bell, peg.force, is_recorded: is_recorded)
+    carillon.strike(peg.bell, peg.force, is_replay: is_replay)
   }
 
   finish()

@@ -76,3 +76,15 @@ test "a moment is heard again from the first strike that's to blame" {
   tab.click("Hear this moment")
   expect tab.texts(css(".returning .note")) == ["C4", "E4"]
 }
+
+test "playing along with a replay makes a take of both" {
+  tab = open_page()
+  tab.press("z")
+  wait(2s)
+  tab.press("c")
+  tab.click("Hear this take")
+  wait(1s)
+  tab.press("b")
+  wait(2s)
+  expect takes(tab) == 2 and summary(tab) == "2 strikes in 1.0 s"
+}

@@ -27,7 +27,7 @@ pub view Reviewer() {
 }
 
 view TakePicker(shown: Take) {
-  live strikes = carillon.tower.between(shown.from, shown.to)
+  live strikes = shown.strikes(carillon.tower)
 
   <div class="tools">
     <select aria-label="Take" value={shown.number} on.change={carillon.review_take(value)}>
@@ -46,7 +46,7 @@ view TakePicker(shown: Take) {
 view TakeReview(shown: Take) {
   var wanted_rank = 0
 
-  live strikes = carillon.tower.between(shown.from, shown.to)
+  live strikes = shown.strikes(carillon.tower)
   live found = review.review(carillon.tower, carillon.listener, @strikes)
 
   // The moment that was chosen may be gone once the listener has moved.
