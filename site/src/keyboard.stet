@@ -71,6 +71,8 @@ view Baton(bell: Bell) {
     on.pointermove={follow(event)}
     on.pointerup={let_go(event)}
     on.pointercancel={@hand = none}
+    // A menu would take the pointer away, and leave the baton held.
+    on.contextmenu={event.prevent_default()}
     // Enter and Space make a click that no pointer is behind.
     on.click={if event.click_count == 0 { carillon.strike(bell, carillon.touch) }}
   >

@@ -110,3 +110,9 @@ test "Enter plays the baton that has the focus" {
   tab.press_in("D4", "enter")
   expect returning(tab) == ["D4"]
 }
+
+test "the other mouse button doesn't play" {
+  tab = open_tab("/")
+  tab.right_click("C4")
+  expect returning(tab).is_empty()
+}

@@ -80,6 +80,7 @@ view TownMap() {
     on.pointermove={if @dragging_pointer == event.id { carillon.walk_to(place_under(event)) }}
     on.pointerup={@dragging_pointer = none}
     on.pointercancel={@dragging_pointer = none}
+    on.contextmenu={@dragging_pointer = none}
     on.keydown.left.prevent={step(-1, 0)}
     on.keydown.right.prevent={step(1, 0)}
     on.keydown.up.prevent={step(0, -1)}
