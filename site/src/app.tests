@@ -33,16 +33,17 @@ test "bells go on fading while the tab is hidden" {
   expect tab.texts(css(".counts")) == ["0 overtones · 0 clashes · mud 0"]
 }
 
-test "a full take of running up the whole keyboard is reviewed" {
+test "a full take with every bell ringing is reviewed, and the next strike begins another" {
   set_time_limit(180s)
-  tab = open_page()
-  keys = "zsxdcvgbhnjmq2w3er5t6y7u"
-  for i in 0..240 {
-    tab.press("{Char(keys[i % keys.size])}")
-    wait(100ms)
-  }
 
-  expect summary(tab) == "240 strikes in 23.9 s" and tab.count(css(".moment")) == 3
+  // This runs up 24 bells ten times, in chords of six that are 200 ms apart.
+  pegs = List.filled_by(240, i => "{if i > 0 and i % 6 == 0 { 200 } else { 0 }}.{i % 24}.2")
+  tab = open_page("/?take={pegs.join("-")}")
+  tab.click("A friend's take")
+  wait(8s)
+  expect summary(tab) == "240 strikes in 7.8 s" and tab.count(css(".moment")) == 3
+  tab.press("i")
+  expect summary(tab) == "1 strike in 0.0 s"
 }
 
 test "nothing that a person does at random breaks the page" {

@@ -9,6 +9,7 @@ fn drawn(tab: BrowserTab, nth: Int, part: Str, attribute: Str) -> Text? {
 
 test "a struck bell shines, and goes on shining after its key is let go" {
   tab = open_tab("/")
+  tab.set_frame_rate(10)
   tab.key_down("z")
   expect drawn(tab, 1, ".halo", "opacity") == "1" and drawn(tab, 2, ".halo", "opacity") == "0"
   tab.key_up("z")

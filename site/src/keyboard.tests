@@ -1,4 +1,5 @@
-import test_tabs { BrowserTab, css, open_tab, wait }
+import test_tabs { BrowserTab, css, wait }
+import ./helpers { open_page }
 
 with test_tabs
 
@@ -7,7 +8,7 @@ fn returning(tab: BrowserTab) -> List<Text> { tab.texts(css(".returning .note"))
 fn tinted(tab: BrowserTab, tint: Str) -> List<Text> { tab.texts(css("[data-tint={tint}] .note")) }
 
 test "a key or a click plays its own baton" {
-  tab = open_tab("/")
+  tab = open_page()
   tab.press("z")
   tab.press("2")
   tab.click("G5")
@@ -15,7 +16,8 @@ test "a key or a click plays its own baton" {
 }
 
 test "a heavy baton comes back later than a light one" {
-  tab = open_tab("/")
+  tab = open_page()
+  tab.set_frame_rate(60)
   tab.press("z")
   tab.press("i")
   wait(200ms)
@@ -25,7 +27,7 @@ test "a heavy baton comes back later than a light one" {
 }
 
 test "a held key doesn't strike again, and a browser's shortcut doesn't strike at all" {
-  tab = open_tab("/")
+  tab = open_page()
   tab.key_down("z")
   wait(1s)
   tab.key_repeat("z")
@@ -34,7 +36,7 @@ test "a held key doesn't strike again, and a browser's shortcut doesn't strike a
 }
 
 test "a note tints the batons that would clash with it, until it has faded" {
-  tab = open_tab("/")
+  tab = open_page()
   expect tinted(tab, "clear").size == 25
   tab.press("z")
   expect tinted(tab, "harsh") == ["C♯4"]
@@ -46,7 +48,7 @@ test "a note tints the batons that would clash with it, until it has faded" {
 }
 
 test "a soft touch leaves a shorter ring" {
-  tab = open_tab("/")
+  tab = open_page()
   tab.click("Soft")
   tab.press("z")
   wait(8s)
@@ -61,7 +63,7 @@ fn grab(tab: BrowserTab, note: Str) {
 }
 
 test "a baton strikes when it's pulled to the bottom, and not again when it's let go" {
-  tab = open_tab("/")
+  tab = open_page()
   grab(tab, "C6")
   tab.point_at("C6", 20.0, 50.0)
   expect returning(tab).is_empty()
@@ -73,7 +75,7 @@ test "a baton strikes when it's pulled to the bottom, and not again when it's le
 }
 
 test "a baton that's let go halfway down doesn't strike" {
-  tab = open_tab("/")
+  tab = open_page()
   grab(tab, "C4")
   tab.point_at("C4", 20.0, 50.0)
   expect tab.attribute(css("[aria-label=C4]"), "style")?.contains("--drop: 0.5") == true
@@ -82,7 +84,7 @@ test "a baton that's let go halfway down doesn't strike" {
 }
 
 test "a slow pull is a soft stroke, whichever touch is chosen" {
-  tab = open_tab("/")
+  tab = open_page()
   tab.click("Hard")
   grab(tab, "C4")
   tab.point_at("C4", 20.0, 50.0)
@@ -95,7 +97,7 @@ test "a slow pull is a soft stroke, whichever touch is chosen" {
 }
 
 test "two fingers pull two batons, and a touch that's interrupted strikes nothing" {
-  tab = open_tab("/")
+  tab = open_page()
   tab.finger_down("D4", 20.0, 30.0)
   tab.cancel_touch()
   tab.finger_down("C4", 20.0, 30.0, finger: 1)
@@ -106,13 +108,13 @@ test "two fingers pull two batons, and a touch that's interrupted strikes nothin
 }
 
 test "Enter plays the baton that has the focus" {
-  tab = open_tab("/")
+  tab = open_page()
   tab.press_in("D4", "enter")
   expect returning(tab) == ["D4"]
 }
 
 test "the other mouse button doesn't play" {
-  tab = open_tab("/")
+  tab = open_page()
   tab.right_click("C4")
   expect returning(tab).is_empty()
 }

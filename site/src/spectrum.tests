@@ -1,4 +1,5 @@
-import test_tabs { BrowserTab, css, open_tab, wait }
+import test_tabs { BrowserTab, css, wait }
+import ./helpers { open_page }
 
 with test_tabs
 
@@ -11,7 +12,7 @@ fn style_at(tab: BrowserTab, pitch: Str, part: Str) -> Text? {
 }
 
 test "one bell puts seven overtones in the air, and they fade one by one" {
-  tab = open_tab("/")
+  tab = open_page()
   expect counts(tab) == "0 overtones · 0 clashes · mud 0" and shown_caption(tab) == "All is quiet."
   tab.press("z")
   expect counts(tab) == "7 overtones · 0 clashes · mud 0"
@@ -24,7 +25,7 @@ test "one bell puts seven overtones in the air, and they fade one by one" {
 }
 
 test "a major third shows its three clashes, and names the worst" {
-  tab = open_tab("/")
+  tab = open_page()
   tab.press("z")
   tab.press("c")
 
@@ -36,7 +37,7 @@ test "a major third shows its three clashes, and names the worst" {
 }
 
 test "pointing at a baton shows its overtones, and says what it would clash with" {
-  tab = open_tab("/")
+  tab = open_page()
   tab.press("z")
   tab.hover("E4")
   expect shown_caption(tab)
@@ -49,7 +50,7 @@ test "pointing at a baton shows its overtones, and says what it would clash with
 }
 
 test "tabbing to a baton explains it too" {
-  tab = open_tab("/")
+  tab = open_page()
   tab.focus("D4")
   expect shown_caption(tab) == "D4 is clear of everything that you can hear."
 }
