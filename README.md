@@ -1,3 +1,47 @@
 # The Town Carillon
 
-A tower of undamped bells to play in a browser, written in Stet. SPEC.md has the brief.
+Play a tower of 25 undamped bells, and see which lingering overtones your next note will clash with. The page synthesizes all of its sound, and needs no server. It's written in Stet, whose pages are experimental, and it has only been tried in Chromium.
+
+    stet run --watch         # serves it at http://127.0.0.1:8080
+    stet prove               # proves the claims
+    stet test --scripts      # runs the tests, many of which need Chromium
+    stet release --scripts   # writes the site to site/dist
+
+## Playing
+
+- **Pull a baton down** to strike its bell. A quicker pull strikes harder. You can also tap a baton, or use the keys Z to M and Q to I, with the sharps in the row above each. Those strike with the touch that you've chosen.
+- **Batons turn yellow, orange and red** when a stroke with that touch would clash with what's ringing. Point at one to see why.
+- **Walk round the square** by dragging on the map, or with the arrow keys once it has the focus. The heavy bells hang on the west side, the fountain drowns quiet overtones, and the arcade muffles high ones.
+- **The review** marks up to three of a take's muddiest moments, with the bells to blame and the strikes in each clash. You can hear a take or a moment again, or copy a link that plays the take.
+- **The drum** plays four tunes, and you can play along.
+
+## Where the brief was silent
+
+- Two overtones clash when they're a semitone apart and both are louder than the noise where you stand. Each bell has seven. The levels are a plausible model, and weren't measured from real bells. With the volume high, you may hear a tail that the page counts as lost in the town's murmur.
+- A clapper takes from 720 ms down to 120 ms to return, counted from the strike, whether or not its key is held. A stroke that comes too soon is lost. The drum waits for the clapper instead.
+- A tint warns of a strike that hasn't happened, so it names only the one that has. A reported *clash*, in the air or in the review, names two.
+- A bell that's struck again still has one of each overtone, which belongs to the strike that left it loudest.
+- The review is worked out for where you stand now, so you can compare places. Its moments are at least 1.5 s apart. Each clash counts for both of its bells, so their shares add up to more than 100%.
+- A take ends after 14 s without a strike, after 240 strikes, when the drum starts or stops, or when you end it. Its bells ring on, and may be named in the next take. Nothing is kept after a reload.
+
+## The rules, and how they're checked
+
+The rules are in site/src/rules/, which has no state or views. carillon.stet holds the state, sound.stet and synth.stet make the sound, and most of the other files each draw one part of the page.
+
+| Rule | Proved | Only tested |
+|-|-|-|
+| A bell can't strike again until its clapper returns. | The tower never holds two strikes of a bell that are closer than its clapper's return, and accepts every other strike that comes in time order. A heavier clapper is slower. The page only asks for a bell's sound once the tower has accepted that strike, which relies on Stet's experimental model of a page. | That keys, pulls and the drum strike the right bell at the right time. |
+| Releasing a key never cuts off its ring. | A strike only adds to the tower's record. Every overtone that can still be heard from that record is tracked, or else the same overtone of a louder strike of that bell is. | That letting go changes nothing on the page or in the sound. |
+| Warnings use only overtones that are still audible where the listener is. | Each warning is about an overtone of a real strike that's above the noise at that place and time. No tracked overtone that the stroke would clash with is left out, and a baton is clear exactly when it has no warnings. | How much each place takes from the sound, and how noisy it is. Which of the three tints a baton gets, and that the page draws it for the listener's present place. |
+| Every reported clash names two strikes that really occurred. | Each clash, in the air or in the review, is between strikes of two different bells that are in the tower's record, had happened by then and can both be heard. No such pair of tracked overtones is left out. No strike of a take lands at a muddier time than the review's first moment. | The second and third moments, the choice of bells to blame, the dividing of takes, and the words and figures that are shown. |
+
+The tests compare the review with a slow, plain model on generated playing, and read the page's figures and drawings back. test/sound.py records the built page in Chromium, and measures the minor third, the fading and the balance. The sound was checked by those measurements, and not by ear. The fountain's noise and the left and right placing of the bells aren't tested.
+
+## Stet's parts
+
+The page uses the look, icons, toasts and extra/data_table. It leaves out:
+
+- widgets/shortcuts, which names keys by their letters, where the batons need keys by their position.
+- extra/gestures, which merges fingers into one pan or pinch, where each finger has to pull its own baton.
+- widgets/tooltips, since a box would cover the neighboring batons. A baton is explained under the chart.
+- widgets/tabs and widgets/dialog, since the review stays on the page with the map beside it.
