@@ -50,6 +50,7 @@ fn peaks(readings: [Reading]) -> List<Reading> {
   var found = List<Reading>()
   var left = readings.filter(other => other.mud > 0)
   while found.size < most_moments {
+    // The first pass chooses among all the muddy readings, so none is above the first peak.
     invariant every other in readings {
       other.mud <= 0 or if found.is_empty() { left.has(other) } else { other.mud <= found[0].mud }
     }
