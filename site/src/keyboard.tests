@@ -118,3 +118,11 @@ test "the other mouse button doesn't play" {
   tab.right_click("C4")
   expect returning(tab).is_empty()
 }
+
+test "the tints are for a stroke with the chosen touch" {
+  tab = open_page()
+  tab.press("z")
+  expect tinted(tab, "rough").has("B5")
+  tab.click("Soft")
+  expect tinted(tab, "faint").has("B5")
+}

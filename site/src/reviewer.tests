@@ -51,7 +51,7 @@ test "the muddiest moments are ranked and marked, with the bells to blame" {
   expect tab.attribute(css(".mud"), "d")?.starts_with("M 0 100 L 0 67 ") == true
 }
 
-test "the review follows the listener, even when the chosen moment can no longer be heard" {
+test "the review follows the listener" {
   tab = open_page()
   tab.press("z")
   wait(7s)
@@ -100,4 +100,38 @@ test "the table names the two strikes in each clash of the chosen moment, harshe
     "E4 at 0.0 s twelfth C4 at 0.0 s top octave 59 29.4%",
     "E4 at 0.0 s quint C4 at 0.0 s nominal 29 14.4%",
   ]
+}
+
+test "of four bells, the three with the largest shares are blamed, and drawn at their pitches" {
+  tab = open_page()
+  for key in ["z", "s", "b", "e"] { tab.press(key) }
+
+  // The mud is 13,764. C♯4 is in 87.95% of it, C4 in 73.5%, E5 in 19.6% and G4 in 18.9%.
+  expect tab.texts(css(".moment .heading .hint")) == ["mud 138"]
+  expect tab.texts(css(".culprit")) == ["C♯4 in 88% of it", "C4 in 74% of it", "E5 in 20% of it"]
+
+  // C4 is drawn 152 pixels down, and each semitone is 5 above the last.
+  expect tab.count(css(".blamed")) == 3 and tab.count(css(".blamed[cy=\"72\"]")) == 1
+  expect tab.attribute(css(".strike:not(.blamed)"), "cy") == "117"
+}
+
+test "the timeline's scale lines up with its strikes" {
+  tab = open_page()
+  play_two_muddles(tab)
+  expect tab.texts(css("#review .tick")) == ["0 s", "5 s", "10 s"]
+  expect tab.attribute(css("#review .tick", text: "10 s"), "x") == "66.67%"
+}
+
+test "when the chosen moment can no longer be heard, the muddiest is shown" {
+  tab = open_page()
+  tab.press("z")
+  wait(7s)
+  tab.press("c")
+  wait(12s)
+  tab.press("t")
+  tab.press("6")
+  tab.click(css(".moment:nth-child(2)"))
+  expect tab.texts(css("h3")) == ["What clashed at 7.0 s"]
+  tab.click("Fountain")
+  expect tab.texts(css("h3")) == ["What clashed at 19.0 s"]
 }

@@ -54,3 +54,13 @@ test "tabbing to a baton explains it too" {
   tab.focus("D4")
   expect shown_caption(tab) == "D4 is clear of everything that you can hear."
 }
+
+test "a clash that the fountain drowns isn't reported there" {
+  tab = open_page()
+  tab.press("z")
+  wait(7s)
+  tab.press("c")
+  expect tab.count(css(".beating")) == 1
+  tab.click("Fountain")
+  expect tab.count(css(".beating")) == 0 and shown_caption(tab).starts_with("Nothing clashes.")
+}
