@@ -46,8 +46,10 @@ view TakePicker(shown: Take) {
 view TakeReview(shown: Take) {
   var wanted_rank = 0
 
-  live strikes = shown.strikes(carillon.tower)
-  live found = review.review(carillon.tower, carillon.listener, @strikes)
+  // What's been struck since the take ended is no part of it.
+  live tower = carillon.tower.after(shown.first + shown.size)
+  live strikes = shown.strikes(@tower)
+  live found = review.review(@tower, carillon.listener, @strikes)
 
   // The moment that was chosen may be gone once the listener has moved.
   live rank = if @wanted_rank < @found.moments.size { @wanted_rank } else { 0 }
@@ -59,7 +61,7 @@ view TakeReview(shown: Take) {
   </p>
   <Timeline
     shown={shown}
-    strikes={@strikes}
+    tower={@tower}
     found={@found}
     chosen={@rank}
     blamed={@blamed}
@@ -82,7 +84,7 @@ view TakeReview(shown: Take) {
   if @chosen is some(moment) {
     <header class="detail">
       <h3>"What clashed at {words.seconds(moment.at - shown.from)}"</h3>
-      <ReplayButton label="Hear this moment" strikes={review.lead_up(carillon.tower, moment)}/>
+      <ReplayButton label="Hear this moment" strikes={review.lead_up(@tower, moment)}/>
     </header>
     <ClashTable key={moment.at} listed={moment.clashes} shown={shown}/>
   }

@@ -135,3 +135,14 @@ test "when the chosen moment can no longer be heard, the muddiest is shown" {
   tab.click("Fountain")
   expect tab.texts(css("h3")) == ["What clashed at 19.0 s"]
 }
+
+test "what's played after a take has ended adds no mud to its picture" {
+  tab = open_page()
+  tab.press("z")
+  before = tab.attribute(css(".mud"), "d")
+  tab.click("End this take")
+  wait(500ms)
+  tab.press("s")
+  tab.type("Take", "Take 1: Your playing")
+  expect tab.attribute(css(".mud"), "d") == before
+}

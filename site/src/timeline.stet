@@ -3,7 +3,7 @@ import ./carillon
 import ./rules/bells { Bell, note_name }
 import ./rules/review { Reading, Review }
 import ./rules/takes { Take }
-import ./rules/tower { Strike, Time }
+import ./rules/tower { Strike, Time, Tower }
 import ./words
 
 // The picture goes on for this many milliseconds after the last strike, to show the mud clearing.
@@ -28,11 +28,11 @@ fn across(shown: Take, at: Time) -> F64 {
 fn y_of(bell: Bell) -> Int { lowest_bell_y - 5 * bell }
 
 // The outline of the mud, in a box that's 100 units each way.
-fn mud_outline(shown: Take, at_strikes: [Reading]) -> Text {
+fn mud_outline(shown: Take, tower: Tower, at_strikes: [Reading]) -> Text {
   between = List.filled_by(
     extra_readings + 1,
     i => review.reading(
-      carillon.tower,
+      tower,
       carillon.listener,
       shown.from + length_of(shown) * i / extra_readings,
     ),
@@ -56,13 +56,13 @@ fn seconds_between_ticks(shown: Take) -> Int {
 // `blamed` has the strikes to pick out, and `chosen` is the rank of the moment that they muddied.
 pub view Timeline(
   shown: Take,
-  strikes: List<Strike>,
+  tower: Tower,
   found: Review,
   chosen: Int,
   blamed: List<Strike>,
   on.choose: Int,
 ) {
-  live outline = mud_outline(shown, found.readings)
+  live outline = mud_outline(shown, tower, found.readings)
 
   <svg height="242" role="img" aria-label="The take's strikes, and its mud over time">
     for bell in [0, 12, 24] {
@@ -91,7 +91,7 @@ pub view Timeline(
         <text x="{x}%" y="15">"{rank + 1}"</text>
       </g>
     }
-    for i, strike in strikes key i {
+    for i, strike in shown.strikes(tower) key i {
       <circle
         class="strike"
         class.blamed={blamed.has(strike)}

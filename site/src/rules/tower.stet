@@ -64,3 +64,11 @@ pub fn Tower.between(self, from: Int, to: Time) -> List<Strike> {
   end = @strikes.partition_point(strike => strike.at <= to)
   @strikes[first..max(first, end)]
 }
+
+// The tower as it was after this many strikes.
+pub fn Tower.after(self, count: Size) -> Tower {
+  require count <= @strikes.size
+  claim result.strikes == @strikes[..count]
+
+  Tower { strikes: @strikes[..count] }
+}
