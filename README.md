@@ -31,7 +31,7 @@ The rules are in site/src/rules/, which has no state or views. carillon.stet hol
 | Rule | Proved | Only tested |
 |-|-|-|
 | A bell can't strike again until its clapper returns. | The tower never holds two strikes of a bell that are closer than its clapper's return, and accepts every other strike that comes in time order. A heavier clapper is slower. The page only asks for a bell's sound once the tower has accepted that strike, which relies on Stet's experimental model of a page. | That keys, pulls and the drum strike the right bell at the right time. |
-| Releasing a key never cuts off its ring. | A strike only adds to the tower's record. Every overtone that can still be heard from that record is tracked, or else the same overtone of a louder strike of that bell is. | That letting go changes nothing on the page or in the sound. |
+| Releasing a key never cuts off its ring. | A strike only adds to the tower's record. Every overtone that can still be heard from that record is tracked, or else the same overtone of a louder strike of that bell is. | That a bell goes on shining and sounding once its key is let go. |
 | Warnings use only overtones that are still audible where the listener is. | Each warning is about an overtone of a real strike that's above the noise at that place and time. No tracked overtone that the stroke would clash with is left out, and a baton is clear exactly when it has no warnings. | How much each place takes from the sound, and how noisy it is. Which of the three tints a baton gets, and that the page draws it for the listener's present place. |
 | Every reported clash names two strikes that really occurred. | Each clash, in the air or in the review, is between strikes of two different bells that are in the tower's record, had happened by then and can both be heard. No such pair of tracked overtones is left out. No strike of a take lands at a muddier time than the review's first moment. | The second and third moments, the choice of bells to blame, the dividing of takes, and the words and figures that are shown. |
 

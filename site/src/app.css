@@ -62,20 +62,16 @@ aside {
 @media (max-width: 1000px) {
   main { grid-template-columns: minmax(0, 1fr); }
 
-  aside {
-    position: static;
-    grid-area: auto;
-    grid-template-columns: repeat(auto-fit, minmax(min(280px, 100%), 1fr));
-  }
+  /* The volume stays beside the title, and the line about the bells goes under both. */
+  .masthead hgroup { display: contents; }
+  .masthead .hint { order: 1; width: 100%; }
+
+  aside { position: static; grid-area: auto; }
 }
 
 @media (max-width: 640px) {
   .page { padding-inline: 0.5rem; }
   .welcome { font-size: 0.8rem; }
   h1 { font-size: 1.5rem; }
-
-  /* The volume stays beside the title, and the line about the bells goes under both. */
-  .masthead hgroup { display: contents; }
-  .masthead .hint { order: 1; }
   .volume { width: 7rem; }
 }

@@ -16,3 +16,12 @@ figcaption.hint { display: flex; justify-content: space-between; margin-top: 0.1
 
 .balance { display: flex; gap: 2px; align-items: end; height: 38px; }
 .balance div { flex: 1; border-radius: 2px 2px 0 0; background: var(--bronze); transition: height 0.15s; }
+
+/* On a tablet the panel is wide, so the map goes beside the rest. */
+@media (640px < width <= 1000px) {
+  section.panel { grid-template-columns: 300px 1fr; column-gap: 1.5rem; }
+  header { grid-column: 1 / -1; }
+  svg { grid-row: 2 / span 3; }
+  .spots, figure { align-self: start; }
+  .balance { height: 90px; }
+}
