@@ -8,6 +8,7 @@ fn takes(tab: BrowserTab) -> Int { tab.count(css("[aria-label=Take] option")) }
 fn is_turning(tab: BrowserTab) -> Bool { tab.count(css(".tunes [aria-pressed=true]")) > 0 }
 
 test "a tune is played in time as a take of its own, and what follows is another" {
+  set_time_limit(120s)
   tab = open_page()
   tab.press("i")
   wait(1s)

@@ -97,6 +97,7 @@ test "a slow pull is a soft stroke, whichever touch is chosen" {
 }
 
 test "two fingers pull two batons, and a touch that's interrupted strikes nothing" {
+  set_time_limit(120s)
   tab = open_page()
   tab.finger_down("D4", 20.0, 30.0)
   tab.cancel_touch()

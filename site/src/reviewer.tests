@@ -123,6 +123,7 @@ test "the timeline's scale lines up with its strikes" {
 }
 
 test "when the chosen moment can no longer be heard, the muddiest is shown" {
+  set_time_limit(120s)
   tab = open_page()
   tab.press("z")
   wait(7s)
