@@ -1,70 +1,14 @@
 #!/usr/bin/env python3
 """Records the built page's sound in Chromium, and measures what's in it."""
-import json
-import os
-import queue
-import shutil
-import signal
-import subprocess
-import tempfile
-import threading
-from http.server import SimpleHTTPRequestHandler, ThreadingHTTPServer
-from pathlib import Path
-
-SITE = Path(os.environ["SITE"])
-PROBE = Path(__file__).parent / "sound" / "probe.js"
-CHROMIUM = os.environ.get("CHROME_PATH") or shutil.which("chromium")
+import chromium
 
 # These are frequencies in hertz. The first four are overtones of the bell C4, and the last isn't.
 HUM, PRIME, TIERCE, NOMINAL, MAJOR_THIRD = 130.81, 261.63, 311.13, 523.25, 329.63
 
 
-def serve(job, results):
-    """Serves the site with the probe added to its page."""
-    page = (SITE / "index.html").read_text().replace("<head>", '<head><script src="/probe"></script>')
-    added = {
-        "/": ("text/html; charset=utf-8", page),
-        "/probe": ("text/javascript", PROBE.read_text()),
-        "/job": ("application/json", json.dumps(job)),
-    }
-
-    class Handler(SimpleHTTPRequestHandler):
-        def do_GET(self):
-            if self.path not in added:
-                return super().do_GET()
-            content_type, body = added[self.path]
-            self.send_response(200)
-            self.send_header("Content-Type", content_type)
-            self.end_headers()
-            self.wfile.write(body.encode())
-
-        def do_POST(self):
-            results.put(json.loads(self.rfile.read(int(self.headers["Content-Length"]))))
-
-        def log_message(self, *_):
-            pass
-
-    server = ThreadingHTTPServer(("127.0.0.1", 0), lambda *args: Handler(*args, directory=SITE))
-    threading.Thread(target=server.serve_forever, daemon=True).start()
-    return server
-
-
 def record(score, readings=()):
     """Plays (seconds, steps) pairs, and returns the peak and the level at each (hertz, seconds)."""
-    results = queue.Queue()
-    server = serve({"score": score, "readings": readings}, results)
-    with tempfile.TemporaryDirectory(ignore_cleanup_errors=True) as profile:
-        browser = subprocess.Popen(
-            [CHROMIUM, "--headless", "--no-sandbox", f"--user-data-dir={profile}",
-             "--disable-background-networking", f"http://127.0.0.1:{server.server_port}/"],
-            stdout=subprocess.DEVNULL, stderr=subprocess.DEVNULL, start_new_session=True)
-        try:
-            result = results.get(timeout=120)
-        finally:
-            os.killpg(browser.pid, signal.SIGKILL)
-            browser.wait()
-            server.shutdown()
-    assert "error" not in result, result
+    result = chromium.run("sound", {"score": score, "readings": readings})
     print(result)
     return result["peak"], result["levels"]
 
@@ -104,10 +48,4 @@ def test_every_bell_at_once_does_not_distort():
     assert 0.2 < peak < 1
 
 
-if CHROMIUM is None:
-    Path(os.environ["SKIP_FILE"]).write_text("Chromium wasn't found.")
-else:
-    for name, test in list(globals().items()):
-        if name.startswith("test_"):
-            print(name)
-            test()
+chromium.run_tests(globals())

@@ -1,0 +1,75 @@
+"""What the scripts share: opening the built page in Chromium, with a probe added to it."""
+import json
+import os
+import queue
+import shutil
+import signal
+import subprocess
+import tempfile
+import threading
+from http.server import SimpleHTTPRequestHandler, ThreadingHTTPServer
+from pathlib import Path
+
+SITE = Path(os.environ["SITE"])
+CHROMIUM = os.environ.get("CHROME_PATH") or shutil.which("chromium")
+
+
+def serve(probe, job, results):
+    """Serves the site with the probe added to its page."""
+    page = (SITE / "index.html").read_text().replace("<head>", '<head><script src="/probe"></script>')
+    added = {
+        "/": ("text/html; charset=utf-8", page),
+        "/probe": ("text/javascript", (Path(__file__).parent / probe / "probe.js").read_text()),
+        "/job": ("application/json", json.dumps(job)),
+    }
+
+    class Handler(SimpleHTTPRequestHandler):
+        def do_GET(self):
+            path, _, _ = self.path.partition("?")
+            if path not in added:
+                return super().do_GET()
+            content_type, body = added[path]
+            self.send_response(200)
+            self.send_header("Content-Type", content_type)
+            self.end_headers()
+            self.wfile.write(body.encode())
+
+        def do_POST(self):
+            results.put(json.loads(self.rfile.read(int(self.headers["Content-Length"]))))
+
+        def log_message(self, *_):
+            pass
+
+    server = ThreadingHTTPServer(("127.0.0.1", 0), lambda *args: Handler(*args, directory=SITE))
+    threading.Thread(target=server.serve_forever, daemon=True).start()
+    return server
+
+
+def run(probe, job, address="/"):
+    """Gives a job to the probe.js in the folder that `probe` names, and returns its result."""
+    results = queue.Queue()
+    server = serve(probe, job, results)
+    with tempfile.TemporaryDirectory(ignore_cleanup_errors=True) as profile:
+        browser = subprocess.Popen(
+            [CHROMIUM, "--headless", "--no-sandbox", f"--user-data-dir={profile}",
+             "--disable-background-networking", f"http://127.0.0.1:{server.server_port}{address}"],
+            stdout=subprocess.DEVNULL, stderr=subprocess.DEVNULL, start_new_session=True)
+        try:
+            result = results.get(timeout=120)
+        finally:
+            os.killpg(browser.pid, signal.SIGKILL)
+            browser.wait()
+            server.shutdown()
+    assert "error" not in result, result
+    return result
+
+
+def run_tests(names):
+    """Runs each test among a script's global names."""
+    if CHROMIUM is None:
+        Path(os.environ["SKIP_FILE"]).write_text("Chromium wasn't found.")
+        return
+    for name, test in list(names.items()):
+        if name.startswith("test_"):
+            print(name)
+            test()
