@@ -52,7 +52,8 @@ def run(probe, job, address="/"):
     with tempfile.TemporaryDirectory(ignore_cleanup_errors=True) as profile:
         browser = subprocess.Popen(
             [CHROMIUM, "--headless", "--no-sandbox", f"--user-data-dir={profile}",
-             "--disable-background-networking", f"http://127.0.0.1:{server.server_port}{address}"],
+             "--disable-background-networking", "--autoplay-policy=no-user-gesture-required",
+             f"http://127.0.0.1:{server.server_port}{address}"],
             stdout=subprocess.DEVNULL, stderr=subprocess.DEVNULL, start_new_session=True)
         try:
             result = results.get(timeout=120)
