@@ -3,9 +3,16 @@
 
 The page's own tests can't do this, since their timers are never late and their code takes no time.
 """
+import random
+from itertools import accumulate
+
 import chromium
 
 PLAY_LINK = ("click", "A friend's take")
+NOTES = [f"{letter}{octave}" for octave in (4, 5, 6) for letter in "C C♯ D E♭ E F F♯ G G♯ A B♭ B".split()]
+
+# These are the keys of a few bells, so that clappers are often wanted while they're away.
+KEYS = {0: "KeyZ", 7: "KeyB", 12: "KeyQ", 16: "KeyE", 24: "KeyI"}
 
 
 def play(take, first=PLAY_LINK, steps=(), stalls=(), sound_setup=100):
@@ -25,10 +32,52 @@ def times(seen):
     return [at for at, _ in seen["strikes"]]
 
 
+def write_link(pegs):
+    return "-".join(f"{gap}.{bell}.1" for gap, bell in pegs)
+
+
+def draw_stalls(dice, until):
+    """A busy computer, on which most stalls are short and a few are about a second, or longer."""
+    stalls, now = [], 0
+    while now < until:
+        start = now + dice.randint(1, 60)
+        now = start + (dice.randint(700, 2500) if dice.random() < 0.01 else dice.randint(1, 120))
+        stalls.append((start, now))
+    return stalls
+
+
+def draw_playing(dice):
+    """A link's (gap, bell) pegs, the (time, bell) strokes of someone playing along, and stalls."""
+    gaps = [0] + [dice.choice([0, 1, 125, 250, 500, dice.randint(0, 2000)]) for _ in range(59)]
+    pegs = [(gap, dice.choice([*KEYS, dice.randrange(25)])) for gap in gaps]
+    stalls = draw_stalls(dice, 2 * sum(gaps))
+    free_times = [end for _, end in stalls if end < sum(gaps)]
+    strokes = [(at, dice.choice(list(KEYS))) for at in sorted(dice.sample(free_times, 15))]
+    return pegs, strokes, stalls
+
+
+def presses(strokes):
+    return [(at, "keydown", KEYS[bell]) for at, bell in strokes]
+
+
 def test_the_first_strike_is_dated_from_when_it_sounded():
     seen = play("0.12.1-1000.14.1")
     assert times(seen) == [0, 1000], seen
     assert seen["shown"] == ["C5 at 0.0 s", "D5 at 1.0 s"], seen
+
+
+def test_the_review_and_its_link_have_each_strike_when_it_really_sounded():
+    for seed in range(4):
+        dice = random.Random(seed)
+        pegs, strokes, stalls = draw_playing(dice)
+        first = PLAY_LINK if seed % 2 == 0 else ("keydown", "KeyZ")
+        seen = play(write_link(pegs), first, presses(strokes), stalls, sound_setup=dice.randint(1, 500))
+
+        _, _, take = seen["link"].partition("?take=")
+        assert list(accumulate(int(peg.split(".")[0]) for peg in take.split("-"))) == times(seen), seed
+        for words, (at, bell) in zip(seen["shown"], seen["strikes"], strict=True):
+            note, _, seconds, _ = words.split()
+            assert note == NOTES[bell] and abs(round(1000 * float(seconds)) - at) <= 50, (seed, words, at)
 
 
 chromium.run_tests(globals())
