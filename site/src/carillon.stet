@@ -46,6 +46,8 @@ fn read_clock() -> Time { (Clock.monotonic() - @opened_at).ms() }
 pub fn strike(bell: Bell, force: Force, is_replay: Bool = false) {
   claim before sound.ring(sounded, _) { last Tower.strike(_, sounded) returned true }
 
+  // This can take a tenth of a second the first time, and a strike is dated when it sounds.
+  sound.prepare(@listener)
   @now = read_clock()
   stroke = Strike { bell, force, at: @now }
   if not @tower.strike(stroke) { return }

@@ -20,8 +20,11 @@ var voices = Map<(Bell, Partial), Voice>()
 
 pub var volume_percent = 80
 
-pub fn ring(strike: Strike, place: Place) {
+pub fn prepare(place: Place) {
   if @mixer is none and window.supports("AudioContext") { @mixer = build_mixer(place) }
+}
+
+pub fn ring(strike: Strike, place: Place) {
   ready = @mixer else return
   wake()
 
