@@ -60,6 +60,17 @@ def presses(strokes):
     return [(at, "keydown", KEYS[bell]) for at, bell in strokes]
 
 
+def scale():
+    """161 notes, 250 ms apart, that go up and down the white notes from C5 to C6."""
+    up_and_down = [12, 14, 16, 17, 19, 21, 23, 24, 23, 21, 19, 17, 16, 14]
+    return write_link((250 if i else 0, up_and_down[i % 14]) for i in range(161))
+
+
+def quick_take():
+    """A full take of 240 notes, 125 ms apart, each 7 bells above the last."""
+    return write_link((125 if i else 0, 7 * i % 25) for i in range(240))
+
+
 def test_the_first_strike_is_dated_from_when_it_sounded():
     seen = play("0.12.1-1000.14.1")
     assert times(seen) == [0, 1000], seen
@@ -80,4 +91,24 @@ def test_the_review_and_its_link_have_each_strike_when_it_really_sounded():
             assert note == NOTES[bell] and abs(round(1000 * float(seconds)) - at) <= 50, (seed, words, at)
 
 
-chromium.run_tests(globals())
+def test_long_takes_keep_their_lengths_on_a_busy_computer():
+    # The page can only run once in every 30 ms.
+    stalls = [(at + 1, at + 30) for at in range(0, 60_000, 30)]
+    for take, expected in [(scale(), "161 strikes in 40.0 s"), (quick_take(), "240 strikes in 29.9 s")]:
+        summary = play(take, stalls=stalls)["summary"]
+        assert summary.startswith(expected), summary
+
+
+def test_the_drum_catches_up_unless_a_note_was_more_than_a_second_late():
+    for stall, expected in [
+        ((900, 1400), [0, 1400, 2000, 3000, 4000]),
+        ((500, 6000), [0, 6000, 7000, 8000, 9000]),
+        ((500, 2000), [0, 2000, 2000, 3000, 4000]),
+        ((500, 2001), [0, 2001, 3001, 4001, 5001]),
+    ]:
+        heard = times(play("0.12.1-1000.14.1-1000.16.1-1000.17.1-1000.19.1", stalls=[stall]))
+        assert heard == expected, (stall, heard)
+
+
+if __name__ == "__main__":
+    chromium.run_tests(globals())

@@ -1,11 +1,33 @@
 import test_tabs { BrowserTab, css, wait }
 import ./helpers { open_page, summary }
+import ./rules/bells { note_name }
+import ./rules/links
 
 with test_tabs
 
 fn takes(tab: BrowserTab) -> Int { tab.count(css("[aria-label=Take] option")) }
 
 fn is_turning(tab: BrowserTab) -> Bool { tab.count(css(".tunes [aria-pressed=true]")) > 0 }
+
+// The reviewed take's strikes, to the millisecond, as in "C4 0, D5 720".
+fn strikes(tab: BrowserTab) -> Text {
+  tab.click("Copy a link")
+  (_, written) = (tab.copied() else "").cut('=')
+  var listed = List<Text>(), at = 0
+  for peg in links.parse(written else "") else [] {
+    at += peg.gap
+    listed.push("{note_name(peg.bell)} {at}")
+  }
+
+  listed.join(", ")
+}
+
+fn play_link(written: Str) -> Text {
+  tab = open_page("/?take={written}")
+  tab.click("A friend's take")
+  wait(3s)
+  strikes(tab)
+}
 
 test "a tune is played in time as a take of its own, and what follows is another" {
   set_time_limit(120s)
@@ -54,6 +76,45 @@ test "the drum and a player share each clapper" {
   expect summary(tab) == "3 strikes in 0.8 s"
 }
 
+test "waiting for a clapper doesn't change when the later notes are due" {
+  expect play_link("0.0.1-500.0.1-500.0.1-1000.12.1") == "C4 0, C4 720, C4 1440, C5 2000"
+}
+
+test "a note that came due during a wait follows at once, and the next is on time" {
+  expect play_link("0.0.1-500.0.1-100.12.1-400.14.1") == "C4 0, C4 720, C5 720, D5 1000"
+}
+
+test "the rest are counted from a note that's more than a second late" {
+  expect play_link("0.0.1-1.0.1-1.0.1-500.12.1") == "C4 0, C4 720, C4 1440, C5 1940"
+}
+
+test "a player who takes the drum's clapper delays only that note" {
+  tab = open_page()
+  tab.click("Westminster Quarters")
+  wait(500ms)
+  tab.press("e")
+  wait(1500ms)
+  expect strikes(tab) == "C5 0, E5 500, E5 820, D5 1240, G4 1860"
+}
+
+test "notes are counted from when the first one sounded, even if it had to wait" {
+  tab = open_page("/?take=0.0.1-500.12.1")
+  tab.press("z")
+  wait(100ms)
+  tab.click("A friend's take")
+  wait(2s)
+  expect strikes(tab) == "C4 0, C5 500"
+}
+
+test "a link that begins with a gap waits for it" {
+  tab = open_page("/?take=800.0.1-500.12.1")
+  tab.click("A friend's take")
+  wait(700ms)
+  expect takes(tab) == 0
+  wait(1s)
+  expect strikes(tab) == "C4 0, C5 500"
+}
+
 test "a take can be heard again, which makes no new take" {
   tab = open_page()
   tab.press("z")
@@ -88,4 +149,17 @@ test "playing along with a replay makes a take of both" {
   tab.press("b")
   wait(2s)
   expect takes(tab) == 2 and summary(tab) == "2 strikes in 1.0 s"
+}
+
+test "a take or a moment that's heard again catches up too" {
+  tab = open_page("/?take=0.0.1-500.16.1-500.13.1")
+  tab.click("A friend's take")
+  wait(2s)
+  tab.click(each("Hear this take", "Hear this moment"))
+
+  // This E5 begins a take, and holds up the drum's from 500 ms to 720.
+  wait(400ms)
+  tab.press("e")
+  wait(1s)
+  expect strikes(tab) == "E5 0, E5 320, C♯5 600"
 }
