@@ -4,7 +4,7 @@
 The page's own tests can't do this, since their timers are never late and their code takes no time.
 """
 import random
-from itertools import accumulate
+from itertools import accumulate, count, pairwise
 
 import chromium
 
@@ -15,14 +15,14 @@ NOTES = [f"{letter}{octave}" for octave in (4, 5, 6) for letter in "C C♯ D E�
 KEYS = {0: "KeyZ", 7: "KeyB", 12: "KeyQ", 16: "KeyE", 24: "KeyI"}
 
 
-def play(take, first=PLAY_LINK, steps=(), stalls=(), sound_setup=100):
+def play(take, first=PLAY_LINK, steps=(), stalls=(), sound_setup=100, haste=0):
     """Opens a link, and returns what the probe saw. Each strike is (time from the first, bell).
 
-    `steps` are (time, kind, name). The page can't run during the (from, to) `stalls`, and making
-    its AudioContext takes `sound_setup` milliseconds.
+    `steps` are (time, kind, name). The page can't run during the (from, to) `stalls`, making its
+    AudioContext takes `sound_setup` milliseconds, and its timers go off `haste` milliseconds early.
     """
-    job = {"first": first, "steps": steps, "simulated": {"stalls": stalls, "sound_setup": sound_setup}}
-    seen = chromium.run("drum", job, f"/?take={take}")
+    simulated = {"stalls": stalls, "sound_setup": sound_setup, "haste": haste}
+    seen = chromium.run("drum", {"first": first, "steps": steps, "simulated": simulated}, f"/?take={take}")
     start, _ = seen["strikes"][0]
     seen["strikes"] = [(at - start, bell) for at, bell in seen["strikes"]]
     return seen
@@ -34,6 +34,11 @@ def times(seen):
 
 def write_link(pegs):
     return "-".join(f"{gap}.{bell}.1" for gap, bell in pegs)
+
+
+def pegs_in(link):
+    _, _, take = link.partition("?take=")
+    return [(int(gap), int(bell)) for gap, bell, _ in (peg.split(".") for peg in take.split("-"))]
 
 
 def draw_stalls(dice, until):
@@ -60,6 +65,35 @@ def presses(strokes):
     return [(at, "keydown", KEYS[bell]) for at, bell in strokes]
 
 
+def by_the_rules(pegs, strokes=(), stalls=(), start=0):
+    """The strikes that README.md's rules call for, found by trying each millisecond in turn."""
+    written = list(accumulate(gap for gap, _ in pegs))
+    stalled = {at for begin, end in stalls for at in range(begin, end)}
+    strikes, clapper_back = [], [0] * 25
+
+    def strike(now, bell):
+        if now < clapper_back[bell]:
+            return False
+        clapper_back[bell] = now + 720 - 25 * bell
+        strikes.append((now, bell))
+        return True
+
+    note, counted_from, counted_from_at = 0, 0, start
+    for now in count(start):
+        if note == len(pegs):
+            return strikes
+        for at, bell in strokes:
+            if at == now:
+                strike(now, bell)
+        while note < len(pegs) and now not in stalled:
+            due = counted_from_at + written[note] - written[counted_from]
+            if now < due or not strike(now, pegs[note][1]):
+                break
+            if note == 0 or now > due + 1000:
+                counted_from, counted_from_at = note, now
+            note += 1
+
+
 def scale():
     """161 notes, 250 ms apart, that go up and down the white notes from C5 to C6."""
     up_and_down = [12, 14, 16, 17, 19, 21, 23, 24, 23, 21, 19, 17, 16, 14]
@@ -84,8 +118,7 @@ def test_the_review_and_its_link_have_each_strike_when_it_really_sounded():
         first = PLAY_LINK if seed % 2 == 0 else ("keydown", "KeyZ")
         seen = play(write_link(pegs), first, presses(strokes), stalls, sound_setup=dice.randint(1, 500))
 
-        _, _, take = seen["link"].partition("?take=")
-        assert list(accumulate(int(peg.split(".")[0]) for peg in take.split("-"))) == times(seen), seed
+        assert list(accumulate(gap for gap, _ in pegs_in(seen["link"]))) == times(seen), seed
         for words, (at, bell) in zip(seen["shown"], seen["strikes"], strict=True):
             note, _, seconds, _ = words.split()
             assert note == NOTES[bell] and abs(round(1000 * float(seconds)) - at) <= 50, (seed, words, at)
@@ -108,6 +141,34 @@ def test_the_drum_catches_up_unless_a_note_was_more_than_a_second_late():
     ]:
         heard = times(play("0.12.1-1000.14.1-1000.16.1-1000.17.1-1000.19.1", stalls=[stall]))
         assert heard == expected, (stall, heard)
+
+
+def test_any_link_keeps_the_rules_with_a_player_on_a_busy_computer():
+    for seed in range(8):
+        pegs, strokes, stalls = draw_playing(random.Random(seed))
+        seen = play(write_link(pegs), steps=presses(strokes), stalls=stalls, haste=seed % 2)
+        assert seen["strikes"] == by_the_rules(pegs, strokes, stalls), seed
+
+
+def test_any_take_that_is_heard_again_keeps_the_rules():
+    for seed in range(2):
+        dice = random.Random(seed)
+        pegs, _, _ = draw_playing(dice)
+        taken = by_the_rules(pegs)
+        gaps = [0] + [later - earlier for (earlier, _), (later, _) in pairwise(taken)]
+        again = [(gap, bell) for gap, (_, bell) in zip(gaps, taken)]
+
+        start = taken[-1][0] + 1000
+        stalls = [(start + begin, start + end) for begin, end in draw_stalls(dice, 2 * start)]
+        seen = play(write_link(pegs), steps=[(start, "click", "Hear this take")], stalls=stalls)
+        assert seen["strikes"] == taken + by_the_rules(again, stalls=stalls, start=start), seed
+
+
+def test_every_tune_keeps_the_rules_on_a_busy_computer():
+    for seed, title in enumerate(["Westminster Quarters", "Greensleeves", "Frère Jacques", "Carol of the Bells"]):
+        pegs = pegs_in(play("", ("click", title))["link"])
+        stalls = draw_stalls(random.Random(seed), 60_000)
+        assert play("", ("click", title), stalls=stalls)["strikes"] == by_the_rules(pegs, stalls=stalls), title
 
 
 if __name__ == "__main__":

@@ -29,11 +29,12 @@ function perform(kind, name) {
 // Puts the page on a clock that skips from one timer to the next, so that the result doesn't depend
 // on the machine's speed. A timer that comes due in one of the stalls waits until that's over.
 // Returns a function that runs the timers until none is left.
-function simulateTime({ stalls, sound_setup }) {
+function simulateTime({ stalls, sound_setup, haste }) {
   let now = Math.ceil(performance.now()) + 1, timers = [], lastId = 1e6;
   performance.now = () => now;
   window.setTimeout = (run, delay = 0) => {
-    timers.push({ id: ++lastId, run, at: now + delay });
+    const isHasty = delay > haste && !run.isStep;
+    timers.push({ id: ++lastId, run, at: now + delay - (isHasty ? haste : 0) });
     return lastId;
   };
   window.clearTimeout = id => { timers = timers.filter(timer => timer.id != id); };
@@ -68,7 +69,9 @@ async function play({ first, steps, simulated }) {
   perform(...first);
   await pause(0);
   zero = performance.now();
-  for (const [at, ...step] of steps) setTimeout(() => perform(...step), at);
+  for (const [at, ...step] of steps) {
+    setTimeout(Object.assign(() => perform(...step), { isStep: true }), at);
+  }
   await finish();
 
   perform("click", "Copy a link");
