@@ -15,6 +15,17 @@ Play a tower of 25 undamped bells, and see which lingering overtones your next n
 - **The review** marks up to three of a take's muddiest moments, with the bells to blame and the strikes in each clash. You can hear a take or a moment again, or copy a link that plays the take.
 - **The drum** plays four tunes, and you can play along.
 
+## How the drum keeps time
+
+These rules hold for tunes, for links, and for takes and moments that are heard again.
+
+- Each note is due at its written time, counted from when the first note sounded. It sounds then, or as soon afterward as the page and its clapper allow.
+- Notes keep their order. None sounds early, and none is dropped.
+- A late note doesn't change when the later ones are due, even if it was late because it waited for its clapper. So small delays never add up, however long the tune is.
+- The one exception is a note that sounds more than a second late, as when a laptop has slept. The rest are then counted from that note, so that they don't all come at once.
+- A bell never strikes before its clapper is back, even while the drum is catching up. So a bell that's repeated as fast as its clapper allows can't make up a delay until it has a longer gap.
+- The review shows each strike at the time when it really sounded.
+
 ## Where the brief was silent
 
 - Two overtones clash when they're a semitone apart and both are louder than the noise where you stand. Each bell has seven. The levels are a plausible model, and weren't measured from real bells. With the volume high, you may hear a tail that the page counts as lost in the town's murmur.
@@ -34,8 +45,11 @@ The rules are in site/src/rules/, which has no state or views. carillon.stet hol
 | Releasing a key never cuts off its ring. | A strike only adds to the tower's record. Every overtone that can still be heard from that record is tracked, or else the same overtone of a louder strike of that bell is. | That a bell goes on shining and sounding once its key is let go. |
 | Warnings use only overtones that are still audible where the listener is. | Each warning is about an overtone of a real strike that's above the noise at that place and time. No tracked overtone that the stroke would clash with is left out, and a baton is clear exactly when it has no warnings. | How much each place takes from the sound, and how noisy it is. Which of the three tints a baton gets, and that the page draws it for the listener's present place. |
 | Every reported clash names two strikes that really occurred. | Each clash, in the air or in the review, is between strikes of two different bells that are in the tower's record, had happened by then and can both be heard. No such pair of tracked overtones is left out. No strike of a take lands at a muddier time than the review's first moment. | The second and third moments, the choice of bells to blame, the dividing of takes, and the words and figures that are shown. |
+| The drum's small delays never add up. | After any note but the first that's at most a second late, the next gap is counted from when it was due. After the first note, or one that's over a second late, it's counted from when the note sounded. That never brings the rest forward, or leaves the drum more than a second behind. | That the drum adds up the gaps, waits for each note's time and its clapper, and plays every note in order. That the review has each strike at the time when it sounded. |
 
 The tests compare the review with a slow, plain model on generated playing, and read the page's figures and drawings back. test/sound.py records the built page in Chromium, and measures the minor third, the fading and the balance. The sound was checked by those measurements, and not by ear. The fountain's noise and the left and right placing of the bells aren't tested.
+
+test/drum.py plays the built page on a simulated clock, with stalls and someone playing along, and compares the time of every strike with a plain model of the drum's rules. slow/real_time.py plays two long links in real time. It takes over a minute, so run it by hand, with `stet build && SITE=site/tmp/site slow/real_time.py`.
 
 ## Stet's parts
 

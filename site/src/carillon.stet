@@ -40,9 +40,9 @@ task keep_time {
   }
 }
 
-fn read_clock() -> Time { (Clock.monotonic() - @opened_at).ms() }
+pub fn read_clock() -> Time { (Clock.monotonic() - @opened_at).ms() }
 
-// Does nothing if the bell's clapper hasn't returned.
+// Brings `now` up to the time of the stroke, which is lost if the bell's clapper hasn't returned.
 pub fn strike(bell: Bell, force: Force, is_replay: Bool = false) {
   claim before sound.ring(sounded, _) { last Tower.strike(_, sounded) returned true }
 

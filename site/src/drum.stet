@@ -34,15 +34,22 @@ action turn(title: Text, pegs: List<Peg>, is_replay: Bool) {
   restart if running
 
   @playing = title
-  for peg in pegs {
-    if peg.gap > 0 { await sleep(Duration.from_ms(peg.gap)) }
+  var due: Int = carillon.read_clock()
+  for i, peg in pegs {
+    due += peg.gap
 
-    // Someone who's playing along may have just used this clapper.
-    while carillon.clapper_wait(peg.bell) > 0s { await sleep(carillon.clapper_wait(peg.bell)) }
+    // A timer may go off early, and someone who's playing along may take the clapper meanwhile.
+    while wait_for(peg, due) > 0s { await sleep(wait_for(peg, due)) }
     carillon.strike(peg.bell, peg.force, is_replay: is_replay)
+    due = tunes.counted_from(due, carillon.now, is_first: i == 0)
   }
 
   finish()
+}
+
+// How long it is until the peg is due and its clapper is back.
+fn wait_for(peg: Peg, due: Int) -> Duration {
+  max(Duration.from_ms(due - carillon.read_clock()), carillon.clapper_wait(peg.bell))
 }
 
 pub view Drum() {

@@ -48,11 +48,15 @@ function simulateTime({ stalls, sound_setup, haste }) {
 
   return async () => {
     while (timers.length > 0) {
-      const timer = timers.sort((one, other) => one.at - other.at).shift();
-      now = Math.max(now, timer.at);
+      now = Math.max(now, Math.min(...timers.map(timer => timer.at)));
       for (const [from, to] of stalls) {
         if (zero + from <= now && now < zero + to) now = zero + to;
       }
+
+      // If a key and the drum are both waiting, the key goes first.
+      const ready = timers.filter(timer => timer.at <= now);
+      const timer = ready.find(timer => timer.run.isStep) ?? ready[0];
+      clearTimeout(timer.id);
       timer.run();
       await pause(0);
     }
