@@ -7,6 +7,7 @@ import signal
 import subprocess
 import tempfile
 import threading
+from concurrent.futures import ThreadPoolExecutor
 from http.server import SimpleHTTPRequestHandler, ThreadingHTTPServer
 from pathlib import Path
 
@@ -65,12 +66,13 @@ def run(probe, job, address="/"):
     return result
 
 
-def run_tests(names):
+def run_tests(names, at_once=1):
     """Runs each test among a script's global names."""
     if CHROMIUM is None:
         Path(os.environ["SKIP_FILE"]).write_text("Chromium wasn't found.")
         return
-    for name, test in list(names.items()):
-        if name.startswith("test_"):
-            print(name)
-            test()
+    with ThreadPoolExecutor(at_once) as pool:
+        runs = {name: pool.submit(test) for name, test in names.items() if name.startswith("test_")}
+        for name, outcome in runs.items():
+            outcome.result()
+            print(name, "passed")

@@ -172,4 +172,4 @@ def test_every_tune_keeps_the_rules_on_a_busy_computer():
 
 
 if __name__ == "__main__":
-    chromium.run_tests(globals())
+    chromium.run_tests(globals(), at_once=3)
