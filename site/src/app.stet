@@ -9,9 +9,21 @@ import ./keyboard { Keyboard, TintLegend, TouchPicker }
 import ./reviewer { Reviewer }
 import ./sound
 import ./spectrum { Spectrum }
+import ./synth
 
 // No handler can sound a bell without asking the tower.
 claim never uses sound.ring except [carillon.strike]
+claim never uses synth.Voice.start except [sound.ring]
+claim never uses synth.Voice.strike_again except [sound.ring]
+claim never uses synth.Voice.swell except [synth.Voice.start, synth.Voice.strike_again]
+claim never uses synth.clank except [sound.ring]
+
+// Only walking and the volume slider can turn a ringing bell down. So no key, baton, drum or take
+// can.
+claim never uses synth.glide except [sound.hear_from, sound.set_volume]
+claim never uses sound.hear_from except [carillon.walk_to]
+claim never uses carillon.walk_to except [Town]
+claim never uses sound.set_volume except [Volume]
 
 view Page() {
   <div class="page dark" on.keydown={keyboard.play_key(event)} on.pointerup={sound.wake()}>

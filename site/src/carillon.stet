@@ -46,6 +46,11 @@ pub fn read_clock() -> Time { (Clock.monotonic() - @opened_at).ms() }
 pub fn strike(bell: Bell, force: Force, is_replay: Bool = false) {
   claim before sound.ring(sounded, _) { last Tower.strike(_, sounded) returned true }
 
+  // The tower is asked for just this stroke, which sounds once if it's accepted.
+  claim before Tower.strike(_, asked) { asked.bell == bell and asked.force == force }
+  claim Tower.strike.calls.size == 1 and sound.ring.calls.size <= 1
+  claim after Tower.strike returned true { sound.ring called }
+
   // This can take a tenth of a second the first time, and a strike is dated when it sounds.
   sound.prepare(@listener)
   @now = read_clock()

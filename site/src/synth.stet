@@ -4,7 +4,7 @@ import random
 import ./rules/bells { Partial, fade_rate, hertz, pitch_of }
 import ./rules/overtones { level_at_bell }
 import ./rules/square { Place, murmur }
-import ./rules/tower { Strike }
+import ./rules/tower { Strike, Time }
 
 // The rules' level that's played at full scale. It leaves room for a chord.
 const full_scale = 8800
@@ -52,6 +52,16 @@ pub fn Voice.is_spent(self) -> Bool { @envelope.context.current_time > @ends_at 
 
 // A stroke that's weaker than what's still ringing leaves the voice as it is.
 pub fn Voice.strike_again(edit self, strike: Strike) {
+  spec ringing = old @strike
+
+  // At any later time, the voice follows whichever of the two strikes is louder.
+  claim every later: Time {
+    if strike.bell == ringing.bell and ringing.at <= strike.at <= later {
+      level_at_bell(@strike, @partial, later)
+        == max(level_at_bell(ringing, @partial, later), level_at_bell(strike, @partial, later))
+    }
+  }
+
   if level_at_bell(strike, @partial, strike.at) < level_at_bell(@strike, @partial, strike.at) {
     return
   }
