@@ -9,12 +9,33 @@ HUM, PRIME, TIERCE, NOMINAL, MAJOR_THIRD = 130.81, 261.63, 311.13, 523.25, 329.6
 def record(score, readings=()):
     """Plays (seconds, steps) pairs, and returns the peak and the level at each (hertz, seconds)."""
     result = chromium.run("sound", {"score": score, "readings": readings})
-    print(result)
+    print(result["peak"], result["levels"])
     return result["peak"], result["levels"]
 
 
 def press(*keys):
-    return [["keydown", f"Digit{key}" if key.isdigit() else f"Key{key}"] for key in keys]
+    return [["key", "keydown", f"Digit{key}" if key.isdigit() else f"Key{key}"] for key in keys]
+
+
+def click(label):
+    return [["click", label]]
+
+
+def hand(note, *moves):
+    """Each move is a kind of pointer event on a baton, and how many pixels down it is."""
+    return [["baton", note, f"pointer{kind}", y] for kind, y in moves]
+
+
+def assert_all_sound_like(by_keys, scores):
+    """Each score sounds as the one whose keys are never let go does, for as long as that rings."""
+    def course(score):
+        result = chromium.run("sound", {"score": score, "readings": []}, "/?take=0.12.1")
+        return [level for both_sides in result["course"] for level in both_sides]
+
+    expected = course(by_keys)
+    assert min(expected[:8]) > -40 and min(expected[:64]) > -80, expected
+    for name, score in scores.items():
+        assert all(abs(one - other) < 0.01 for one, other in zip(course(score), expected, strict=True)), name
 
 
 def test_a_bell_has_a_strong_minor_third():
@@ -26,7 +47,7 @@ def test_a_bell_has_a_strong_minor_third():
 def test_only_a_returned_clapper_changes_a_ring():
     readings = [(HUM, 1), (HUM, 6), (NOMINAL, 1), (NOMINAL, 6)]
     _, held = record([(0, press("Z"))], readings)
-    _, released = record([(0, press("Z")), (0.1, [["keyup", "KeyZ"]]), (0.6, press("Z"))], readings)
+    _, released = record([(0, press("Z")), (0.1, [["key", "keyup", "KeyZ"]]), (0.6, press("Z"))], readings)
     assert all(abs(one - other) < 0.01 for one, other in zip(held, released))
 
     # The rules fade these by 3.2 and 7.6 dB a second. A tone's shimmer can add or take 3.5 dB.
@@ -36,15 +57,46 @@ def test_only_a_returned_clapper_changes_a_ring():
     assert abs(again[1] - held[0]) < 3.5 and abs(again[3] - held[2]) < 3.5
 
 
+def test_letting_go_of_a_baton_never_cuts_off_its_ring():
+    pull = hand("C5", ("down", 0), ("move", 50))
+    let_go = hand("C5", ("up", 0), ("leave", 0))
+    assert_all_sound_like([(0, click("Hard") + press("Q"))], {
+        "a tap": [(0, click("Hard") + hand("C5", ("down", 0), ("up", 0))), (0.5, hand("C5", ("leave", 0)))],
+        "a pull": [(0, pull), (0.2, hand("C5", ("up", 50), ("leave", 50)))],
+        "a pull that's raised first": [(0, pull), (0.2, hand("C5", ("move", 0))), (1, let_go)],
+        "a pull that's interrupted": [(0, pull), (0.2, hand("C5", ("cancel", 50)))],
+        "a tap that's too soon, half a pull and a new touch": [
+            (0, pull + let_go),
+            (0.2, hand("C5", ("down", 0)) + let_go),
+            (1, hand("C5", ("down", 0), ("move", 20)) + let_go + click("Soft")),
+        ],
+    })
+
+
+def test_neither_the_drum_nor_a_take_ever_cuts_off_a_ring():
+    # The link and the quarters begin with C5, and the carol with C6.
+    quarters, carol, link = click("Westminster Quarters"), click("Carol of the Bells"), click("A friend's take")
+    assert_all_sound_like([(0, press("Q")), (0.5, press("I"))], {
+        "stopping the drum": [(0, quarters), (0.3, quarters), (0.5, press("I"))],
+        "changing its tune": [(0, quarters), (0.5, carol), (0.7, carol)],
+        "reaching its last note": [(0, link), (0.5, press("I"))],
+        "ending a take": [(0, press("Q")), (0.2, click("End this take")), (0.5, press("I"))],
+    })
+    assert_all_sound_like([(0, press("Q")), (1, press("I")), (2, press("Q"))], {
+        "starting and stopping a replay":
+            [(0, press("Q")), (1, press("I")), (2, click("Hear this take")), (2.5, click("Hear this take"))],
+    })
+
+
 def test_walking_changes_the_balance_of_bells_that_are_already_ringing():
     readings = [(PRIME, 2), (4 * NOMINAL, 2)]
-    _, west = record([(0, press("Z", "I")), (1, [["click", "West side"]])], readings)
-    _, east = record([(0, press("Z", "I")), (1, [["click", "East side"]])], readings)
+    _, west = record([(0, press("Z", "I")), (1, click("West side"))], readings)
+    _, east = record([(0, press("Z", "I")), (1, click("East side"))], readings)
     assert west[0] > east[0] + 8 and east[1] > west[1] + 8
 
 
 def test_every_bell_at_once_does_not_distort():
-    peak, _ = record([(0, [["click", "Hard"]] + press(*"ZSXDCVGBHNJMQ2W3ER5T6Y7UI"))])
+    peak, _ = record([(0, click("Hard") + press(*"ZSXDCVGBHNJMQ2W3ER5T6Y7UI"))])
     assert 0.2 < peak < 1
 
 

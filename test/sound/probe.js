@@ -16,13 +16,15 @@ performance.now = () => 1000 + 1000 * (recording?.currentTime ?? 0);
 
 const pause = () => new Promise(done => setTimeout(done, 50));
 
-function key(type, code) {
-  document.querySelector(".page").dispatchEvent(new KeyboardEvent(type, { code, bubbles: true }));
-}
+const all = selector => [...document.querySelectorAll(selector)];
+const send = (selector, event) => document.querySelector(selector).dispatchEvent(event);
 
-function click(label) {
-  [...document.querySelectorAll("button")].find(button => button.textContent == label).click();
-}
+const actions = {
+  click: label => all("button").find(button => button.textContent == label).click(),
+  key: (type, code) => send(".page", new KeyboardEvent(type, { code, bubbles: true })),
+  baton: (note, type, clientY) =>
+    send(`[aria-label="${note}"]`, new PointerEvent(type, { clientY, pointerId: 1, bubbles: true })),
+};
 
 function at(seconds, step) {
   recording.suspend(seconds).then(async () => {
@@ -49,9 +51,18 @@ function level(sound, hertz, seconds) {
   return 10 * Math.log10(power + 1e-20);
 }
 
+// The level of the whole sound in decibels, for each quarter of a second, on the left and the right.
+function course(sound) {
+  const length = rate / 4;
+  return Array.from({ length: sound.length / length }, (_, quarter) => [0, 1].map(channel => {
+    const samples = sound.getChannelData(channel).subarray(quarter * length, (quarter + 1) * length);
+    return 10 * Math.log10(samples.reduce((sum, sample) => sum + sample ** 2, 0) / length + 1e-12);
+  }));
+}
+
 async function record({ score, readings }) {
   while (!document.querySelector(".page")) await pause();
-  const perform = ([kind, name]) => kind == "click" ? click(name) : key(kind, name);
+  const perform = ([kind, ...details]) => actions[kind](...details);
   for (const [seconds, steps] of score) {
     if (seconds == 0) steps.forEach(perform);
     else at(seconds, () => steps.forEach(perform));
@@ -60,7 +71,8 @@ async function record({ score, readings }) {
   const sound = await recording.startRendering();
   const peak = Math.max(...[0, 1].map(channel =>
     sound.getChannelData(channel).reduce((most, sample) => Math.max(most, Math.abs(sample)), 0)));
-  return { peak, levels: readings.map(([hertz, seconds]) => level(sound, hertz, seconds)) };
+  const levels = readings.map(([hertz, seconds]) => level(sound, hertz, seconds));
+  return { peak, levels, course: course(sound) };
 }
 
 fetch("/job").then(reply => reply.json()).then(record)
