@@ -5,6 +5,9 @@ import chromium
 # These are frequencies in hertz. The first four are overtones of the bell C4, and the last isn't.
 HUM, PRIME, TIERCE, NOMINAL, MAJOR_THIRD = 130.81, 261.63, 311.13, 523.25, 329.63
 
+# Each bell's key, from the heaviest to the lightest.
+KEYS = "ZSXDCVGBHNJMQ2W3ER5T6Y7UI"
+
 
 def record(score, readings=()):
     """Plays (seconds, steps) pairs, and returns the peak and the level at each (hertz, seconds)."""
@@ -29,7 +32,7 @@ def hand(note, *moves):
 def assert_all_sound_like(by_keys, scores):
     """Each score sounds as the one whose keys are never let go does, for as long as that rings."""
     def course(score):
-        result = chromium.run("sound", {"score": score, "readings": []}, "/?take=0.12.1")
+        result = chromium.run("sound", {"score": score}, "/?take=0.12.1")
         return [level for both_sides in result["course"] for level in both_sides]
 
     expected = course(by_keys)
@@ -96,8 +99,9 @@ def test_walking_changes_the_balance_of_bells_that_are_already_ringing():
 
 
 def test_every_bell_at_once_does_not_distort():
-    peak, _ = record([(0, click("Hard") + press(*"ZSXDCVGBHNJMQ2W3ER5T6Y7UI"))])
+    peak, _ = record([(0, click("Hard") + press(*KEYS))])
     assert 0.2 < peak < 1
 
 
-chromium.run_tests(globals())
+if __name__ == "__main__":
+    chromium.run_tests(globals())

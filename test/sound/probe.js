@@ -1,15 +1,33 @@
 // Runs in the built page. It swaps in an audio context that renders to memory, plays a short
 // score on the page's keys, and reports how loud some frequencies are at some times.
-const rate = 24000;
-let recording = null;
 
-window.AudioContext = class extends OfflineAudioContext {
-  constructor() {
-    super(2, 16 * rate, rate);
-    recording = this;
-  }
-  async resume() {}
-};
+// A recording can only pause after each 128 samples, which at this rate is exactly 5 ms.
+const rate = 25600;
+let recording = null;
+const charts = [];
+
+function recordFor(seconds) {
+  window.AudioContext = class extends OfflineAudioContext {
+    constructor() {
+      super(2, seconds * rate, rate);
+      recording = this;
+    }
+    async resume() {}
+  };
+}
+
+// Leaves out what the rules don't track, so that what's left can be compared with them exactly: the
+// echoes, the limiter, the fountain, and the tones between the notes, which shimmer and clank.
+function keepOnlyOvertones() {
+  window.ConvolverNode = function (context) { return new GainNode(context, { gain: 0 }); };
+  window.DynamicsCompressorNode = function (context) { return new GainNode(context); };
+  AudioBufferSourceNode.prototype.start = () => {};
+  OscillatorNode.prototype.connect = function (output) {
+    const semitones = 12 * Math.log2(this.frequency.value / 440);
+    const isOnNote = Math.abs(semitones - Math.round(semitones)) < 0.001;
+    return isOnNote ? AudioNode.prototype.connect.call(this, output) : output;
+  };
+}
 
 // The page's clock follows the recording's, so the result doesn't depend on the machine's speed.
 performance.now = () => 1000 + 1000 * (recording?.currentTime ?? 0);
@@ -24,21 +42,41 @@ const actions = {
   key: (type, code) => send(".page", new KeyboardEvent(type, { code, bubbles: true })),
   baton: (note, type, clientY) =>
     send(`[aria-label="${note}"]`, new PointerEvent(type, { clientY, pointerId: 1, bubbles: true })),
+
+  // The map is drawn in meters.
+  walk(x, y) {
+    const map = "svg[role=application]";
+    const point = new DOMPoint(x, y).matrixTransform(all(map)[0].getScreenCTM());
+    for (const type of ["pointerdown", "pointerup"]) {
+      send(map, new PointerEvent(type, { clientX: point.x, clientY: point.y, pointerId: 1, bubbles: true }));
+    }
+  },
+
+  // Notes the height of each bar in the chart of overtones, as a percentage, or 0 if there's none.
+  async look() {
+    for (let frame = 0; frame < 2; frame++) await new Promise(requestAnimationFrame);
+    charts.push(all(".slot").map(slot => parseFloat(slot.querySelector(".bar")?.style.height ?? 0)));
+  },
 };
 
-function at(seconds, step) {
+async function perform(steps) {
+  for (const [kind, ...details] of steps) await actions[kind](...details);
+  await pause();
+}
+
+function at(seconds, steps) {
   recording.suspend(seconds).then(async () => {
-    step();
-    await pause();
+    await perform(steps);
     OfflineAudioContext.prototype.resume.call(recording);
   });
 }
 
-// The level of one frequency in decibels, over the quarter of a second after a time.
-function level(sound, hertz, seconds) {
+// The level of one frequency in decibels, over the quarter of a second after a time. The left
+// channel is 0, and the right is 1.
+function level(sound, hertz, seconds, channels = [0, 1]) {
   const length = rate / 4;
   let power = 0;
-  for (const channel of [0, 1]) {
+  for (const channel of channels) {
     const samples = sound.getChannelData(channel).subarray(Math.round(seconds * rate));
     let real = 0, imaginary = 0;
     for (let i = 0; i < length; i++) {
@@ -60,19 +98,19 @@ function course(sound) {
   }));
 }
 
-async function record({ score, readings }) {
+async function record({ score, readings = [], length = 16, only_overtones = false }) {
+  recordFor(length);
+  if (only_overtones) keepOnlyOvertones();
   while (!document.querySelector(".page")) await pause();
-  const perform = ([kind, ...details]) => actions[kind](...details);
   for (const [seconds, steps] of score) {
-    if (seconds == 0) steps.forEach(perform);
-    else at(seconds, () => steps.forEach(perform));
-    await pause();
+    if (seconds == 0) await perform(steps);
+    else at(seconds, steps);
   }
   const sound = await recording.startRendering();
   const peak = Math.max(...[0, 1].map(channel =>
     sound.getChannelData(channel).reduce((most, sample) => Math.max(most, Math.abs(sample)), 0)));
-  const levels = readings.map(([hertz, seconds]) => level(sound, hertz, seconds));
-  return { peak, levels, course: course(sound) };
+  const levels = readings.map(reading => level(sound, ...reading));
+  return { peak, levels, course: course(sound), charts };
 }
 
 fetch("/job").then(reply => reply.json()).then(record)
