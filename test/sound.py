@@ -98,6 +98,14 @@ def test_walking_changes_the_balance_of_bells_that_are_already_ringing():
     assert west[0] > east[0] + 8 and east[1] > west[1] + 8
 
 
+def test_a_bell_rings_on_while_the_volume_is_down():
+    readings = [(HUM, 2), (HUM, 4), (HUM, 6)]
+    _, steady = record([(0, press("Z"))], readings)
+    slides = [(1, [["volume", 0]]), (3, [["volume", 40]]), (5, [["volume", 80]])]
+    _, (off, half, back) = record([(0, press("Z"))] + slides, readings)
+    assert off < -120 and abs(steady[1] - half - 12.04) < 0.01 and abs(steady[2] - back) < 0.01
+
+
 def test_every_bell_at_once_does_not_distort():
     peak, _ = record([(0, click("Hard") + press(*KEYS))])
     assert 0.2 < peak < 1

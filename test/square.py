@@ -2,6 +2,7 @@
 """Records the built page's sound from all over the square, and compares it with the rules."""
 import math
 import random
+from itertools import pairwise
 
 import chromium
 from sound import KEYS, click, press
@@ -72,6 +73,82 @@ def test_every_overtone_sounds_as_loud_as_the_chart_says_wherever_you_stand():
 
     # Of the 700 overtones, plenty were above the noise and plenty were below it.
     assert 400 < charted < 600, charted
+
+
+def test_a_tone_goes_on_until_it_is_lost_in_the_murmur_even_at_the_foot_of_the_tower():
+    # A hard stroke puts the hum of C4 at 68 decibels, and 15 seconds later it's at 20. The second
+    # stroke comes while it's still sounding, and the third once it has stopped.
+    score = [(0, walk((50, 0)) + click("Hard") + press("Z")), (16, press("Z")), (40, press("Z"))]
+    readings = [(hertz(-12), at + 15 - 0.125 + 0.018) for at, _ in score]
+    job = {"score": score, "readings": readings, "length": 56, "only_overtones": True}
+    levels = chromium.run("sound", job)["levels"]
+    assert all(abs(level + FULL_SCALE - 20) < 0.05 for level in levels), levels
+
+
+def pan(left, right):
+    """Where a tone with these two levels is, from -1 for the far left to 1 for the far right."""
+    return 4 / math.pi * math.atan(10 ** ((right - left) / 20)) - 1
+
+
+def pans_from(places):
+    """Where each bell is heard from each place. All but the first five are struck before the walk."""
+    score, readings = [], []
+    for turn, place in enumerate(places):
+        # Five bells at a time, from the heaviest, each have a top octave that no other bell shares.
+        for group in range(5):
+            start, bells = 25 * turn + group, range(5 * group, 5 * group + 5)
+            keys = press(*(KEYS[bell] for bell in bells))
+            if group == 0:
+                score.append((start, walk(place) + keys))
+            else:
+                score += [(start, walk((80, 30)) + keys), (start + 0.1, walk(place))]
+            readings += [(hertz(bell + 24), start + 0.5, [side]) for bell in bells for side in (0, 1)]
+
+    job = {"score": score, "readings": readings, "length": 25 * len(places), "only_overtones": True}
+    levels = iter(chromium.run("sound", job)["levels"])
+    return [[pan(next(levels), next(levels)) for _ in range(25)] for _ in places]
+
+
+def test_the_bells_go_from_left_to_right_as_they_get_lighter():
+    everywhere = west, east, door, far, *_ = pans_from([(10, 14), (90, 14), (50, 18), (50, 76), (0, 76), (100, 0)])
+    for pans in everywhere:
+        assert all(lighter > heavier + 0.01 for heavier, lighter in pairwise(pans)), pans
+
+    # You face north, so the tower is on your right from the west side, and the east is its mirror.
+    assert west[12] > 0.2 and all(abs(one + other) < 0.01 for one, other in zip(west, reversed(east)))
+
+    # From straight in front, the bells are spread evenly, and closer together from further away.
+    for pans, spread in [(door, 0.51), (far, 0.22)]:
+        assert all(abs(heard - spread * (bell - 12) / 12) < 0.01 for bell, heard in enumerate(pans)), pans
+
+
+def test_the_echoes_leave_a_heavy_bell_on_the_left_and_a_light_one_on_the_right():
+    course = chromium.run("sound", {"score": [(0, press("Z")), (15, press("I"))]})["course"]
+    (heavy_left, heavy_right), (light_left, light_right) = course[1], course[61]
+    assert pan(heavy_left, heavy_right) < -0.3 and pan(light_left, light_right) > 0.3
+
+
+def test_the_fountain_is_heard_just_where_it_drowns_overtones():
+    places = [(70, 42), (64, 44), (70, 51), (79, 42), (53, 42), (52, 42), (50, 18), (70, 25), (83, 55), (70, 42)]
+
+    # The sound starts with the first stroke, which has died away after ten seconds. The water's
+    # noise repeats every two seconds, so that's how long each place is measured for.
+    score = [(0, walk(places[0]) + click("Soft") + press("I"))]
+    score += [(10 + 3 * turn, walk(place)) for turn, place in enumerate(places) if turn > 0]
+    course = chromium.run("sound", {"score": score, "length": 10 + 3 * len(places)})["course"]
+    sizes = []
+    for turn in range(len(places)):
+        levels = [level for both_sides in course[44 + 12 * turn:52 + 12 * turn] for level in both_sides]
+        sizes.append(math.sqrt(sum(10 ** (level / 10) for level in levels) / len(levels)))
+
+    # At its loudest, it's above the tones that it drowns, but by less than 20 decibels.
+    roar = 20 * math.log10(sizes[0]) + FULL_SCALE
+    assert noise_at(places[0]) < roar < noise_at(places[0]) + 20, roar
+
+    # The murmur isn't played, so the fountain is what the rules add to it.
+    added = [10 ** (noise_at(place) / 20) - 10 ** (MURMUR / 20) for place in places]
+    for place, size, wanted in zip(places, sizes, added):
+        assert abs(size / sizes[0] - wanted / added[0]) < 0.001, (place, size, wanted)
 
 
 if __name__ == "__main__":

@@ -43,6 +43,11 @@ const actions = {
   baton: (note, type, clientY) =>
     send(`[aria-label="${note}"]`, new PointerEvent(type, { clientY, pointerId: 1, bubbles: true })),
 
+  volume(percent) {
+    all(".volume input")[0].value = percent;
+    send(".volume input", new Event("input", { bubbles: true }));
+  },
+
   // The map is drawn in meters.
   walk(x, y) {
     const map = "svg[role=application]";
