@@ -7,6 +7,7 @@ import ./drum { Drum }
 import ./guide { Guide }
 import ./keyboard { Keyboard, TintLegend, TouchPicker }
 import ./reviewer { Reviewer }
+import ./rules/tower { Tower }
 import ./sound
 import ./spectrum { Spectrum }
 import ./synth
@@ -18,6 +19,9 @@ claim never uses synth.Voice.strike_again except [sound.ring]
 claim never uses synth.Voice.swell except [synth.Voice.start, synth.Voice.strike_again]
 claim never uses synth.clank except [sound.ring]
 
+// Nor can one record a strike that wasn't sounded.
+claim never uses Tower.strike except [carillon.strike]
+
 // Only walking and the volume slider can turn a ringing bell down. So no key, baton, drum or take
 // can.
 claim never uses synth.glide except [sound.hear_from, sound.set_volume]
@@ -26,6 +30,9 @@ claim never uses carillon.walk_to except [Town]
 claim never uses sound.set_volume except [Volume]
 
 view Page() {
+  // No handler can start the tower's record again, which would forget what's ringing.
+  claim never uses Tower.new except [carillon.takes]
+
   <div class="page dark" on.keydown={keyboard.play_key(event)} on.pointerup={sound.wake()}>
     <header class="masthead">
       <hgroup>

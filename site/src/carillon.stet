@@ -9,10 +9,10 @@ import ./sound
 
 var opened_at = Clock.monotonic()
 
-pub var tower = Tower()
-pub var listener = Spot.door.place
-
 pub var takes = Takes()
+pub live tower = @takes.tower
+
+pub var listener = Spot.door.place
 
 // The review shows the latest take, unless another has been picked since the last strike.
 var picked_take: Int? = none
@@ -55,13 +55,11 @@ pub fn strike(bell: Bell, force: Force, is_replay: Bool = false) {
   sound.prepare(@listener)
   @now = read_clock()
   stroke = Strike { bell, force, at: @now }
-  if not @tower.strike(stroke) { return }
+  if not @takes.strike(stroke, is_replay: is_replay) { return }
   sound.ring(stroke, @listener)
 
-  // A replay only goes into a take if someone has begun to play along with it.
-  if is_replay and not @takes.is_open { return }
-  @takes.record(@tower)
-  @picked_take = none
+  // A replay that went into no take leaves the review where it was.
+  if @takes.is_open { @picked_take = none }
 }
 
 pub fn clapper_wait(bell: Bell) -> Duration {
