@@ -2,7 +2,7 @@
 // Two overtones clash when they're a semitone apart, since they then beat against each other too
 // fast to count and too slowly to blend.
 import ./bells { Partial, bell_count, hertz }
-import ./overtones { Loudness, Overtone, audible, is_heard }
+import ./overtones { Loudness, Overtone, audible, is_heard, stands_for }
 import ./square { Place }
 import ./tower { Force, Strike, Time, Tower }
 
@@ -128,6 +128,67 @@ pub fn forecast(tower: Tower, place: Place, now: Time, force: Force) -> List<Lis
 
   ringing = audible(tower, place, now)
   List.filled_by(bell_count, bell => warnings(ringing, Strike { bell, force, at: now }, place))
+}
+
+// Pulling a baton makes each clash that it warned of, even if its bell was already ringing. That
+// may have left the overtone louder than the stroke does.
+pub proof fn warnings_come_true(
+  before: Tower,
+  after: Tower,
+  stroke: Strike,
+  place: Place,
+  warning: Warning,
+) {
+  require after.strikes == before.strikes + [stroke]
+  require forecast(before, place, stroke.at, stroke.force)[stroke.bell].has(warning)
+  require audible(after, place, stroke.at) returns _  // It doesn't run out of memory.
+  claim any clash in clashes(after, place, stroke.at) {
+    (stands_for(clash.lower, warning.fresh) and stands_for(clash.upper, warning.ringing))
+      or (stands_for(clash.upper, warning.fresh) and stands_for(clash.lower, warning.ringing))
+  }
+
+  prove is_heard(warning.fresh, after, place, stroke.at)
+  prove is_heard(warning.ringing, after, place, stroke.at)
+
+  fresh = tracked(warning.fresh, after, place, stroke.at)
+  ringing = tracked(warning.ringing, after, place, stroke.at)
+  prove (fresh.pitch() - ringing.pitch()).abs() == 1
+  made = clashes(after, place, stroke.at)
+  prove made.has(Clash { lower: fresh, upper: ringing })
+    or made.has(Clash { lower: ringing, upper: fresh })
+}
+
+// And the stroke is in no clash that its baton didn't warn of.
+pub proof fn no_clash_is_unwarned(
+  before: Tower,
+  after: Tower,
+  stroke: Strike,
+  place: Place,
+  clash: Clash,
+) {
+  require after.strikes == before.strikes + [stroke]
+  require clashes(after, place, stroke.at).has(clash)
+  require clash.lower.strike == stroke or clash.upper.strike == stroke
+
+  spec fresh = if clash.lower.strike == stroke { clash.lower } else { clash.upper }
+  spec other = if clash.lower.strike == stroke { clash.upper } else { clash.lower }
+  claim any warning in forecast(before, place, stroke.at, stroke.force)[stroke.bell] {
+    warning.fresh == fresh and stands_for(warning.ringing, other)
+  }
+
+  prove is_real(clash, after, place, stroke.at)
+  ringing = tracked(other, before, place, stroke.at)
+  prove fresh == Overtone.of(stroke, fresh.partial, place, stroke.at)
+  prove warnings(audible(before, place, stroke.at), stroke, place).has(Warning { ringing, fresh })
+}
+
+// The overtone that's tracked in place of one that can be heard, which is often that same one.
+spec fn tracked(heard: Overtone, tower: Tower, place: Place, now: Time) -> Overtone {
+  claim if is_heard(heard, tower, place, now) {
+    audible(tower, place, now).has(result) and stands_for(result, heard)
+  }
+
+  audible(tower, place, now).first_where(found => stands_for(found, heard)) else heard
 }
 
 pub table Tint | label: Str    | mark: Str {

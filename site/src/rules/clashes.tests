@@ -1,5 +1,6 @@
-import ./bells { Bell, note_name }
+import ./bells { Bell, note_name, return_time }
 import ./helpers { Attempt, play, tower_after }
+import ./overtones { loudness }
 import ./square { Spot }
 
 const door = Spot.door.place
@@ -59,4 +60,65 @@ test "a baton's warnings are the clashes that pulling it makes" (
     clashes(after, place, now).filter(c => c.lower.strike == stroke or c.upper.strike == stroke)
   expect made.size == warned.size
   expect mud(made) == warned.sum(warning => warning.harshness())
+}
+
+// The clashes that a bell has a part in, each with that bell's overtone as the fresh one.
+fn clashes_of(bell: Bell, tower: Tower, place: Place, now: Time) -> List<Warning> {
+  clashes(tower, place, now)
+    .flat_map(clash => [
+      Warning { fresh: clash.lower, ringing: clash.upper },
+      Warning { fresh: clash.upper, ringing: clash.lower },
+    ])
+    .filter(made => made.fresh.strike.bell == bell)
+}
+
+type Pause = Int where 0 <= it <= 2000
+
+test "the warnings of a bell that's already ringing come true, and no new clash is unwarned" (
+  attempts: List<Attempt>,
+  bell: Bell,
+  first_force: Force,
+  second_force: Force,
+  pause: Pause,
+  place: Place,
+) {
+  (played, end) = play(attempts)
+  var before = played
+  _ = before.strike(Strike { bell, force: first_force, at: end })
+  now = end + return_time(bell) + pause
+  stroke = Strike { bell, force: second_force, at: now }
+  var after = copy before
+  expect after.strike(stroke)
+
+  warned = forecast(before, place, now, second_force)[bell]
+  (had, made) = (clashes_of(bell, before, place, now), clashes_of(bell, after, place, now))
+  expect made.all(clash => warned.has(clash) or had.has(clash))
+
+  // Each is the stroke's own clash, unless an earlier strike left that overtone at least as loud.
+  for warning in warned {
+    partial = warning.fresh.partial
+    [clash] = made.filter(one => one.ringing == warning.ringing and one.fresh.partial == partial)
+      else panic("a warning didn't come true just once")
+    left = before.strikes
+      .filter(strike => strike.bell == bell)
+      .map(strike => loudness(strike, partial, place, now))
+    expect clash.fresh.loudness == max(warning.fresh.loudness, left.max() else 0)
+    expect clash == warning or left.any(level => level >= warning.fresh.loudness)
+  }
+}
+
+test "a soft stroke is warned of a clash that its bell's hard stroke is still making" {
+  (hard, soft) =
+    (Strike { bell: 0, force: :hard, at: 0 }, Strike { bell: 0, force: :soft, at: 1000 })
+  var tower = Tower()
+  expect tower.strike(hard) and tower.strike(Strike { bell: 4, force: :hard, at: 0 })
+  warned = forecast(tower, door, 1000, :soft)[0]
+  expect tower.strike(soft)
+
+  // The hard stroke's tierce and nominal are still the louder, but its top octave isn't.
+  expect warned.map(warning => warning.fresh.partial) == [:tierce, :nominal, :octave]
+  expect clashes_of(0, tower, door, 1000)
+      .sorted_by(clash => clash.fresh.pitch())
+      .map(clash => clash.fresh.strike)
+    == [hard, hard, soft]
 }

@@ -67,13 +67,16 @@ pub spec fn is_heard(overtone: Overtone, tower: Tower, place: Place, now: Time) 
     and overtone.loudness > 0
 }
 
+// It's the same overtone of the same bell, and is at least as loud.
+pub spec fn stands_for(found: Overtone, wanted: Overtone) -> Bool {
+  found.strike.bell == wanted.strike.bell
+    and found.partial == wanted.partial
+    and found.loudness >= wanted.loudness
+}
+
 // If this overtone of this strike can be heard, the list has it, or a louder one from its bell.
 spec fn covers(overtones: [Overtone], wanted: Overtone) -> Bool {
-  wanted.loudness == 0 or any found in overtones {
-    found.strike.bell == wanted.strike.bell
-      and found.partial == wanted.partial
-      and found.loudness >= wanted.loudness
-  }
+  wanted.loudness == 0 or any found in overtones { stands_for(found, wanted) }
 }
 
 // Every overtone that can be heard. A bell that was struck more than once still has just one of
