@@ -128,6 +128,23 @@ test "a take can be heard again, which makes no new take" {
   expect takes(tab) == 1 and summary(tab) == "2 strikes in 1.0 s"
 }
 
+test "the review stays on an earlier take that's heard again, until a player strikes" {
+  tab = open_page()
+  tab.press("z")
+  tab.click("End this take")
+  tab.press("c")
+  wait(1s)
+  tab.type("Take", "Take 1: Your playing")
+  tab.click("Hear this take")
+  expect tab.texts(css(".returning .note")) == ["C4"] and tab.value("Take") == "1"
+
+  // The clapper isn't back, so this stroke is lost.
+  tab.press("z")
+  expect tab.value("Take") == "1"
+  tab.press("b")
+  expect tab.value("Take") == "3"
+}
+
 test "a moment is heard again from the first strike that's to blame" {
   tab = open_page()
   tab.press("i")

@@ -122,3 +122,16 @@ test "a soft stroke is warned of a clash that its bell's hard stroke is still ma
       .map(clash => clash.fresh.strike)
     == [hard, hard, soft]
 }
+
+test "a baton's tint goes by its warnings' total harshness" {
+  // A pair of tones at 10 dB has a harshness of 100, and a pair at 1 dB has 1.
+  strike = Strike { bell: 0, force: :medium, at: 0 }
+  [loud, quiet] = [1000, 100]
+      .map(level => Overtone { strike, partial: :hum, loudness: level })
+      .map(tone => Warning { ringing: tone, fresh: tone })
+    else panic("not two warnings")
+  tints = [1, 1999, 2000, 5499, 5500].map(
+    total => tint(List.filled(total / 100, loud) + List.filled(total % 100, quiet))
+  )
+  expect tints == [:faint, :faint, :rough, :rough, :harsh]
+}

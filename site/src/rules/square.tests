@@ -27,3 +27,22 @@ test "the fountain is noisy only within its reach" {
 test "a point outside the square is brought to its edge" {
   expect Place.nearest(-5, 500) == Place { x: 0, y: 76 }
 }
+
+test "a loss adds up the distance, the air, the roof and the tower's shadow" {
+  // From (10, 70) the belfry is 84.12 m away, which costs 10.89 dB. The nominal of C6 is three
+  // octaves up, so the air takes 3.79 and the roof 15. The bearing is 40 in 84.12, so the stone
+  // takes 7.61. The hum of C4 is low and hangs on this side, so it loses none of those three.
+  expect Place { x: 10, y: 70 }.loss(24, :nominal) == 3729
+  expect Place { x: 10, y: 70 }.loss(0, :hum) == 1089
+}
+
+test "a hard stroke's hum can be heard everywhere, and a higher overtone never loses less" {
+  bell: Bell = each(0, 12, 24)
+  for x in 0..=width {
+    for y in 0..=depth {
+      place = Place { x, y }
+      losses = Partial.all.map(partial => place.loss(bell, partial))
+      expect losses == losses.sorted() and Partial.hum.strength - losses[0] > place.noise()
+    }
+  }
+}
