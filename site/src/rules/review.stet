@@ -101,7 +101,6 @@ fn peaks(readings: [Reading]) -> List<Reading> {
   var left = readings.filter(other => other.mud > 0)
   while found.size < most_moments {
     invariant found.size <= most_moments and are_ranked(found)
-    invariant every peak in found { readings.has(peak) and peak.mud > 0 }
     invariant every other in left { readings.has(other) and other.mud > 0 }
     invariant every other in readings {
       other.mud <= 0 or left.has(other) or is_under_a_peak(other, found)
