@@ -156,6 +156,21 @@ test "a moment is heard again from the first strike that's to blame" {
   expect tab.texts(css(".returning .note")) == ["C4", "E4"]
 }
 
+test "a moment that's heard again has the bell that its culprits ran into" {
+  tab = open_page()
+  tab.press("b")
+  wait(1s)
+  for key in ["z", "s", "e"] { tab.press(key) }
+  then = tab.texts(css(".counts"))
+  expect tab.texts(css(".culprit strong")) == ["C♯4", "C4", "E5"]
+
+  wait(14s)
+  tab.click("Hear this moment")
+  expect tab.texts(css(".returning .note")) == ["G4"]
+  wait(1s)
+  expect tab.texts(css(".counts")) == then
+}
+
 test "playing along with a replay makes a take of both" {
   tab = open_page()
   tab.press("z")
