@@ -193,6 +193,13 @@ pub fn lead_up(tower: Tower, moment: MuddyMoment) -> List<Strike> {
     result.has(strike) == (tower.strikes.has(strike) and follows_blame and strike.at <= moment.at)
   }
 
+  // No clash that the review lists is missing a strike when it's heard again.
+  claim every clash in moment.clashes {
+    if any place: Place { is_real(clash, tower, place, moment.at) } {
+      result.has(clash.lower.strike) and result.has(clash.upper.strike)
+    }
+  }
+
   first = strikes_to_blame(moment.clashes).map(strike => strike.at).min() else return []
   tower.between(first, moment.at)
 }

@@ -65,3 +65,15 @@ test "no instant is muddier than the review's first moment" (attempts: Attempts,
   worst = found.moments.first().map(moment => mud(moment.clashes)) else 0
   for at in 0..end + 3000 by 997 { expect plain_mud(tower.strikes, place, at) <= worst }
 }
+
+test "a moment's lead-up, played in a silent tower, makes the same clashes" (
+  attempts: Attempts,
+  place: Place,
+) {
+  (tower, _) = play(attempts)
+  for moment in review(tower, place, tower.strikes).moments {
+    var again = Tower()
+    for strike in lead_up(tower, moment) { expect again.strike(strike) }
+    expect clashes(again, place, moment.at) == moment.clashes
+  }
+}
