@@ -145,7 +145,7 @@ test "the review stays on an earlier take that's heard again, until a player str
   expect tab.value("Take") == "3"
 }
 
-test "a moment is heard again from the first strike that's to blame" {
+test "a moment is heard again from the first strike that has a part in it" {
   tab = open_page()
   tab.press("i")
   wait(8s)

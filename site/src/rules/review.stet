@@ -182,15 +182,21 @@ pub fn strikes_to_blame(among: [Clash]) -> List<Strike> {
   }
 
   bells = culprits(among).map(culprit => culprit.bell)
-  strikes = among.map(clash => clash.lower.strike) + among.map(clash => clash.upper.strike)
-  strikes.filter(strike => bells.has(strike.bell))
+  strikes_in(among).filter(strike => bells.has(strike.bell))
 }
 
-// The strikes to play in order to hear a moment again, from the first that's to blame for it.
+fn strikes_in(among: [Clash]) -> List<Strike> {
+  among.map(clash => clash.lower.strike) + among.map(clash => clash.upper.strike)
+}
+
+// The strikes to play in order to hear a moment again, from the first that has a part in it.
 pub fn lead_up(tower: Tower, moment: MuddyMoment) -> List<Strike> {
   claim every strike: Strike {
-    follows_blame = any blamed in strikes_to_blame(moment.clashes) { blamed.at <= strike.at }
-    result.has(strike) == (tower.strikes.has(strike) and follows_blame and strike.at <= moment.at)
+    follows_a_part = any clash in moment.clashes {
+      clash.lower.strike.at <= strike.at or clash.upper.strike.at <= strike.at
+    }
+
+    result.has(strike) == (tower.strikes.has(strike) and follows_a_part and strike.at <= moment.at)
   }
 
   // No clash that the review lists is missing a strike when it's heard again.
@@ -200,6 +206,6 @@ pub fn lead_up(tower: Tower, moment: MuddyMoment) -> List<Strike> {
     }
   }
 
-  first = strikes_to_blame(moment.clashes).map(strike => strike.at).min() else return []
+  first = strikes_in(moment.clashes).map(strike => strike.at).min() else return []
   tower.between(first, moment.at)
 }
