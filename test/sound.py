@@ -91,6 +91,12 @@ def test_neither_the_drum_nor_a_take_ever_cuts_off_a_ring():
     })
 
 
+def test_strikes_that_died_away_while_the_sound_was_held_back_are_not_heard():
+    pulls = hand("C5", ("down", 0)) + 4 * (hand("C5", ("move", 50), ("move", 0)) + [["wait", 1]])
+    peak, _ = record([(0, [["hold"]] + pulls + [["wait", 12]] + hand("C5", ("up", 0)) + [["release"]])])
+    assert peak < 0.001
+
+
 def test_walking_changes_the_balance_of_bells_that_are_already_ringing():
     readings = [(PRIME, 2), (4 * NOMINAL, 2)]
     _, west = record([(0, press("Z", "I")), (1, click("West side"))], readings)

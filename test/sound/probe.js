@@ -6,13 +6,18 @@ const rate = 25600;
 let recording = null;
 const charts = [];
 
+// While the browser holds the sound back, this has the requests to resume it.
+let held = null;
+let secondsHeld = 0;
+
 function recordFor(seconds) {
   window.AudioContext = class extends OfflineAudioContext {
     constructor() {
       super(2, seconds * rate, rate);
       recording = this;
     }
-    async resume() {}
+    get state() { return held ? "suspended" : "running"; }
+    resume() { return new Promise(done => held ? held.push(done) : done()); }
   };
 }
 
@@ -30,7 +35,7 @@ function keepOnlyOvertones() {
 }
 
 // The page's clock follows the recording's, so the result doesn't depend on the machine's speed.
-performance.now = () => 1000 + 1000 * (recording?.currentTime ?? 0);
+performance.now = () => 1000 + 1000 * (secondsHeld + (recording?.currentTime ?? 0));
 
 const pause = () => new Promise(done => setTimeout(done, 50));
 
@@ -46,6 +51,18 @@ const actions = {
   volume(percent) {
     all(".volume input")[0].value = percent;
     send(".volume input", new Event("input", { bubbles: true }));
+  },
+
+  // A phone holds sound back until a finger has lifted. The page's clock runs on, and nothing is
+  // recorded.
+  hold() { held = []; },
+  async wait(seconds) {
+    await pause();
+    secondsHeld += seconds;
+  },
+  release() {
+    for (const done of held) done();
+    held = null;
   },
 
   // The map is drawn in meters.
