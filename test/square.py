@@ -18,6 +18,11 @@ def hertz(pitch):
     return 440 * 2 ** ((pitch - 9) / 12)
 
 
+def clank_of(bell):
+    """One of the untuned tones of a bell's clank."""
+    return 2.69 * hertz(bell)
+
+
 def walk(place):
     return [["walk", *place]]
 
@@ -83,6 +88,39 @@ def test_a_tone_goes_on_until_it_is_lost_in_the_murmur_even_at_the_foot_of_the_t
     job = {"score": score, "readings": readings, "length": 56, "only_overtones": True}
     levels = chromium.run("sound", job)["levels"]
     assert all(abs(level + FULL_SCALE - 20) < 0.05 for level in levels), levels
+
+
+def test_once_held_back_sound_is_let_through_it_is_as_if_it_had_never_been_held():
+    dice = random.Random(0)
+    places = draw_places(dice)
+    bells = dice.sample(range(25), 8)
+    free, held, free_readings, held_readings = [], [], [], []
+
+    # Each bell has 35 seconds to itself, and is struck up to three times, each from a new place.
+    for turn, (bell, last_wait) in enumerate(zip(bells, [0, 0.05, 0.1, 0.25, 1, 3, 8, 20], strict=True)):
+        start = now = 35 * turn
+        steps = [["hold"]]
+        for wait in [dice.randint(3, 8) / 4 for _ in range(turn % 3)] + [last_wait]:
+            stroke = walk(next(places)) + draw_stroke(dice, bell)
+            free.append((now, stroke))
+            steps += stroke + [["wait", wait]]
+            now += wait
+        held.append((start, steps + [["release"]]))
+
+        # The overtones are read once they've had time to follow the last walk.
+        for pitch, after in [(clank_of(bell), 0)] + [(hertz(bell + step), 0.25) for step in INTERVALS]:
+            free_readings.append((pitch, now + after))
+            held_readings.append((pitch, start + after))
+
+    def levels(score, readings):
+        job = {"score": score, "readings": readings, "length": 35 * len(bells), "only_overtones": True}
+        found = chromium.run("sound", job | {"spared": [clank_of(bell) for bell in bells]})["levels"]
+        return [max(level + FULL_SCALE, MURMUR - 10) for level in found]
+
+    expected = levels(free, free_readings)
+    assert expected[0] > MURMUR and sum(level > MURMUR for level in expected) > 25, expected
+    for reading, heard, wanted in zip(held_readings, levels(held, held_readings), expected, strict=True):
+        assert abs(heard - wanted) < 0.1, (reading, heard, wanted)
 
 
 def pan(left, right):

@@ -23,14 +23,16 @@ function recordFor(seconds) {
 
 // Leaves out what the rules don't track, so that what's left can be compared with them exactly: the
 // echoes, the limiter, the fountain, and the tones between the notes, which shimmer and clank.
-function keepOnlyOvertones() {
+// `spared` has the frequencies of any of those tones that are wanted.
+function keepOnlyOvertones(spared) {
   window.ConvolverNode = function (context) { return new GainNode(context, { gain: 0 }); };
   window.DynamicsCompressorNode = function (context) { return new GainNode(context); };
   AudioBufferSourceNode.prototype.start = () => {};
   OscillatorNode.prototype.connect = function (output) {
     const semitones = 12 * Math.log2(this.frequency.value / 440);
     const isOnNote = Math.abs(semitones - Math.round(semitones)) < 0.001;
-    return isOnNote ? AudioNode.prototype.connect.call(this, output) : output;
+    const isSpared = spared.some(hertz => Math.abs(hertz - this.frequency.value) < 0.01);
+    return isOnNote || isSpared ? AudioNode.prototype.connect.call(this, output) : output;
   };
 }
 
@@ -120,9 +122,9 @@ function course(sound) {
   }));
 }
 
-async function record({ score, readings = [], length = 16, only_overtones = false }) {
+async function record({ score, readings = [], length = 16, only_overtones = false, spared = [] }) {
   recordFor(length);
-  if (only_overtones) keepOnlyOvertones();
+  if (only_overtones) keepOnlyOvertones(spared);
   while (!document.querySelector(".page")) await pause();
   for (const [seconds, steps] of score) {
     if (seconds == 0) await perform(steps);
