@@ -30,6 +30,7 @@ These rules hold for tunes, for links, and for takes and moments that are heard 
 
 - Two overtones clash when they're a semitone apart and both are louder than the noise where you stand. Each bell has seven. The levels are a plausible model, and weren't measured from real bells. With the volume high, you may hear a tail that the page counts as lost in the town's murmur.
 - A clapper takes from 720 ms down to 120 ms to return, counted from the strike, whether or not its key is held. A stroke that comes too soon is lost. The drum waits for the clapper instead.
+- A phone allows no sound until a finger has lifted. Strikes before then are heard as far as they've faded by then, just as the chart shows them.
 - A tint warns of a strike that hasn't happened, so it names only the one that has. A reported *clash*, in the air or in the review, names two.
 - A bell that's struck again still has one of each overtone, which belongs to the strike that left it loudest. So a baton may warn of a clash that its bell is already making, and that a softer stroke won't add to.
 - You face north, so the heavy bells sound to the left of the light ones, and closer together from further away. Once you've struck a bell, the fountain is heard within 18 m of it, which is where it drowns overtones.
@@ -55,7 +56,7 @@ The claims about which code may call what rely on Stet's experimental model of a
 The tests compare the review and the takes with slow, plain models on generated playing, and read the page's figures and drawings back. Two scripts record the built page in Chromium. The sound was checked by their measurements, and not by ear.
 
 - test/sound.py measures the minor third, the fading and the volume. It checks that batons, the drum and takes leave a ring just as it is under a key that's never let go.
-- test/square.py compares each overtone of every bell with the chart, to 0.4 dB, from 50 places. It measures each bell's left and right placing from six. Those two leave out the echoes, the limiter, the shimmer, the clank and the fountain, whose noise it measures separately. The clank's loudness isn't tested.
+- test/square.py compares each overtone of every bell with the chart, to 0.4 dB, from 50 places. It measures each bell's left and right placing from six. Those two leave out the echoes, the limiter, the shimmer, the clank and the fountain, whose noise it measures separately. It also holds the sound back as a phone does, and checks what's heard when it's let through. The clank's loudness isn't tested.
 
 test/drum.py plays the built page on a simulated clock, with stalls and someone playing along, and compares the time of every strike with a plain model of the drum's rules. slow/real_time.py plays two long links in real time. It takes over a minute, so run it by hand, with `stet build && SITE=site/tmp/site slow/real_time.py`.
 

@@ -44,7 +44,7 @@ pub fn read_clock() -> Time { (Clock.monotonic() - @opened_at).ms() }
 
 // Brings `now` up to the time of the stroke, which is lost if the bell's clapper hasn't returned.
 pub fn strike(bell: Bell, force: Force, is_replay: Bool = false) {
-  claim before sound.ring(sounded, _) { last Tower.strike(_, sounded) returned true }
+  claim before sound.ring(sounded) { last Tower.strike(_, sounded) returned true }
 
   // The tower is asked for just this stroke, which sounds once if it's accepted.
   claim before Tower.strike(_, asked) { asked.bell == bell and asked.force == force }
@@ -56,7 +56,7 @@ pub fn strike(bell: Bell, force: Force, is_replay: Bool = false) {
   @now = read_clock()
   stroke = Strike { bell, force, at: @now }
   if not @takes.strike(stroke, is_replay: is_replay) { return }
-  sound.ring(stroke, @listener)
+  sound.ring(stroke)
 
   // A replay that went into no take leaves the review where it was.
   if @takes.is_open { @picked_take = none }

@@ -1,6 +1,7 @@
 // The page's sound: a voice for each ringing overtone, and the way from there to the speakers.
 // Nothing here can damp a bell. It can only ring one, or change how all of them are heard.
 import browser
+import ./carillon
 import ./rules/bells { Bell, Partial, bell_count }
 import ./rules/square { Place }
 import ./rules/tower { Strike }
@@ -24,18 +25,23 @@ pub fn prepare(place: Place) {
   if @mixer is none and window.supports("AudioContext") { @mixer = build_mixer(place) }
 }
 
-pub fn ring(strike: Strike, place: Place) {
-  ready = @mixer else return
-  wake()
+// The sound's own clock stands still while a browser holds it back, so strikes would pile up on one
+// instant. Each one waits instead, and is then heard as far as it has faded.
+pub action ring(strike: Strike) {
+  overlap if running
 
+  ready = @mixer else return
+  if ready.context.state != :running and not await resume(ready.context) { return }
+
+  (place, now) = (carillon.listener, carillon.read_clock())
   panner = ready.panners[strike.bell]
-  synth.clank(strike, place, panner)
+  synth.clank(strike, place, now, panner)
   @voices.retain((_, voice) => not voice.is_spent())
   for partial in Partial.all {
     if edit @voices.get((strike.bell, partial)) is some(voice) {
-      voice.strike_again(strike)
+      voice.strike_again(strike, now)
     } else {
-      @voices[(strike.bell, partial)] = Voice.start(strike, partial, place, panner)
+      @voices[(strike.bell, partial)] = Voice.start(strike, partial, place, now, panner)
     }
   }
 }
@@ -57,8 +63,17 @@ pub action wake() {
   overlap if running
 
   ready = @mixer else return
-  if ready.context.state == :running { return }
-  await ready.context.resume() catch e { Log.line("The sound couldn't start: {e}") }
+  if ready.context.state != :running { _ = await resume(ready.context) }
+}
+
+// Waits until sound is allowed, and returns false if it's refused.
+fn resume(context: AudioContext) -> Bool {
+  await context.resume() catch e {
+    Log.line("The sound couldn't start: {e}")
+    return false
+  }
+
+  true
 }
 
 pub fn set_volume(percent: Int) {

@@ -27,7 +27,13 @@ pub type Voice {
   ends_at: F64 = 0.0,
 }
 
-pub fn Voice.start(strike: Strike, partial: Partial, place: Place, output: AudioNode) -> Voice {
+pub fn Voice.start(
+  strike: Strike,
+  partial: Partial,
+  place: Place,
+  now: Time,
+  output: AudioNode,
+) -> Voice {
   context = output.context
   envelope = GainNode(context, gain: 0.0)
   distance = GainNode(context, gain: gain_of(-place.loss(strike.bell, partial)))
@@ -43,7 +49,7 @@ pub fn Voice.start(strike: Strike, partial: Partial, place: Place, output: Audio
   twin.start()
 
   var voice = Voice { partial, strike, tones: [tone, twin], envelope, distance }
-  voice.swell()
+  voice.swell(now)
   voice
 }
 
@@ -51,7 +57,7 @@ pub fn Voice.start(strike: Strike, partial: Partial, place: Place, output: Audio
 pub fn Voice.is_spent(self) -> Bool { @envelope.context.current_time > @ends_at - 0.25 }
 
 // A stroke that's weaker than what's still ringing leaves the voice as it is.
-pub fn Voice.strike_again(edit self, strike: Strike) {
+pub fn Voice.strike_again(edit self, strike: Strike, now: Time) {
   spec ringing = old @strike
 
   // At any later time, the voice follows whichever of the two strikes is louder.
@@ -62,23 +68,23 @@ pub fn Voice.strike_again(edit self, strike: Strike) {
     }
   }
 
-  if level_at_bell(strike, @partial, strike.at) < level_at_bell(@strike, @partial, strike.at) {
-    return
-  }
+  // A strike that waited for the sound may come after a newer one.
+  latest = max(strike.at, @strike.at)
+  if level_at_bell(strike, @partial, latest) < level_at_bell(@strike, @partial, latest) { return }
 
   @strike = strike
-  @swell()
+  @swell(now)
 }
 
-fn Voice.swell(edit self) {
-  now = @envelope.context.current_time
-  level = level_at_bell(@strike, @partial, @strike.at)
+fn Voice.swell(edit self, now: Time) {
+  start = @envelope.context.current_time
+  level = level_at_bell(@strike, @partial, now)
   rate = F64(fade_rate(@strike.bell, @partial))
 
   // A sound falls to 1/e of its size when it has lost 8.686 decibels.
-  @envelope.gain.set_target_at_time(gain_of(level - full_scale), now, attack_seconds / 5.0)
-  @envelope.gain.set_target_at_time(0.0, now + attack_seconds * 3.0, 868.6 / rate)
-  @ends_at = now + F64(level - silence) / rate
+  @envelope.gain.set_target_at_time(gain_of(level - full_scale), start, attack_seconds / 5.0)
+  @envelope.gain.set_target_at_time(0.0, start + attack_seconds * 3.0, 868.6 / rate)
+  @ends_at = start + F64(max(level - silence, 0)) / rate
   for tone in @tones { tone.stop(@ends_at) }
 }
 
@@ -95,17 +101,20 @@ pub fn glide(setting: AudioParam, value: F64, context: BaseAudioContext) {
 // fraction of a second, so the rules don't track them.
 const clank_ratios = [2.52, 2.69, 5.42, 6.71, 8.13, 10.6]
 
-pub fn clank(strike: Strike, place: Place, output: AudioNode) {
+pub fn clank(strike: Strike, place: Place, now: Time, output: AudioNode) {
   context = output.context
-  now = context.current_time
+  start = context.current_time
+  seconds_late = F64(now - strike.at) / 1000.0
   level = 6200 - strike.force.softening * 3 / 2 - place.loss(strike.bell, :octave)
   for ratio in clank_ratios {
+    fade_seconds = 0.22 / ratio
+    gain = gain_of(level - full_scale) * (-seconds_late / fade_seconds).exp()
     tone = OscillatorNode(context, frequency: ratio * hertz(strike.bell))
-    envelope = GainNode(context, gain: gain_of(level - full_scale))
-    envelope.gain.set_target_at_time(0.0, now, 0.22 / ratio)
+    envelope = GainNode(context, gain: gain)
+    envelope.gain.set_target_at_time(0.0, start, fade_seconds)
     tone.connect(envelope).connect(output)
-    tone.start(now)
-    tone.stop(now + 0.7)
+    tone.start(start)
+    tone.stop(start + 0.7)
   }
 }
 

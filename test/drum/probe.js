@@ -43,7 +43,7 @@ function simulateTime({ stalls, sound_setup, haste }) {
       super(2, 1, 24000);
       now += sound_setup;
     }
-    async resume() {}
+    get state() { return "running"; }
   };
 
   return async () => {
