@@ -195,3 +195,18 @@ test "a take or a moment that's heard again catches up too" {
   wait(1s)
   expect strikes(tab) == "E5 0, E5 320, C♯5 600"
 }
+
+test "while one take is being heard again, another's button plays that one" {
+  tab = open_page()
+  tab.press("z")
+  wait(2s)
+  tab.press("c")
+  tab.click("End this take")
+  tab.press("i")
+  wait(1s)
+  tab.type("Take", "Take 1: Your playing")
+  tab.click("Hear this take")
+  tab.type("Take", "Take 2: Your playing")
+  tab.click("Hear this take")
+  expect tab.texts(css(".returning .note")) == ["C4", "C6"]
+}
