@@ -210,3 +210,41 @@ test "while one take is being heard again, another's button plays that one" {
   tab.click("Hear this take")
   expect tab.texts(css(".returning .note")) == ["C4", "C6"]
 }
+
+// The review has a button for its take, and one for each of that take's moments.
+table Offer     | take_label: Str        | rank: Int | button: Str {
+  first_take    | "Take 1: Your playing" | 1         | "Hear this take"
+  first_moment  | "Take 1: Your playing" | 1         | "Hear this moment"
+  second_moment | "Take 1: Your playing" | 2         | "Hear this moment"
+  other_take    | "Take 2: Your playing" | 1         | "Hear this take"
+  other_moment  | "Take 2: Your playing" | 1         | "Hear this moment"
+}
+
+fn show(tab: BrowserTab, offer: Offer) {
+  tab.type("Take", offer.take_label)
+  tab.click(css(".moment:nth-child({offer.rank})"))
+}
+
+test "a replay's button is shown as playing just when it's the one that's being heard" {
+  set_time_limit(180s)
+  tab = open_page()
+  for key in ["z", "s", "x"] {
+    tab.press(key)
+    wait(2s)
+  }
+
+  tab.click("End this take")
+  for key in ["t", "6"] {
+    tab.press(key)
+    wait(1s)
+  }
+
+  for heard in Offer.all {
+    show(tab, heard)
+    tab.click(heard.button)
+    for offer in Offer.all {
+      show(tab, offer)
+      expect tab.attribute(offer.button, "aria-pressed") == "{offer == heard}"
+    }
+  }
+}
