@@ -2,21 +2,23 @@
 import icons { Icon }
 import ./sharing
 import ./carillon
-import ./rules/tower { Strike }
+import ./rules/tower { Strike, Time }
 import ./rules/tunes { Peg, Tune }
 
-// The title of what's playing.
-pub var playing: Text? = none
+// What the drum can play. A take is known by its number.
+pub type Piece = tune(title: Text) | whole_take(number: Int) | moment(number: Int, at: Time)
+
+var playing: Piece? = none
 
 pub fn play_tune(tune: Tune) {
   carillon.start_take(tune.title)
-  turn(tune.title, tune.pegs, is_replay: false)
+  turn(:tune(tune.title), tune.pegs, is_replay: false)
 }
 
 // A replay makes no take of its own, so the review stays on the one that's being heard.
-pub fn replay(title: Str, strikes: [Strike]) {
+pub fn replay(piece: Piece, strikes: [Strike]) {
   carillon.end_take()
-  turn(title, tunes.pegs_for(strikes), is_replay: true)
+  turn(piece, tunes.pegs_for(strikes), is_replay: true)
 }
 
 // The bells that the drum has struck ring on.
@@ -30,10 +32,10 @@ fn finish() {
   carillon.end_take()
 }
 
-action turn(title: Text, pegs: List<Peg>, is_replay: Bool) {
+action turn(piece: Piece, pegs: List<Peg>, is_replay: Bool) {
   restart if running
 
-  @playing = title
+  @playing = piece
   var due: Int = carillon.read_clock()
   for i, peg in pegs {
     due += peg.gap
@@ -69,7 +71,7 @@ pub view Drum() {
 }
 
 view TuneButton(tune: Tune) {
-  live is_playing = @playing == tune.title
+  live is_playing = @playing == Piece.tune(tune.title)
 
   <button aria-pressed={@is_playing} on.click={if @is_playing { stop() } else { play_tune(tune) }}>
     <Icon name={if @is_playing { icons.square } else { icons.play }}/>
@@ -77,13 +79,13 @@ view TuneButton(tune: Tune) {
   </button>
 }
 
-pub view ReplayButton(label: Str, strikes: List<Strike>) {
-  live is_playing = @playing == label
+pub view ReplayButton(label: Str, piece: Piece, strikes: List<Strike>) {
+  live is_playing = @playing == piece
 
   <button
     class="small"
     aria-pressed={@is_playing}
-    on.click={if @is_playing { stop() } else { replay(label, strikes) }}
+    on.click={if @is_playing { stop() } else { replay(piece, strikes) }}
   >
     <Icon name={if @is_playing { icons.square } else { icons.play }}/>
     {label}

@@ -35,7 +35,7 @@ view TakePicker(shown: Take) {
         <option value="{listed.number}">"Take {listed.number}: {listed.title}"</option>
       }
     </select>
-    <ReplayButton label="Hear this take" strikes={@strikes}/>
+    <ReplayButton label="Hear this take" piece={:whole_take(shown.number)} strikes={@strikes}/>
     <ShareButton strikes={@strikes}/>
     <button class="small" disabled={not carillon.takes.is_open} on.click={drum.stop()}>
       "End this take"
@@ -84,7 +84,7 @@ view TakeReview(shown: Take) {
   if @chosen is some(moment) {
     <header class="detail">
       <h3>"What clashed at {words.seconds(moment.at - shown.from)}"</h3>
-      <ReplayButton label="Hear this moment" strikes={review.lead_up(@tower, moment)}/>
+      <ReplayButton label="Hear this moment" piece={:moment(shown.number, moment.at)} strikes={review.lead_up(@tower, moment)}/>
     </header>
     <ClashTable key={moment.at} listed={moment.clashes} shown={shown}/>
   }
