@@ -84,7 +84,11 @@ view TakeReview(shown: Take) {
   if @chosen is some(moment) {
     <header class="detail">
       <h3>"What clashed at {words.seconds(moment.at - shown.from)}"</h3>
-      <ReplayButton label="Hear this moment" piece={:moment(shown.number, moment.at)} strikes={review.lead_up(@tower, moment)}/>
+      <ReplayButton
+        label="Hear this moment"
+        piece={:moment(shown.number, moment.at)}
+        strikes={review.lead_up(@tower, moment)}
+      />
     </header>
     <ClashTable key={moment.at} listed={moment.clashes} shown={shown}/>
   }

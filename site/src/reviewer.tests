@@ -147,3 +147,17 @@ test "what's played after a take has ended adds no mud to its picture" {
   tab.type("Take", "Take 1: Your playing")
   expect tab.attribute(css(".mud"), "d") == before
 }
+
+test "a take that has ended can't be ended again" {
+  tab = open_page()
+  tab.press("z")
+  wait(13s)
+  expect not tab.is_disabled("End this take")
+  wait(1500ms)
+  expect tab.is_disabled("End this take")
+
+  tab.press("c")
+  expect not tab.is_disabled("End this take")
+  tab.type("Take", "Take 1: Your playing")
+  expect tab.is_disabled("End this take")
+}
