@@ -28,6 +28,7 @@ pub view Reviewer() {
 
 view TakePicker(shown: Take) {
   live strikes = shown.strikes(carillon.tower)
+  live is_under_way = carillon.takes.is_under_way(shown.number, carillon.now)
 
   <div class="tools">
     <select aria-label="Take" value={shown.number} on.change={carillon.review_take(value)}>
@@ -37,7 +38,7 @@ view TakePicker(shown: Take) {
     </select>
     <ReplayButton label="Hear this take" piece={:whole_take(shown.number)} strikes={@strikes}/>
     <ShareButton strikes={@strikes}/>
-    <button class="small" disabled={not carillon.takes.is_open} on.click={drum.stop()}>
+    <button class="small" disabled={not @is_under_way} on.click={drum.stop()}>
       "End this take"
     </button>
   </div>

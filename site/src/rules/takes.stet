@@ -68,6 +68,13 @@ spec fn Takes.has_room_at(self, at: Time) -> Bool {
   @is_open and @all.last() is some(open) and open.size < 240 and at - open.to < 14_000
 }
 
+// Whether a strike at this time would join the take that has this number.
+pub fn Takes.is_under_way(self, number: Int, now: Time) -> Bool {
+  claim result == (@has_room_at(now) and @all.last()?.number == number)
+
+  @is_open
+}
+
 // Returns false if the tower refuses the stroke.
 pub fn Takes.strike(edit self, stroke: Strike, is_replay: Bool = false) -> Bool {
   spec was = old self
