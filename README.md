@@ -48,7 +48,7 @@ The rules are in site/src/rules/, which has no state or views. carillon.stet hol
 | Warnings use only overtones that are still audible where the listener is. | Each warning is about an overtone of a real strike that's above the noise at that place and time. No tracked overtone that the stroke would clash with is left out, and a baton is clear exactly when it has no warnings. If the stroke is made then, each warning comes true at least as loudly, and the stroke is in no clash that it wasn't warned of. That holds for a bell that's already ringing too. | How much each place takes from the sound, and how noisy it is. That the sound has those levels. Which of the three tints a baton gets, and that the page draws it for the listener's present place. |
 | Every reported clash names two strikes that really occurred. | Each clash, in the air or in the review, is between strikes of two different bells that are in the tower's record, had happened by then and can both be heard. No such pair of tracked overtones is left out. A strike only gets into the record if the page then asks for its sound. | That no clash is counted twice, and the words and figures that are shown. |
 | The review marks the muddiest moments and the bells responsible. | There are up to three moments, at strikes of the take, at least 1.5 s apart and muddiest first. A muddy strike only goes unmarked if it's within 1.5 s of a moment that's at least as muddy, or if three moments are at least as muddy. Up to three different bells are blamed, largest share first. A bell with a share is only left out if three others have at least as much. A moment is heard again from the first strike in any of its clashes, so none of their strikes is left out. | How harsh a clash is, and that the mud adds those up. That no instant between strikes is muddier than the first moment. That the page reviews the take that you picked, for where you stand. That a moment's strikes are played again in order, and make the same clashes. |
-| Each strike that's played belongs to one take. | A take is a stretch of 1 to 240 of the tower's strikes, with no gap of 14 s, and no two overlap. A strike joins the latest take unless that has been ended, is full or has died away, and otherwise begins one. Only a replay that nobody has joined goes into no take. A take that has ended never changes. | That the drum and the button end a take, and that a take's link reads back the same. |
+| Each strike that's played belongs to one take. | A take is a stretch of 1 to 240 of the tower's strikes, with no gap of 14 s, and no two overlap. A strike joins the latest take unless that has been ended, is full or has died away, and otherwise begins one. Only a replay that nobody has joined goes into no take. A take that has ended never changes. A take counts as under way just while the next strike would join it. | That the drum ends a take, that the button ends only the one that's shown and under way, and that a take's link reads back the same. |
 | The drum's small delays never add up. | After any note but the first that's at most a second late, the next gap is counted from when it was due. After the first note, or one that's over a second late, it's counted from when the note sounded. That never brings the rest forward, or leaves the drum more than a second behind. | That the drum adds up the gaps, waits for each note's time and its clapper, and plays every note in order. That the review has each strike at the time when it sounded. |
 
 The claims about which code may call what rely on Stet's experimental model of a page, and they stop at the browser's Web Audio. package.stet keeps that to sound.stet and synth.stet, and gives the rest of the page five ways in. No claim can name one of the browser's own calls, so what those two files do with a tone is only tested.

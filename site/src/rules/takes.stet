@@ -13,6 +13,8 @@ pub data Take { key number: Int, title: Text, first: Int, size: Int, from: Time,
 
 pub fn Take.strikes(self, tower: Tower) -> List<Strike> { tower.strikes[@first..@first + @size] }
 
+fn Take.can_go_on_at(self, at: Time) -> Bool { @size < most_strikes and at - @to < longest_ring }
+
 // The take is a stretch of these strikes with no silence in it, and its times are theirs.
 spec fn is_stretch_of(listed: Take, strikes: [Strike]) -> Bool {
   end = listed.first + listed.size
@@ -72,7 +74,7 @@ spec fn Takes.has_room_at(self, at: Time) -> Bool {
 pub fn Takes.is_under_way(self, number: Int, now: Time) -> Bool {
   claim result == (@has_room_at(now) and @all.last()?.number == number)
 
-  @is_open
+  @is_open and @all.last() is some(open) and open.number == number and open.can_go_on_at(now)
 }
 
 // Returns false if the tower refuses the stroke.
@@ -97,10 +99,7 @@ pub fn Takes.strike(edit self, stroke: Strike, is_replay: Bool = false) -> Bool 
 
   if not @tower.strike(stroke) { return false }
   if is_replay and not @is_open { return true }
-  if @is_open
-      and edit @all.last() is some(open)
-      and open.size < most_strikes
-      and stroke.at - open.to < longest_ring {
+  if @is_open and edit @all.last() is some(open) and open.can_go_on_at(stroke.at) {
     open.to = stroke.at
     open.size += 1
     return true
