@@ -49,3 +49,11 @@ test "warnings go while the fountain drowns their overtones, and come back at th
   tab.click("Tower door")
   expect tab.texts(css(".baton[data-tint=faint] .note")).has("E4")
 }
+
+test "close beside the tower, the page says that its far side is hidden" {
+  tab = open_tab("/")
+  tab.point_at(map, 36.0, 0.0)
+  tab.pointer_down()
+  expect bar(tab, "C4") == "height: 86%;" and bar(tab, "C6") == "height: 68%;"
+  expect tab.texts(css(".where")) == ["14 m from the tower. The heavy bells hang on this side."]
+}
