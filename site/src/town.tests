@@ -57,3 +57,22 @@ test "close beside the tower, the page says that its far side is hidden" {
   expect bar(tab, "C4") == "height: 86%;" and bar(tab, "C6") == "height: 68%;"
   expect tab.texts(css(".where")) == ["14 m from the tower. The heavy bells hang on this side."]
 }
+
+test "everywhere in the open, the words say which bells the tower takes 3 decibels or more from" {
+  for x in 0..=square.width {
+    for y in 0..square.arcade_line {
+      place = Place { x, y }
+      if place.noise() > square.murmur { continue }
+
+      // The mirror image of a place differs from it only in the tower's shadow.
+      mirror = Place { x: square.width - x, y }
+      lost_from_lightest = place.loss(24, :hum) - mirror.loss(24, :hum)
+      lost_from_heaviest = place.loss(0, :hum) - mirror.loss(0, :hum)
+
+      // Each loss is rounded, so a difference of 299 or 300 could be on either side.
+      if max(lost_from_lightest, lost_from_heaviest) is 299 | 300 { continue }
+      expect surroundings(place).starts_with("The heavy") == (lost_from_lightest > 300)
+      expect surroundings(place).starts_with("The light") == (lost_from_heaviest > 300)
+    }
+  }
+}
