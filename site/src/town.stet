@@ -15,6 +15,9 @@ const height = 106.0
 const stride = 4
 const wave_lifetime = 1600
 
+// A bell counts as hidden once the tower takes this many decibels from it.
+const noticeable_shadow = 3.0
+
 fn place_under(event: PointerEvent) -> Place {
   x = left + event.x * width / event.width
   y = top + event.y * height / event.height
@@ -29,8 +32,11 @@ fn step(east: Int, south: Int) {
 fn surroundings(place: Place) -> Str {
   if place.is_in_arcade() { return "The arcade's roof muffles the high overtones." }
   if place.noise() > square.murmur { return "The fountain drowns the quietest overtones." }
-  if place.x <= 35 { return "The heavy bells hang on this side." }
-  if place.x >= 65 { return "The light bells hang on this side." }
+  if place.shadow(bell_count - 1) >= noticeable_shadow {
+    return "The heavy bells hang on this side."
+  }
+
+  if place.shadow(0) >= noticeable_shadow { return "The light bells hang on this side." }
   "No bells are hidden behind the tower."
 }
 

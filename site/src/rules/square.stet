@@ -42,22 +42,27 @@ pub fn Place.noise(self) -> Int {
 pub fn Place.loss(self, bell: Bell, partial: Partial) -> Int {
   claim 0 <= result <= 10_000
 
-  meters = diagonal(@meters_to(tower), belfry_height)
+  meters = @meters_to_belfry()
   octaves_up = F64(max(pitch_of(bell, partial), 0)) / 12.0
 
   spreading = 20.0 * (meters / belfry_height).log10()
   air = 0.015 * meters * octaves_up
   roof = if @is_in_arcade() { 5.0 * octaves_up } else { 0.0 }
-  decibels = spreading + air + roof + shadow(bell, F64(@x - tower.x) / meters)
+  decibels = spreading + air + roof + @shadow(bell)
   (decibels * 100.0).round().to_int_clamped(0, 10_000)
 }
 
 // Where a bell hangs, from -1 for the heaviest on the west side to 1 for the lightest on the east.
 pub fn side_of(bell: Bell) -> F64 { 2.0 * F64(bell) / F64(bell_count - 1) - 1.0 }
 
-// The tower's own stone takes up to 16 decibels from the bells on its far side. The listener's
-// `bearing` goes from -1 in the far west to 1 in the far east.
-fn shadow(bell: Bell, bearing: F64) -> F64 { 16.0 * max(-bearing * side_of(bell), 0.0) }
+// The tower's own stone takes up to 16 decibels from the bells on its far side.
+pub fn Place.shadow(self, bell: Bell) -> F64 {
+  // This goes from -1 in the far west to 1 in the far east.
+  bearing = F64(@x - tower.x) / @meters_to_belfry()
+  16.0 * max(-bearing * side_of(bell), 0.0)
+}
+
+fn Place.meters_to_belfry(self) -> F64 { diagonal(@meters_to(tower), belfry_height) }
 
 // A review calls this many thousands of times, and `hypot` is several times slower in a browser.
 fn diagonal(one: F64, other: F64) -> F64 { (one * one + other * other).sqrt() }
