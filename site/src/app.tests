@@ -1,4 +1,4 @@
-import test_tabs { css, wait }
+import test_tabs { css, open_blank_tab, wait }
 import ./helpers { open_page, summary }
 
 with test_tabs
@@ -49,4 +49,15 @@ test "a full take with every bell ringing is reviewed, and the next strike begin
 test "nothing that a person does at random breaks the page" {
   set_time_limit(180s)
   open_page().run_random_steps(60)
+}
+
+test "the page tells you to press a baton's key just when it shows the keys" {
+  (width, is_touch_screen) = (each(390, 820, 1280), each(false, true))
+  tab = open_blank_tab()
+  if is_touch_screen { tab.add_touch_screen() }
+  tab.resize(width, 900)
+  tab.visit("/")
+  expect tab.is_visible(", or press the key beneath it") == tab.is_visible("Z")
+  if is_touch_screen { expect not tab.is_visible("Z") }
+  if not is_touch_screen and width > 640 { expect tab.is_visible("Z") }
 }
