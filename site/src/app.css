@@ -59,6 +59,11 @@ aside {
   padding: 0.5rem 1rem;
 }
 
+/* A touch screen isn't shown the batons' keys. */
+@media (hover: none) {
+  .welcome .wide-only { display: none; }
+}
+
 @media (max-width: 1000px) {
   main { grid-template-columns: minmax(0, 1fr); }
 
