@@ -56,7 +56,7 @@ The claims about which code may call what rely on Stet's experimental model of a
 The tests compare the review and the takes with slow, plain models on generated playing, and read the page's figures and drawings back. Two scripts record the built page in Chromium. The sound was checked by their measurements, and not by ear.
 
 - test/sound.py measures the minor third, the fading and the volume. It checks that batons, the drum and takes leave a ring just as it is under a key that's never let go.
-- test/square.py compares each overtone of every bell with the chart, to 0.4 dB, from 50 places. It measures each bell's left and right placing from six. Those two leave out the echoes, the limiter, the shimmer, the clank and the fountain, whose noise it measures separately. It also holds the sound back as a phone does, and checks what's heard when it's let through. The clank's loudness isn't tested.
+- test/square.py compares each overtone of every bell with the chart, to 0.4 dB, from 50 places. It measures each bell's left and right placing from six. Those two leave out the echoes, the limiter and the shimmer. The fountain and one tone of the clank are measured separately. It also holds the sound back as a phone does, and checks what's heard when it's let through.
 
 test/drum.py plays the built page on a simulated clock, with stalls and someone playing along, and compares the time of every strike with a plain model of the drum's rules. slow/real_time.py plays two long links in real time. It takes over a minute, so run it by hand, with `stet build && SITE=site/tmp/site slow/real_time.py`.
 

@@ -90,6 +90,23 @@ def test_a_tone_goes_on_until_it_is_lost_in_the_murmur_even_at_the_foot_of_the_t
     assert all(abs(level + FULL_SCALE - 20) < 0.05 for level in levels), levels
 
 
+def test_a_clank_follows_the_touch_and_the_place_and_is_soon_lost_in_the_murmur():
+    strokes = [("Hard", (50, 0)), ("Medium", (50, 0)), ("Soft", (50, 0)), ("Hard", (50, 42))]
+    score = [(25 * turn, walk(place) + click(touch) + press("Z")) for turn, (touch, place) in enumerate(strokes)]
+    moments = [(clank_of(0), 0), (clank_of(0), 0.3), (hertz(12), 0)]
+    readings = [(pitch, start + after) for start, _ in score for pitch, after in moments]
+    job = {"score": score, "readings": readings, "length": 100, "only_overtones": True, "spared": [clank_of(0)]}
+    levels = [level + FULL_SCALE for level in chromium.run("sound", job)["levels"]]
+    clanks, tails, nominals = levels[0::3], levels[1::3], levels[2::3]
+    for clank, tail, nominal in zip(clanks, tails, nominals):
+        assert tail < MURMUR < clank < nominal - 20, (clank, tail, nominal)
+
+    # It softens half as much again as the overtones do. At (50, 42) the distance takes 6.09
+    # decibels, and the air 0.73 more than it does at the tower's foot.
+    for clank, lost in zip(clanks, [0, 6, 16.5, 6.82]):
+        assert abs(clanks[0] - clank - lost) < 0.1, clanks
+
+
 def test_once_held_back_sound_is_let_through_it_is_as_if_it_had_never_been_held():
     dice = random.Random(0)
     places = draw_places(dice)
