@@ -7,6 +7,16 @@ Play a tower of 25 undamped bells, and see which lingering overtones your next n
     stet test --scripts      # runs the tests, many of which need Chromium
     stet release --scripts   # writes the site to site/dist
 
+## Questions for the owner
+
+- **Should the fountain hide low hums?** The rules have it drown every pitch equally, but its sound is a hiss. At the Fountain spot, the hum of C4 leaves the chart and the warnings after 5 s, when it's still about 16 dB above the fountain's noise near that pitch. It sinks to that noise at about 10 s. Either the fountain could rumble, or the rules could spare low tones, and choosing needs an ear.
+- **Should a tint allow for a harder pull?** Tints are for the chosen touch, but a pull has its own force. So a quick pull can be harsher than its tint, and by the fountain or in the arcade a clear baton can make a very faint clash. Tinting for a hard stroke would overstate keys and taps.
+- **Should a baton warn of a clash that its own bell is already making?** It does, even if a softer stroke won't add to it. Otherwise it would look clear while its bell is clashing.
+- **Should takes outlast a reload?** They're lost without warning, and a copied link is the only way to keep one. If the browser won't copy, the link isn't shown.
+- **Should sliding off a baton cancel a tap?** A press that moves up or sideways, however far, strikes when it's let go. Cancelling it could lose a hurried player's notes.
+- **Should the keys' labels follow the visitor's keyboard?** Keys go by position and are labeled as on a US keyboard, so on a German one the baton marked Z is played by Y.
+- **Should the clash in the air give its strikes' times?** It names the two bells and their overtones. Only the review says when each was struck.
+
 ## Playing
 
 - **Pull a baton down** to strike its bell. A quicker pull strikes harder. You can also tap a baton, or use the keys Z to M and Q to I, with the sharps in the row above each. Those strike with the touch that you've chosen.
@@ -30,7 +40,7 @@ These rules hold for tunes, for links, and for takes and moments that are heard 
 
 - Two overtones clash when they're a semitone apart and both are louder than the noise where you stand. Each bell has seven. The levels are a plausible model, and weren't measured from real bells. With the volume high, you may hear a tail that the page counts as lost in the town's murmur.
 - A clapper takes from 720 ms down to 120 ms to return, counted from the strike, whether or not its key is held. A stroke that comes too soon is lost. The drum waits for the clapper instead.
-- A phone allows no sound until a finger has lifted. Strikes before then are heard as far as they've faded by then, just as the chart shows them.
+- A phone allows no sound until a finger has lifted. Strikes before then are heard as far as they've faded by then, just as the chart shows them. If it pauses the sound later, as for a call, a bell that was already sounding carries on from where it paused, which is behind the chart.
 - A tint warns of a strike that hasn't happened, so it names only the one that has. A reported *clash*, in the air or in the review, names two.
 - A bell that's struck again still has one of each overtone, which belongs to the strike that left it loudest. So a baton may warn of a clash that its bell is already making, and that a softer stroke won't add to.
 - You face north, so the heavy bells sound to the left of the light ones, and closer together from further away. Once you've struck a bell, the fountain is heard within 18 m of it, which is where it drowns overtones.
@@ -43,11 +53,11 @@ The rules are in site/src/rules/, which has no state or views. carillon.stet hol
 
 | Rule | Proved | Only tested |
 |-|-|-|
-| A bell can't strike again until its clapper returns. | The tower never holds two strikes of a bell that are closer than its clapper's return, and accepts every other strike that comes in time order. A heavier clapper is slower. The page asks once for the sound of each strike that the tower accepts, and for no other. Nothing else starts a voice, strikes one again or makes a clank. | That keys, pulls and the drum strike the right bell at the right time. |
+| A bell can't strike again until its clapper returns. | The tower never holds two strikes of a bell that are closer than its clapper's return, and accepts every other strike that comes in time order. A heavier clapper is slower. The page asks once for the sound of each strike that the tower accepts, and for no other. Nothing else starts a voice, strikes one again or makes a clank. | How long each clapper takes. That keys, pulls and the drum strike the right bell at the right time. That strikes don't pile up while a phone holds the sound back. |
 | Releasing a key never cuts off its ring. | A strike only adds to the tower's record, ending a take leaves it as it is, and no handler starts it again. Every overtone that can still be heard from that record is tracked, or else the same overtone of a louder strike of that bell is. Only the square's controls and the volume slider reach the code that turns a ringing bell down. A voice that's given a later strike of its bell follows whichever of the two is louder. | That a bell goes on shining once its key is let go. That it goes on sounding once a key or a baton is let go, the drum stops or a take ends, until it's lost in the murmur. |
-| Warnings use only overtones that are still audible where the listener is. | Each warning is about an overtone of a real strike that's above the noise at that place and time. No tracked overtone that the stroke would clash with is left out, and a baton is clear exactly when it has no warnings. If the stroke is made then, each warning comes true at least as loudly, and the stroke is in no clash that it wasn't warned of. That holds for a bell that's already ringing too. | How much each place takes from the sound, and how noisy it is. That the sound has those levels. Which of the three tints a baton gets, and that the page draws it for the listener's present place. |
+| Warnings use only overtones that are still audible where the listener is. | Each warning is about an overtone of a real strike that's above the noise at that place and time. No tracked overtone that the stroke would clash with is left out, and a baton is clear exactly when it has no warnings. If the stroke is made then, each warning comes true at least as loudly, and the stroke is in no clash that it wasn't warned of. That holds for a bell that's already ringing too. | How loud each overtone starts, and how fast it fades. How much each place takes from the sound, and how noisy it is. That the sound has those levels. Which of the three tints a baton gets, and that the page draws it for the listener's present place. |
 | Every reported clash names two strikes that really occurred. | Each clash, in the air or in the review, is between strikes of two different bells that are in the tower's record, had happened by then and can both be heard. No such pair of tracked overtones is left out. A strike only gets into the record if the page then asks for its sound. | That no clash is counted twice, and the words and figures that are shown. |
-| The review marks the muddiest moments and the bells responsible. | There are up to three moments, at strikes of the take, at least 1.5 s apart and muddiest first. A muddy strike only goes unmarked if it's within 1.5 s of a moment that's at least as muddy, or if three moments are at least as muddy. Up to three different bells are blamed, largest share first. A bell with a share is only left out if three others have at least as much. A moment is heard again from the first strike in any of its clashes, so none of their strikes is left out. | How harsh a clash is, and that the mud adds those up. That no instant between strikes is muddier than the first moment. That the page reviews the take that you picked, for where you stand. That a moment's strikes are played again in order, and make the same clashes. |
+| The review marks the muddiest moments and the bells responsible. | There are up to three moments, at strikes of the take, at least 1.5 s apart and muddiest first. A muddy strike only goes unmarked if it's within 1.5 s of a moment that's at least as muddy, or if three moments are at least as muddy. Up to three different bells are blamed, largest share first. A bell with a share is only left out if three others have at least as much. The strikes chosen for hearing a moment again go back to the first in any of its clashes, so none of theirs is left out. | How harsh a clash is, and that the mud adds those up. That no instant between strikes is muddier than the first moment. That the page reviews the take that you picked, for where you stand. That a moment's strikes are played again in order, and make the same clashes. |
 | Each strike that's played belongs to one take. | A take is a stretch of 1 to 240 of the tower's strikes, with no gap of 14 s, and no two overlap. A strike joins the latest take unless that has been ended, is full or has died away, and otherwise begins one. Only a replay that nobody has joined goes into no take. A take that has ended never changes. A take counts as under way just while the next strike would join it. | That the drum ends a take, that the button ends only the one that's shown and under way, and that a take's link reads back the same. |
 | The drum's small delays never add up. | After any note but the first that's at most a second late, the next gap is counted from when it was due. After the first note, or one that's over a second late, it's counted from when the note sounded. That never brings the rest forward, or leaves the drum more than a second behind. | That the drum adds up the gaps, waits for each note's time and its clapper, and plays every note in order. That the review has each strike at the time when it sounded. |
 
