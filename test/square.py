@@ -207,4 +207,4 @@ def test_the_fountain_is_heard_just_where_it_drowns_overtones():
 
 
 if __name__ == "__main__":
-    chromium.run_tests(globals())
+    chromium.run_tests(globals(), at_once=2)

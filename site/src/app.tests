@@ -52,6 +52,7 @@ test "nothing that a person does at random breaks the page" {
 }
 
 test "the page tells you to press a baton's key just when it shows the keys" {
+  set_time_limit(120s)
   (width, is_touch_screen) = (each(390, 820, 1280), each(false, true))
   tab = open_blank_tab()
   if is_touch_screen { tab.add_touch_screen() }
