@@ -61,6 +61,16 @@ test "the review follows the listener" {
   expect tab.count(css(".moment")) == 0 and tab.count(css(".blamed")) == 0
 }
 
+test "two hums that clash are marked at the fountain" {
+  tab = open_page()
+  tab.click("Fountain")
+  tab.press("z")
+  wait(6s)
+  tab.press("s")
+  expect tab.texts(css(".moment .heading")) == ["1 At 6.0 s mud 1"]
+  expect tab.texts(css("tbody tr")) == ["C4 at 0.0 s hum C♯4 at 6.0 s hum 8 100.0%"]
+}
+
 test "ending a take leaves its bells ringing and its clappers on their way" {
   tab = open_page()
   tab.press("z")

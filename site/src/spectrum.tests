@@ -64,3 +64,18 @@ test "a clash that the fountain drowns isn't reported there" {
   tab.click("Fountain")
   expect tab.count(css(".beating")) == 0 and shown_caption(tab).starts_with("Nothing clashes.")
 }
+
+test "a hum that's still sounding is charted and warned of at the fountain" {
+  tab = open_page()
+  tab.click("Fountain")
+  tab.press("z")
+  wait(6s)
+
+  // It's 7.77 dB above the noise.
+  expect counts(tab) == "1 overtone · 0 clashes · mud 0"
+  expect style_at(tab, "C3", ".bar") == "height: 15.5%;"
+  expect tab.attribute("C♯4", "data-tint") == "faint"
+    and tab.attribute("D4", "data-tint") == "clear"
+  wait(3s)
+  expect shown_caption(tab) == "All is quiet."
+}
