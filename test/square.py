@@ -27,9 +27,14 @@ def walk(place):
     return [["walk", *place]]
 
 
-def noise_at(place):
+def full_noise_at(place):
     """The fountain adds a decibel to the murmur for each meter that you go within 18 of it."""
     return MURMUR + max(18 - math.dist(place, (70, 42)), 0)
+
+
+def noise_at(place, pitch):
+    """It's 0.6 decibels less for each semitone below F♯5, but never less than the murmur."""
+    return max(full_noise_at(place) - 0.6 * max(18 - pitch, 0), MURMUR)
 
 
 def draw_places(dice):
@@ -70,7 +75,7 @@ def test_every_overtone_sounds_as_loud_as_the_chart_says_wherever_you_stand():
         for step in INTERVALS:
             # The chart begins an octave below C4, and its full height is 50 decibels above the noise.
             shown = chart[12 + bell + step] / 2
-            heard = max(next(levels) + FULL_SCALE - noise_at(place), 0)
+            heard = max(next(levels) + FULL_SCALE - noise_at(place, bell + step), 0)
 
             # A reading overstates the overtone that fades fastest by 0.3 dB.
             assert abs(heard - shown) < 0.4, (at, bell, step, place, heard, shown)
@@ -198,12 +203,28 @@ def test_the_fountain_is_heard_just_where_it_drowns_overtones():
 
     # At its loudest, it's above the tones that it drowns, but by less than 20 decibels.
     roar = 20 * math.log10(sizes[0]) + FULL_SCALE
-    assert noise_at(places[0]) < roar < noise_at(places[0]) + 20, roar
+    assert full_noise_at(places[0]) < roar < full_noise_at(places[0]) + 20, roar
 
     # The murmur isn't played, so the fountain is what the rules add to it.
-    added = [10 ** (noise_at(place) / 20) - 10 ** (MURMUR / 20) for place in places]
+    added = [10 ** (full_noise_at(place) / 20) - 10 ** (MURMUR / 20) for place in places]
     for place, size, wanted in zip(places, sizes, added):
         assert abs(size / sizes[0] - wanted / added[0]) < 0.001, (place, size, wanted)
+
+
+def test_the_noise_that_the_chart_allows_for_at_each_pitch_is_really_there():
+    places, pitches = [(64, 44), (70, 42), (70, 51), (56, 42)], range(-12, 25, 4)
+    score = [(0, click("Soft") + press("I"))] + [(10 + 3 * turn, walk(place)) for turn, place in enumerate(places)]
+    bands = [(hertz(pitch), 11 + 3 * turn) for turn in range(len(places)) for pitch in pitches]
+    job = {"score": score, "bands": bands, "length": 22, "sample_rate": 48_000, "no_limiter": True}
+    levels = iter(chromium.run("sound", job)["bands"])
+    heard = {(place, pitch): next(levels) + FULL_SCALE for place in places for pitch in pitches}
+    for pitch in [0, 12, 24]:
+        assert abs(heard[places[0], pitch] - noise_at(places[0], pitch)) < 3, (pitch, heard)
+
+    # Nowhere is a tone counted as lost while it's well above the fountain and the murmur together.
+    for (place, pitch), level in heard.items():
+        together = 20 * math.log10(10 ** (level / 20) + 10 ** (MURMUR / 20))
+        assert noise_at(place, pitch) < together + 3, (place, pitch, level)
 
 
 if __name__ == "__main__":

@@ -55,7 +55,7 @@ pub fn hear_from(place: Place) {
 
 // The fountain is heard just where the rules say that it hides overtones.
 fn fountain_gain(place: Place) -> F64 {
-  0.012 * (synth.gain_of(place.noise() - square.murmur) - 1.0)
+  0.012 * (synth.gain_of(place.full_noise() - square.murmur) - 1.0)
 }
 
 // A phone keeps sound suspended until a finger has lifted, and suspends it again for a call.

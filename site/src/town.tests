@@ -62,7 +62,7 @@ test "everywhere in the open, the words say which bells the tower takes 3 decibe
   for x in 0..=square.width {
     for y in 0..square.arcade_line {
       place = Place { x, y }
-      if place.noise() > square.murmur { continue }
+      if place.full_noise() > square.murmur { continue }
 
       // The mirror image of a place differs from it only in the tower's shadow.
       mirror = Place { x: square.width - x, y }

@@ -1,8 +1,7 @@
 // Runs in the built page. It swaps in an audio context that renders to memory, plays a short
 // score on the page's keys, and reports how loud some frequencies are at some times.
 
-// A recording can only pause after each 128 samples, which at this rate is exactly 5 ms.
-const rate = 25600;
+let rate = null;
 let recording = null;
 const charts = [];
 
@@ -26,7 +25,7 @@ function recordFor(seconds) {
 // `spared` has the frequencies of any of those tones that are wanted.
 function keepOnlyOvertones(spared) {
   window.ConvolverNode = function (context) { return new GainNode(context, { gain: 0 }); };
-  window.DynamicsCompressorNode = function (context) { return new GainNode(context); };
+  bypassLimiter();
   AudioBufferSourceNode.prototype.start = () => {};
   OscillatorNode.prototype.connect = function (output) {
     const semitones = 12 * Math.log2(this.frequency.value / 440);
@@ -34,6 +33,11 @@ function keepOnlyOvertones(spared) {
     const isSpared = spared.some(hertz => Math.abs(hertz - this.frequency.value) < 0.01);
     return isOnNote || isSpared ? AudioNode.prototype.connect.call(this, output) : output;
   };
+}
+
+// Leaves out the limiter, which also makes quiet sounds louder than the rules have them.
+function bypassLimiter() {
+  window.DynamicsCompressorNode = function (context) { return new GainNode(context); };
 }
 
 // The page's clock follows the recording's, so the result doesn't depend on the machine's speed.
@@ -113,6 +117,28 @@ function level(sound, hertz, seconds, channels = [0, 1]) {
   return 10 * Math.log10(power + 1e-20);
 }
 
+// The level of the third of an octave round a frequency, over the two seconds after a time. It's on
+// the same scale as a tone's level.
+function bandLevel(sound, hertz, seconds) {
+  const length = 2 * rate;
+  let power = 0;
+  for (const channel of [0, 1]) {
+    const samples = sound.getChannelData(channel).subarray(Math.round(seconds * rate));
+    for (let bin = Math.ceil(2 * hertz / 2 ** (1 / 6)); bin < 2 * hertz * 2 ** (1 / 6); bin++) {
+      // This is Goertzel's way to find the power at one frequency.
+      const turn = 2 * Math.cos(2 * Math.PI * bin / length);
+      let last = 0, earlier = 0;
+      for (let i = 0; i < length; i++) {
+        const next = samples[i] + turn * last - earlier;
+        earlier = last;
+        last = next;
+      }
+      power += (last ** 2 + earlier ** 2 - turn * last * earlier) * (2 / length) ** 2;
+    }
+  }
+  return 10 * Math.log10(power + 1e-20);
+}
+
 // The level of the whole sound in decibels, for each quarter of a second, on the left and the right.
 function course(sound) {
   const length = rate / 4;
@@ -122,8 +148,14 @@ function course(sound) {
   }));
 }
 
-async function record({ score, readings = [], length = 16, only_overtones = false, spared = [] }) {
+// A recording can only pause after each 128 samples, which at the usual rate is exactly 5 ms.
+async function record({
+  score, readings = [], bands = [], length = 16, sample_rate = 25600,
+  only_overtones = false, spared = [], no_limiter = false,
+}) {
+  rate = sample_rate;
   recordFor(length);
+  if (no_limiter) bypassLimiter();
   if (only_overtones) keepOnlyOvertones(spared);
   while (!document.querySelector(".page")) await pause();
   for (const [seconds, steps] of score) {
@@ -134,7 +166,7 @@ async function record({ score, readings = [], length = 16, only_overtones = fals
   const peak = Math.max(...[0, 1].map(channel =>
     sound.getChannelData(channel).reduce((most, sample) => Math.max(most, Math.abs(sample)), 0)));
   const levels = readings.map(reading => level(sound, ...reading));
-  return { peak, levels, course: course(sound), charts };
+  return { peak, levels, bands: bands.map(band => bandLevel(sound, ...band)), course: course(sound), charts };
 }
 
 fetch("/job").then(reply => reply.json()).then(record)

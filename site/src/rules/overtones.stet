@@ -14,14 +14,12 @@ pub fn level_at_bell(strike: Strike, partial: Partial, now: Time) -> Int {
   partial.strength - strike.force.softening - faded
 }
 
-// How far an overtone stands above the noise at a place. It's 0 if it can't be heard there.
+// How far an overtone stands above a place's noise at its own pitch, or 0 if it can't be heard.
 pub fn loudness(strike: Strike, partial: Partial, place: Place, now: Time) -> Loudness {
   claim if result > 0 { strike.at <= now < strike.at + longest_ring }
   claim if strike.at <= now {
-    result == max(
-      level_at_bell(strike, partial, now) - place.loss(strike.bell, partial) - place.noise(),
-      0,
-    )
+    arriving = level_at_bell(strike, partial, now) - place.loss(strike.bell, partial)
+    result == max(arriving - place.noise(pitch_of(strike.bell, partial)), 0)
   }
 
   if now < strike.at { return 0 }
@@ -29,7 +27,7 @@ pub fn loudness(strike: Strike, partial: Partial, place: Place, now: Time) -> Lo
 
   // This spares the costly part for the many overtones that can't be heard from anywhere.
   if level <= murmur { return 0 }
-  max(level - place.loss(strike.bell, partial) - place.noise(), 0)
+  max(level - place.loss(strike.bell, partial) - place.noise(pitch_of(strike.bell, partial)), 0)
 }
 
 pub type Loudness = Int where 0 <= it <= 5000

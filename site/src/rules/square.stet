@@ -1,5 +1,5 @@
 // The town square, and what it does to a bell's sound on the way to the listener.
-import ./bells { Bell, Partial, bell_count, pitch_of }
+import ./bells { Bell, Partial, Pitch, bell_count, pitch_of }
 
 // The square is measured in meters, east and south from its north-west corner.
 pub const width = 100
@@ -30,8 +30,22 @@ pub fn Place.meters_to(self, other: Place) -> F64 { diagonal(F64(@x - other.x), 
 
 pub fn Place.is_in_arcade(self) -> Bool { @y >= arcade_line }
 
-// An overtone has to be louder than this to be heard here.
-pub fn Place.noise(self) -> Int {
+// An overtone of this pitch has to be louder than this to be heard here.
+pub fn Place.noise(self, pitch: Pitch) -> Int {
+  claim murmur <= result <= @full_noise()
+
+  // It's at its full from F♯5 up. Below that it falls by 0.6 dB a semitone, as far as the murmur.
+  claim if pitch >= 18 { result == @full_noise() }
+  claim if pitch < 18 { result == max(@full_noise() - 60 * (18 - pitch), 2600) }
+
+  // However near the fountain is, it takes nothing from the lowest hum.
+  claim if pitch == -12 { result == murmur }
+
+  @full_noise()
+}
+
+// The noise at the high pitches where the fountain hisses.
+pub fn Place.full_noise(self) -> Int {
   claim murmur <= result <= murmur + fountain_roar
 
   nearness = 1.0 - @meters_to(fountain) / F64(fountain_reach)

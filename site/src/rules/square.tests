@@ -19,9 +19,20 @@ test "the arcade's roof muffles the high overtones, and lets the low ones throug
 }
 
 test "the fountain is noisy only within its reach" {
-  expect fountain.noise() == 4400
-  expect Place { x: 61, y: 42 }.noise() == 3500
-  expect Place { x: 52, y: 42 }.noise() == 2600
+  expect fountain.full_noise() == 4400
+  expect Place { x: 61, y: 42 }.full_noise() == 3500
+  expect Place { x: 52, y: 42 }.full_noise() == 2600
+}
+
+test "the fountain spares low tones" {
+  // These are C3, C4, C5, F♯5 and C8.
+  pitches: List<Pitch> = [-12, 0, 12, 18, 48]
+  expect pitches.map(pitch => Spot.fountain.place.noise(pitch)) == [2600, 2688, 3408, 3768, 3768]
+  expect pitches.map(pitch => fountain.noise(pitch)) == [2600, 3320, 4040, 4400, 4400]
+}
+
+test "beyond the fountain's reach, every pitch has just the murmur" (place: Place, pitch: Pitch) {
+  if place.meters_to(fountain) >= 18.0 { expect place.noise(pitch) == 2600 }
 }
 
 test "a point outside the square is brought to its edge" {
@@ -42,7 +53,7 @@ test "a hard stroke's hum can be heard everywhere, and a higher overtone never l
     for y in 0..=depth {
       place = Place { x, y }
       losses = Partial.all.map(partial => place.loss(bell, partial))
-      expect losses == losses.sorted() and Partial.hum.strength - losses[0] > place.noise()
+      expect losses == losses.sorted() and Partial.hum.strength - losses[0] > place.full_noise()
     }
   }
 }
