@@ -9,7 +9,6 @@ Play a tower of 25 undamped bells, and see which lingering overtones your next n
 
 ## Questions for the owner
 
-- **Should the fountain hide low hums?** The rules have it drown every pitch equally, but its sound is a hiss. At the Fountain spot, the hum of C4 leaves the chart and the warnings after 5 s, when it's still about 16 dB above the fountain's noise near that pitch. It sinks to that noise at about 10 s. Either the fountain could rumble, or the rules could spare low tones, and choosing needs an ear.
 - **Should a tint allow for a harder pull?** Tints are for the chosen touch, but a pull has its own force. So a quick pull can be harsher than its tint, and by the fountain or in the arcade a clear baton can make a very faint clash. Tinting for a hard stroke would overstate keys and taps.
 - **Should a baton warn of a clash that its own bell is already making?** It does, even if a softer stroke won't add to it. Otherwise it would look clear while its bell is clashing.
 - **Should takes outlast a reload?** They're lost without warning, and a copied link is the only way to keep one. If the browser won't copy, the link isn't shown.
@@ -21,7 +20,7 @@ Play a tower of 25 undamped bells, and see which lingering overtones your next n
 
 - **Pull a baton down** to strike its bell. A quicker pull strikes harder. You can also tap a baton, or use the keys Z to M and Q to I, with the sharps in the row above each. Those strike with the touch that you've chosen.
 - **Batons turn yellow, orange and red** when a stroke with that touch would clash with what's ringing. Point at one to see why.
-- **Walk round the square** by dragging on the map, or with the arrow keys once it has the focus. The heavy bells hang on the west side, the fountain drowns quiet overtones, and the arcade muffles high ones.
+- **Walk round the square** by dragging on the map, or with the arrow keys once it has the focus. The heavy bells hang on the west side, the fountain drowns quiet high overtones, and the arcade muffles high ones.
 - **The review** marks up to three of a take's muddiest moments, with the bells to blame and the strikes in each clash. You can hear a take or a moment again, or copy a link that plays the take.
 - **The drum** plays four tunes, and you can play along.
 
@@ -38,7 +37,8 @@ These rules hold for tunes, for links, and for takes and moments that are heard 
 
 ## Where the brief was silent
 
-- Two overtones clash when they're a semitone apart and both are louder than the noise where you stand. Each bell has seven. The levels are a plausible model, and weren't measured from real bells. With the volume high, you may hear a tail that the page counts as lost in the town's murmur.
+- Two overtones clash when they're a semitone apart and both are louder than the noise at their own pitch, where you stand. Each bell has seven. The levels are a plausible model, and weren't measured from real bells. With the volume high, you may hear a tail that the page counts as lost in the town's murmur.
+- The noise is the town's murmur of 26 dB. From F♯5 up, the fountain adds 1 dB for each meter that you go within 18 m of it. For each semitone below F♯5 the noise is 0.6 dB less, but never less than the murmur. The chart, tints, clashes, balance and review all go by that.
 - A clapper takes from 720 ms down to 120 ms to return, counted from the strike, whether or not its key is held. A stroke that comes too soon is lost. The drum waits for the clapper instead.
 - A phone allows no sound until a finger has lifted. Strikes before then are heard as far as they've faded by then, just as the chart shows them. If it pauses the sound later, as for a call, a bell that was already sounding carries on from where it paused, which is behind the chart.
 - A tint warns of a strike that hasn't happened, so it names only the one that has. A reported *clash*, in the air or in the review, names two.
@@ -55,7 +55,7 @@ The rules are in site/src/rules/, which has no state or views. carillon.stet hol
 |-|-|-|
 | A bell can't strike again until its clapper returns. | The tower never holds two strikes of a bell that are closer than its clapper's return, and accepts every other strike that comes in time order. A heavier clapper is slower. The page asks once for the sound of each strike that the tower accepts, and for no other. Nothing else starts a voice, strikes one again or makes a clank. | How long each clapper takes. That keys, pulls and the drum strike the right bell at the right time. That strikes don't pile up while a phone holds the sound back. |
 | Releasing a key never cuts off its ring. | A strike only adds to the tower's record, ending a take leaves it as it is, and no handler starts it again. Every overtone that can still be heard from that record is tracked, or else the same overtone of a louder strike of that bell is. Only the square's controls and the volume slider reach the code that turns a ringing bell down. A voice that's given a later strike of its bell follows whichever of the two is louder. | That a bell goes on shining once its key is let go. That it goes on sounding once a key or a baton is let go, the drum stops or a take ends, until it's lost in the murmur. |
-| Warnings use only overtones that are still audible where the listener is. | Each warning is about an overtone of a real strike that's above the noise at that place and time. No tracked overtone that the stroke would clash with is left out, and a baton is clear exactly when it has no warnings. If the stroke is made then, each warning comes true at least as loudly, and the stroke is in no clash that it wasn't warned of. That holds for a bell that's already ringing too. | How loud each overtone starts, and how fast it fades. How much each place takes from the sound, and how noisy it is. That the sound has those levels. Which of the three tints a baton gets, and that the page draws it for the listener's present place. |
+| Warnings use only overtones that are still audible where the listener is. | Each warning is about an overtone of a real strike that's above the noise at its own pitch, at that place and time. That noise is the same from F♯5 up, and falls by 0.6 dB a semitone below it, as far as the murmur. No tracked overtone that the stroke would clash with is left out, and a baton is clear exactly when it has no warnings. If the stroke is made then, each warning comes true at least as loudly, and the stroke is in no clash that it wasn't warned of. That holds for a bell that's already ringing too. | How loud each overtone starts, and how fast it fades. How much each place takes from the sound, and how noisy it is from F♯5 up. That the sound has those levels. Which of the three tints a baton gets, and that the page draws it for the listener's present place. |
 | Every reported clash names two strikes that really occurred. | Each clash, in the air or in the review, is between strikes of two different bells that are in the tower's record, had happened by then and can both be heard. No such pair of tracked overtones is left out. A strike only gets into the record if the page then asks for its sound. | That no clash is counted twice, and the words and figures that are shown. |
 | The review marks the muddiest moments and the bells responsible. | There are up to three moments, at strikes of the take, at least 1.5 s apart and muddiest first. A muddy strike only goes unmarked if it's within 1.5 s of a moment that's at least as muddy, or if three moments are at least as muddy. Up to three different bells are blamed, largest share first. A bell with a share is only left out if three others have at least as much. The strikes chosen for hearing a moment again go back to the first in any of its clashes, so none of theirs is left out. | How harsh a clash is, and that the mud adds those up. That no instant between strikes is muddier than the first moment. That the page reviews the take that you picked, for where you stand. That a moment's strikes are played again in order, and make the same clashes. |
 | Each strike that's played belongs to one take. | A take is a stretch of 1 to 240 of the tower's strikes, with no gap of 14 s, and no two overlap. A strike joins the latest take unless that has been ended, is full or has died away, and otherwise begins one. Only a replay that nobody has joined goes into no take. A take that has ended never changes. A take counts as under way just while the next strike would join it. | That the drum ends a take, that the button ends only the one that's shown and under way, and that a take's link reads back the same. |
@@ -66,7 +66,7 @@ The claims about which code may call what rely on Stet's experimental model of a
 The tests compare the review and the takes with slow, plain models on generated playing, and read the page's figures and drawings back. Two scripts record the built page in Chromium. The sound was checked by their measurements, and not by ear.
 
 - test/sound.py measures the minor third, the fading and the volume. It checks that batons, the drum and takes leave a ring just as it is under a key that's never let go.
-- test/square.py compares each overtone of every bell with the chart, to 0.4 dB, from 50 places. It measures each bell's left and right placing from six. Those two leave out the echoes, the limiter and the shimmer. The fountain and one tone of the clank are measured separately. It also holds the sound back as a phone does, and checks what's heard when it's let through.
+- test/square.py compares each overtone of every bell with the chart, to 0.4 dB, from 50 places. It measures each bell's left and right placing from six. Those two leave out the echoes, the limiter and the shimmer. The fountain is measured by thirds of an octave from C3 to C6, at 48 kHz, and one tone of the clank is measured too. It also holds the sound back as a phone does, and checks what's heard when it's let through.
 
 test/drum.py plays the built page on a simulated clock, with stalls and someone playing along, and compares the time of every strike with a plain model of the drum's rules. slow/real_time.py plays two long links in real time. It takes over a minute, so run it by hand, with `stet build && SITE=site/tmp/site slow/real_time.py`.
 

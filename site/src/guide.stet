@@ -14,7 +14,7 @@ pub view Guide() {
       </p>
       <p>
         <strong>"You can't stop a bell. "</strong>
-        "To clear the air, wait, strike more softly, or walk to where the fountain hides the last of a ring. A slow pull strikes softly and a quick one hard, and a heavy clapper needs longer to return."
+        "To clear the air, wait or strike more softly. The fountain drowns quiet high overtones, but the lowest hums ring on through it. A slow pull strikes softly and a quick one hard, and a heavy clapper needs longer to return."
       </p>
     </div>
   </section>

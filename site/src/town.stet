@@ -31,7 +31,7 @@ fn step(east: Int, south: Int) {
 
 fn surroundings(place: Place) -> Str {
   if place.is_in_arcade() { return "The arcade's roof muffles the high overtones." }
-  if place.full_noise() > square.murmur { return "The fountain drowns the quietest overtones." }
+  if place.full_noise() > square.murmur { return "The fountain mostly drowns high overtones." }
   if place.shadow(bell_count - 1) >= noticeable_shadow {
     return "The heavy bells hang on this side."
   }

@@ -39,13 +39,23 @@ test "the balance tips toward the bells on the listener's side" {
   expect bar(tab, "C4") == "height: 49%;" and bar(tab, "C6") == "height: 73%;"
 }
 
+test "the balance at the fountain counts each overtone from the noise at its own pitch" {
+  // The nominal of C4 arrives at 59.2 dB, where the noise is 34.08. Its prime arrives at 55.97,
+  // where it's 26.88, and its hum at 52.97, where it's 26. So the prime stands out most, by 29.09.
+  tab = open_tab("/")
+  tab.click("Fountain")
+  expect bar(tab, "C4") == "height: 58%;"
+}
+
 test "warnings go while the fountain drowns their overtones, and come back at the door" {
   tab = open_tab("/")
   tab.set_frame_rate(4)
   tab.press("z")
   wait(7s)
   tab.click("Fountain")
-  expect tab.count(css(".baton[data-tint=clear]")) == 25
+  expect tab.texts(css(".baton:not([data-tint=clear]) .note")) == ["C♯4"]
+  expect tab.texts(css(".where"))
+    == ["46 m from the tower. The fountain mostly drowns high overtones."]
   tab.click("Tower door")
   expect tab.texts(css(".baton[data-tint=faint] .note")).has("E4")
 }

@@ -20,10 +20,12 @@ test "an overtone's loudness is what's left above the noise" {
   expect loudness(strike, :hum, Spot.door.place, 2000) == 2966
 }
 
-test "the fountain drowns a ring that can still be heard at the door" {
+test "the fountain drowns a tierce that can still be heard at the door, and spares the hum" {
   tower = tower_after([(0, 0)])
   expect audible(tower, Spot.door.place, 7000).size == 2
-  expect audible(tower, Spot.fountain.place, 7000).is_empty()
+  expect partials(audible(tower, Spot.fountain.place, 7000)) == [:hum]
+  expect audible(tower, Spot.fountain.place, 6000).map(overtone => overtone.loudness) == [777]
+  expect audible(tower, Spot.fountain.place, 9000).is_empty()
 }
 
 test "a soft stroke doesn't quiet what a hard one left ringing" {

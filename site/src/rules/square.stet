@@ -21,6 +21,10 @@ pub const arcade_line = 66
 pub const murmur = 2600
 const fountain_roar = 1800
 
+// The fountain is a hiss. Below F♯5, its level falls by `hiss_slope` with each semitone.
+const hiss_pitch = 18
+const hiss_slope = 60
+
 // The place in the square that's nearest to a point, which may be outside it.
 pub fn Place.nearest(x: Int, y: Int) -> Place {
   Place { x: x.clamp(0, width), y: y.clamp(0, depth) }
@@ -41,7 +45,7 @@ pub fn Place.noise(self, pitch: Pitch) -> Int {
   // However near the fountain is, it takes nothing from the lowest hum.
   claim if pitch == -12 { result == murmur }
 
-  @full_noise()
+  max(@full_noise() - hiss_slope * max(hiss_pitch - pitch, 0), murmur)
 }
 
 // The noise at the high pitches where the fountain hisses.
