@@ -145,6 +145,22 @@ def test_once_held_back_sound_is_let_through_it_is_as_if_it_had_never_been_held(
         assert abs(heard - wanted) < 0.1, (reading, heard, wanted)
 
 
+def test_after_a_pause_a_bell_carries_on_from_where_the_chart_has_it():
+    for way_back in ["release", "touch"]:
+        # A hard C4 is paused at 1 s until 5 s, and another until 21 s.
+        score = [(0, click("Hard") + press("Z")), (1, [["hold"], ["wait", 4], [way_back]])]
+        score += [(20, press("Z")), (21, [["hold"], ["wait", 20], [way_back]])]
+        readings = [(hertz(-12), 1.2 - 0.125 + 0.018)] + [(hertz(step), 21.2) for step in INTERVALS]
+        job = {"score": score, "readings": readings, "length": 22}
+
+        hum, *_ = chromium.run("sound", job | {"only_overtones": True})["levels"]
+        assert abs(hum + FULL_SCALE - MURMUR - (24.06 - 0.2 * 3.2)) < 0.1, (way_back, hum + FULL_SCALE - MURMUR)
+
+        # This has the echoes too.
+        _, *left = chromium.run("sound", job)["levels"]
+        assert max(left) + FULL_SCALE < MURMUR, (way_back, left)
+
+
 def pan(left, right):
     """Where a tone with these two levels is, from -1 for the far left to 1 for the far right."""
     return 4 / math.pi * math.atan(10 ** ((right - left) / 20)) - 1

@@ -5,7 +5,7 @@ let rate = null;
 let recording = null;
 const charts = [];
 
-// While the browser holds the sound back, this has the requests to resume it.
+// While the browser holds the sound back, this has its state and the requests to resume it.
 let held = null;
 let secondsHeld = 0;
 
@@ -14,10 +14,23 @@ function recordFor(seconds) {
     constructor() {
       super(2, seconds * rate, rate);
       recording = this;
+
+      // The page isn't told when the recording stops for a step of the score.
+      this.addEventListener("statechange", event => event.isTrusted && event.stopImmediatePropagation());
     }
-    get state() { return held ? "suspended" : "running"; }
-    resume() { return new Promise(done => held ? held.push(done) : done()); }
+    get state() { return held?.state ?? "running"; }
+    async resume() {
+      if (held?.is_allowed) actions.release();
+      if (held?.state == "interrupted") throw new DOMException("There's a call.", "InvalidStateError");
+      if (held) await new Promise(done => held.requests.push(done));
+    }
   };
+}
+
+function setHeld(value) {
+  const before = held?.state ?? "running";
+  held = value;
+  if (recording && recording.state != before) recording.dispatchEvent(new Event("statechange"));
 }
 
 // Leaves out what the rules don't track, so that what's left can be compared with them exactly: the
@@ -59,16 +72,22 @@ const actions = {
     send(".volume input", new Event("input", { bubbles: true }));
   },
 
-  // A phone holds sound back until a finger has lifted. The page's clock runs on, and nothing is
-  // recorded.
-  hold() { held = []; },
+  // A phone holds sound back until a finger has lifted, and for a call, when it also refuses to
+  // resume. The page's clock runs on, and nothing is recorded.
+  hold(state = "suspended") { setHeld({ state, requests: [] }); },
   async wait(seconds) {
     await pause();
     secondsHeld += seconds;
   },
   release() {
-    for (const done of held) done();
-    held = null;
+    for (const done of held.requests) done();
+    setHeld(null);
+  },
+
+  // The sound comes back only if the page asks for it.
+  touch() {
+    held.is_allowed = true;
+    send(".page", new PointerEvent("pointerup", { bubbles: true }));
   },
 
   // The map is drawn in meters.
