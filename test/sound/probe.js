@@ -56,6 +56,11 @@ function bypassLimiter() {
 // The page's clock follows the recording's, so the result doesn't depend on the machine's speed.
 performance.now = () => 1000 + 1000 * (secondsHeld + (recording?.currentTime ?? 0));
 
+// A hidden tab gets no frames until it's shown.
+let missedFrames = null;
+const requestFrame = requestAnimationFrame.bind(window);
+window.requestAnimationFrame = draw => requestFrame(time => missedFrames ? missedFrames.push(draw) : draw(time));
+
 const pause = () => new Promise(done => setTimeout(done, 50));
 
 const all = selector => [...document.querySelectorAll(selector)];
@@ -73,7 +78,8 @@ const actions = {
   },
 
   // A phone holds sound back until a finger has lifted, and for a call, when it also refuses to
-  // resume. The page's clock runs on, and nothing is recorded.
+  // resume. A laptop that sleeps may say that it's still running. The page's clock runs on, and
+  // nothing is recorded.
   hold(state = "suspended") { setHeld({ state, requests: [] }); },
   async wait(seconds) {
     await pause();
@@ -88,6 +94,12 @@ const actions = {
   touch() {
     held.is_allowed = true;
     send(".page", new PointerEvent("pointerup", { bubbles: true }));
+  },
+
+  hide() { missedFrames = []; },
+  show() {
+    for (const draw of missedFrames) requestFrame(draw);
+    missedFrames = null;
   },
 
   // The map is drawn in meters.
