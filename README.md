@@ -40,7 +40,8 @@ These rules hold for tunes, for links, and for takes and moments that are heard 
 - Two overtones clash when they're a semitone apart and both are louder than the noise at their own pitch, where you stand. Each bell has seven. The levels are a plausible model, and weren't measured from real bells. With the volume high, you may hear a tail that the page counts as lost in the town's murmur.
 - The noise is the town's murmur of 26 dB. From F♯5 up, the fountain adds 1 dB for each meter that you go within 18 m of it. For each semitone below F♯5 the noise is 0.6 dB less, but never less than the murmur. The chart, tints, clashes, balance and review all go by that.
 - A clapper takes from 720 ms down to 120 ms to return, counted from the strike, whether or not its key is held. A stroke that comes too soon is lost. The drum waits for the clapper instead.
-- A phone allows no sound until a finger has lifted. Strikes before then are heard as far as they've faded by then, just as the chart shows them. If it pauses the sound later, as for a call, a bell that was already sounding carries on from where it paused, which is behind the chart.
+- A phone allows no sound until a finger has lifted, and may pause it later, as for a call. Bells go on fading meanwhile. Within 0.2 s of the sound's return, by a touch or by itself, each overtone is where the chart has it, even if it was struck during the pause. A pause never takes a ring below the chart.
+- If bells were ringing in a pause of over 0.2 s, the square's echoes are left out for 1.6 s after it, since they'd be those of the old sound. A stall that the browser doesn't report is made up once it comes to 0.2 s, if the page is showing.
 - A tint warns of a strike that hasn't happened, so it names only the one that has. A reported *clash*, in the air or in the review, names two.
 - A bell that's struck again still has one of each overtone, which belongs to the strike that left it loudest. So a baton may warn of a clash that its bell is already making, and that a softer stroke won't add to.
 - You face north, so the heavy bells sound to the left of the light ones, and closer together from further away. Once you've struck a bell, the fountain is heard within 18 m of it, which is where it drowns overtones.
@@ -54,7 +55,7 @@ The rules are in site/src/rules/, which has no state or views. carillon.stet hol
 | Rule | Proved | Only tested |
 |-|-|-|
 | A bell can't strike again until its clapper returns. | The tower never holds two strikes of a bell that are closer than its clapper's return, and accepts every other strike that comes in time order. A heavier clapper is slower. The page asks once for the sound of each strike that the tower accepts, and for no other. Nothing else starts a voice, strikes one again or makes a clank. | How long each clapper takes. That keys, pulls and the drum strike the right bell at the right time. That strikes don't pile up while a phone holds the sound back. |
-| Releasing a key never cuts off its ring. | A strike only adds to the tower's record, ending a take leaves it as it is, and no handler starts it again. Every overtone that can still be heard from that record is tracked, or else the same overtone of a louder strike of that bell is. Only the square's controls and the volume slider reach the code that turns a ringing bell down. A voice that's given a later strike of its bell follows whichever of the two is louder. | That a bell goes on shining once its key is let go. That it goes on sounding once a key or a baton is let go, the drum stops or a take ends, until it's lost in the murmur. |
+| Releasing a key never cuts off its ring. | A strike only adds to the tower's record, ending a take leaves it as it is, and no handler starts it again. Every overtone that can still be heard from that record is tracked, or else the same overtone of a louder strike of that bell is. Only the square's controls and the volume slider reach the code that turns a ringing bell down, apart from catching up after a pause. That keeps each voice's strike, and asks for its level at the time just read from the page's clock. A voice that's given a later strike of its bell follows whichever of the two is louder. | That a bell goes on shining once its key is let go. That it goes on sounding once a key or a baton is let go, the drum stops or a take ends, until it's lost in the murmur. That after a pause it's as loud as the chart shows, and no quieter. |
 | Warnings use only overtones that are still audible where the listener is. | Each warning is about an overtone of a real strike that's above the noise at its own pitch, at that place and time. That noise is the same from F♯5 up, and falls by 0.6 dB a semitone below it, as far as the murmur. No tracked overtone that the stroke would clash with is left out, and a baton is clear exactly when it has no warnings. If the stroke is made then, each warning comes true at least as loudly, and the stroke is in no clash that it wasn't warned of. That holds for a bell that's already ringing too. | How loud each overtone starts, and how fast it fades. How much each place takes from the sound, and how noisy it is from F♯5 up. That the sound has those levels. Which of the three tints a baton gets, and that the page draws it for the listener's present place. |
 | Every reported clash names two strikes that really occurred. | Each clash, in the air or in the review, is between strikes of two different bells that are in the tower's record, had happened by then and can both be heard. No such pair of tracked overtones is left out. A strike only gets into the record if the page then asks for its sound. | That no clash is counted twice, and the words and figures that are shown. |
 | The review marks the muddiest moments and the bells responsible. | There are up to three moments, at strikes of the take, at least 1.5 s apart and muddiest first. A muddy strike only goes unmarked if it's within 1.5 s of a moment that's at least as muddy, or if three moments are at least as muddy. Up to three different bells are blamed, largest share first. A bell with a share is only left out if three others have at least as much. The strikes chosen for hearing a moment again go back to the first in any of its clashes, so none of theirs is left out. | How harsh a clash is, and that the mud adds those up. That no instant between strikes is muddier than the first moment. That the page reviews the take that you picked, for where you stand. That a moment's strikes are played again in order, and make the same clashes. |
@@ -66,7 +67,7 @@ The claims about which code may call what rely on Stet's experimental model of a
 The tests compare the review and the takes with slow, plain models on generated playing, and read the page's figures and drawings back. Two scripts record the built page in Chromium. The sound was checked by their measurements, and not by ear.
 
 - test/sound.py measures the minor third, the fading and the volume. It checks that batons, the drum and takes leave a ring just as it is under a key that's never let go.
-- test/square.py compares each overtone of every bell with the chart, to 0.4 dB, from 50 places. It measures each bell's left and right placing from six. Those two leave out the echoes, the limiter and the shimmer. The fountain is measured by thirds of an octave from C3 to C6, at 48 kHz, and one tone of the clank is measured too. It also holds the sound back as a phone does, and checks what's heard when it's let through.
+- test/square.py compares each overtone of every bell with the chart, to 0.4 dB, from 50 places. It measures each bell's left and right placing from six. Those two leave out the echoes, the limiter and the shimmer. The fountain is measured by thirds of an octave from C3 to C6, at 48 kHz, and one tone of the clank is measured too. It also pauses the sound in several ways, and compares what's heard afterward with the same playing unpaused. The pauses are simulated, and haven't been tried on a real phone.
 
 test/drum.py plays the built page on a simulated clock, with stalls and someone playing along, and compares the time of every strike with a plain model of the drum's rules. slow/real_time.py plays two long links in real time. It takes over a minute, so run it by hand, with `stet build && SITE=site/tmp/site slow/real_time.py`.
 

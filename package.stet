@@ -4,8 +4,8 @@ stet 56 sha384:658c0ceddce032c2ec93ad0d6c2df790ca35b82e3f3ce2910de0543e517042ed5
 limits site
   may connect to self
 
-  // There's no damper. These five functions are the only ways to the speakers, and the claims in
-  // app.stet say which handlers may reach each one.
+  // There's no damper. These five functions are the rest of the page's only ways to the speakers,
+  // and the claims in app.stet say which handlers may reach each one.
   only site/src/sound, site/src/synth may use Media
   only site/src/sound may use site/src/synth.stet
   only site/src/sound may use site/src/sound.stet except site/src/sound.volume_percent, site/src/sound.prepare, site/src/sound.ring, site/src/sound.hear_from, site/src/sound.set_volume, site/src/sound.wake

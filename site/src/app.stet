@@ -16,14 +16,24 @@ import ./synth
 claim never uses sound.ring except [carillon.strike]
 claim never uses synth.Voice.start except [sound.ring]
 claim never uses synth.Voice.strike_again except [sound.ring]
-claim never uses synth.Voice.swell except [synth.Voice.start, synth.Voice.strike_again]
+
+claim never uses synth.Voice.swell except [
+  synth.Voice.start,
+  synth.Voice.strike_again,
+  synth.Voice.catch_up,
+]
+
 claim never uses synth.clank except [sound.ring]
 
 // Nor can one record a strike that wasn't sounded.
 claim never uses Tower.strike except [carillon.strike]
 
-// Only walking and the volume slider can turn a ringing bell down. So no key, baton, drum or take
-// can.
+// Catching up after a pause only brings a voice to its level at the present time.
+claim never uses synth.Voice.catch_up except [sound.catch_up]
+claim never uses synth.ClankTone.fade_from except [synth.clank, sound.catch_up]
+
+// Otherwise only walking and the volume slider can turn a ringing bell down. So no key, baton, drum
+// or take can.
 claim never uses synth.glide except [sound.hear_from, sound.set_volume]
 claim never uses sound.hear_from except [carillon.walk_to]
 claim never uses carillon.walk_to except [Town]

@@ -14,6 +14,9 @@ const silence: Int = murmur - 2000
 
 const attack_seconds = 0.006
 
+// A tone begins to fade this long after it's given a level.
+const settling_seconds = attack_seconds * 3.0
+
 // The gain that changes a level by this many hundredths of a decibel.
 pub fn gain_of(level: Int) -> F64 { 10.0.pow(F64(level) / 2000.0) }
 
@@ -76,16 +79,38 @@ pub fn Voice.strike_again(edit self, strike: Strike, now: Time) {
   @swell(now)
 }
 
+// The sound's clock stands still in a pause and the page's doesn't, so a voice can fall behind.
+pub fn Voice.seconds_behind(self, now: Time) -> F64 { @ends_at - @end_by_the_chart(now) }
+
+pub fn Voice.catch_up(edit self, now: Time) {
+  // It's still the same ring, and it's only given the level that it has at this time.
+  claim @strike == old @strike and @partial == old @partial
+  claim before Voice.swell(_, at) { at == now }
+
+  if @seconds_behind(now) > 0.0 { @swell(now) }
+}
+
+// Brings the voice to the level that the rules give it, from which it fades.
 fn Voice.swell(edit self, now: Time) {
   start = @envelope.context.current_time
   level = level_at_bell(@strike, @partial, now)
   rate = F64(fade_rate(@strike.bell, @partial))
 
-  // A sound falls to 1/e of its size when it has lost 8.686 decibels.
+  // A fade that was about to begin would stop it short of that level.
+  @envelope.gain.cancel_scheduled_values(start)
   @envelope.gain.set_target_at_time(gain_of(level - full_scale), start, attack_seconds / 5.0)
-  @envelope.gain.set_target_at_time(0.0, start + attack_seconds * 3.0, 868.6 / rate)
-  @ends_at = start + F64(max(level - silence, 0)) / rate
+
+  // A sound falls to 1/e of its size when it has lost 8.686 decibels.
+  @envelope.gain.set_target_at_time(0.0, start + settling_seconds, 868.6 / rate)
+  @ends_at = @end_by_the_chart(now)
   for tone in @tones { tone.stop(@ends_at) }
+}
+
+// When the voice should fall silent, by the sound's clock.
+fn Voice.end_by_the_chart(self, now: Time) -> F64 {
+  left = max(level_at_bell(@strike, @partial, now) - silence, 0)
+  fading_seconds = F64(left) / F64(fade_rate(@strike.bell, @partial))
+  @envelope.context.current_time + settling_seconds + fading_seconds
 }
 
 pub fn Voice.hear_from(self, place: Place) {
@@ -101,21 +126,37 @@ pub fn glide(setting: AudioParam, value: F64, context: BaseAudioContext) {
 // fraction of a second, so the rules don't track them.
 const clank_ratios = [2.52, 2.69, 5.42, 6.71, 8.13, 10.6]
 
-pub fn clank(strike: Strike, place: Place, now: Time, output: AudioNode) {
+pub type ClankTone { struck_at: Time, level: Int, ratio: F64, envelope: GainNode, ends_at: F64 }
+
+pub fn clank(strike: Strike, place: Place, now: Time, output: AudioNode) -> List<ClankTone> {
   context = output.context
   start = context.current_time
-  seconds_late = F64(now - strike.at) / 1000.0
+  ends_at = start + 0.7
   level = 6200 - strike.force.softening * 3 / 2 - place.loss(strike.bell, :octave)
+  var started = List<ClankTone>()
   for ratio in clank_ratios {
-    fade_seconds = 0.22 / ratio
-    gain = gain_of(level - full_scale) * (-seconds_late / fade_seconds).exp()
     tone = OscillatorNode(context, frequency: ratio * hertz(strike.bell))
-    envelope = GainNode(context, gain: gain)
-    envelope.gain.set_target_at_time(0.0, start, fade_seconds)
+    envelope = GainNode(context, gain: 0.0)
+    fading = ClankTone { struck_at: strike.at, level, ratio, envelope, ends_at }
+    fading.fade_from(now)
     tone.connect(envelope).connect(output)
     tone.start(start)
-    tone.stop(start + 0.7)
+    tone.stop(ends_at)
+    started.push(fading)
   }
+
+  started
+}
+
+pub fn ClankTone.is_spent(self) -> Bool { @envelope.context.current_time > @ends_at }
+
+// It carries on from as far as it has faded by the page's clock.
+pub fn ClankTone.fade_from(self, now: Time) {
+  start = @envelope.context.current_time
+  (seconds_late, fade_seconds) = (F64(now - @struck_at) / 1000.0, 0.22 / @ratio)
+  gain = gain_of(@level - full_scale) * (-seconds_late / fade_seconds).exp()
+  @envelope.gain.set_value_at_time(gain, start)
+  @envelope.gain.set_target_at_time(0.0, start, fade_seconds)
 }
 
 pub fn splashing(context: BaseAudioContext) -> AudioNode {
