@@ -64,10 +64,11 @@ The rules are in site/src/rules/, which has no state or views. carillon.stet hol
 
 The claims about which code may call what rely on Stet's experimental model of a page, and they stop at the browser's Web Audio. package.stet keeps that to sound.stet and synth.stet, and gives the rest of the page five ways in. No claim can name one of the browser's own calls, so what those two files do with a tone is only tested.
 
-The tests compare the review and the takes with slow, plain models on generated playing, and read the page's figures and drawings back. Two scripts record the built page in Chromium. The sound was checked by their measurements, and not by ear.
+The tests compare the review and the takes with slow, plain models on generated playing, and read the page's figures and drawings back. Three scripts record the built page in Chromium. The sound was checked by their measurements, and not by ear.
 
 - test/sound.py measures the minor third, the fading and the volume. It checks that batons, the drum and takes leave a ring just as it is under a key that's never let go.
-- test/square.py compares each overtone of every bell with the chart, to 0.4 dB, from 50 places. It measures each bell's left and right placing from six. Those two leave out the echoes, the limiter and the shimmer. The fountain is measured by thirds of an octave from C3 to C6, at 48 kHz, and one tone of the clank is measured too. It also pauses the sound in several ways, and compares what's heard afterward with the same playing unpaused. The pauses are simulated, and haven't been tried on a real phone.
+- test/square.py compares each overtone of every bell with the chart, to 0.4 dB, from 50 places. It measures each bell's left and right placing from six. Those two leave out the echoes, the limiter and the shimmer. The fountain is measured by thirds of an octave from C3 to C6, at 48 kHz, and one tone of the clank is measured too.
+- test/pauses.py holds back and pauses the sound in several ways, and compares what's heard afterward with the same playing unpaused. The pauses are simulated, and haven't been tried on a real phone.
 
 test/drum.py plays the built page on a simulated clock, with stalls and someone playing along, and compares the time of every strike with a plain model of the drum's rules. slow/real_time.py plays two long links in real time. It takes over a minute, so run it by hand, with `stet build && SITE=site/tmp/site slow/real_time.py`.
 
