@@ -1,5 +1,7 @@
 #!/usr/bin/env python3
 """Asks the built page for links in a browser that may refuse to copy them."""
+import random
+
 import chromium
 
 COPY = ("click", "Copy a link")
@@ -20,6 +22,41 @@ def test_a_link_that_the_browser_will_not_copy_is_shown_and_stays():
     start, looks = play([("clipboard", "willing")] + steps)
     for look in looks[-3:]:
         assert look == {"links": [], "is_refusal_told": False, "copied": start + "0.0.1-500.1.1"}, look
+
+
+def test_the_last_link_that_was_asked_for_is_copied_or_else_shown_until_it_is_dismissed():
+    dice = random.Random(0)
+    choices = [COPY, COPY, ("click", "Dismiss this link"), ("click", "End this take"), ("click", "Fountain")]
+    choices += [("clipboard", kind) for kind in ["willing", "refusing", "missing"]]
+    choices += [("wait", 1000), ("wait", 20_000), ("key", "KeyZ"), ("key", "KeyZ")]
+    steps = [("clipboard", "refusing"), ("key", "KeyZ")] + dice.choices(choices, k=150)
+    start, looks = play(steps)
+
+    # This is a plain model. Only C4 is struck, and `pegs` has the latest take.
+    now, struck_at, is_ended, pegs, shown, copied = 0, -1000, True, [], [], None
+    outcomes = set()
+    for step, look in zip(steps, looks, strict=True):
+        match step:
+            case "clipboard", clipboard:
+                pass
+            case "wait", time:
+                now += time
+            case "key", _ if now > struck_at:
+                is_new = is_ended or now - struck_at >= 14_000
+                pegs = ["0.0.1"] if is_new else pegs + [f"{now - struck_at}.0.1"]
+                struck_at, is_ended = now, False
+            case "click", "End this take":
+                is_ended = True
+            case "click", "Dismiss this link":
+                shown = []
+            case "click", "Copy a link":
+                link = start + "-".join(pegs)
+                outcomes.add((clipboard, bool(shown)))
+                shown, copied = ([], link) if clipboard == "willing" else ([link], copied)
+        assert look == {"links": shown, "is_refusal_told": bool(shown), "copied": copied}, (step, look)
+
+    # Each kind of clipboard was asked both while a link was showing and while none was.
+    assert len(outcomes) == 6, outcomes
 
 
 if __name__ == "__main__":
