@@ -11,7 +11,7 @@ Play a tower of 25 undamped bells, and see which lingering overtones your next n
 
 - **Should a tint allow for a harder pull?** Tints are for the chosen touch, but a pull has its own force. So a quick pull can be harsher than its tint, and by the fountain or in the arcade a clear baton can make a very faint clash. Tinting for a hard stroke would overstate keys and taps.
 - **Should a baton warn of a clash that its own bell is already making?** It does, even if a softer stroke won't add to it. Otherwise it would look clear while its bell is clashing.
-- **Should takes outlast a reload?** They're lost without warning, and a copied link is the only way to keep one. If the browser won't copy, the link isn't shown.
+- **Should takes outlast a reload?** They're lost without warning, and a copied link is the only way to keep one.
 - **Should sliding off a baton cancel a tap?** A press that moves up or sideways, however far, strikes when it's let go. Cancelling it could lose a hurried player's notes.
 - **Should the keys' labels follow the visitor's keyboard?** Keys go by position and are labeled as on a US keyboard, so on a German one the baton marked Z is played by Y.
 - **Should the clash in the air give its strikes' times?** It names the two bells and their overtones. Only the review says when each was struck.
@@ -21,7 +21,7 @@ Play a tower of 25 undamped bells, and see which lingering overtones your next n
 - **Pull a baton down** to strike its bell. A quicker pull strikes harder. You can also tap a baton, or use the keys Z to M and Q to I, with the sharps in the row above each. Those strike with the touch that you've chosen.
 - **Batons turn yellow, orange and red** when a stroke with that touch would clash with what's ringing. Point at one to see why.
 - **Walk round the square** by dragging on the map, or with the arrow keys once it has the focus. The heavy bells hang on the west side, the fountain drowns quiet high overtones, and the arcade muffles high ones.
-- **The review** marks up to three of a take's muddiest moments, with the bells to blame and the strikes in each clash. You can hear a take or a moment again, or copy a link that plays the take.
+- **The review** marks up to three of a take's muddiest moments, with the bells to blame and the strikes in each clash. You can hear a take or a moment again, or copy a link that plays the take. If the browser won't copy it, the page says so and shows the whole link, until you dismiss it or ask for another.
 - **The drum** plays four tunes, and you can play along.
 
 ## How the drum keeps time
@@ -70,11 +70,13 @@ The tests compare the review and the takes with slow, plain models on generated 
 - test/square.py compares each overtone of every bell with the chart, to 0.4 dB, from 50 places. It measures each bell's left and right placing from six. Those two leave out the echoes, the limiter and the shimmer. The fountain is measured by thirds of an octave from C3 to C6, at 48 kHz, and one tone of the clank is measured too.
 - test/pauses.py holds back and pauses the sound in several ways, and compares what's heard afterward with the same playing unpaused. The pauses are simulated, and haven't been tried on a real phone.
 
+test/sharing.py asks for links while the clipboard copies, refuses or is missing, and compares what's shown with a plain model.
+
 test/drum.py plays the built page on a simulated clock, with stalls and someone playing along, and compares the time of every strike with a plain model of the drum's rules. slow/real_time.py plays two long links in real time. It takes over a minute, so run it by hand, with `stet build && SITE=site/tmp/site slow/real_time.py`.
 
 ## Stet's parts
 
-The page uses the look, icons, toasts and extra/data_table. It leaves out:
+The page uses the look, icons, toasts and extra/data_table. A link that wasn't copied is shown in the review, since the page can't take a toast back when another link is asked for. It leaves out:
 
 - widgets/shortcuts, which names keys by their letters, where the batons need keys by their position.
 - extra/gestures, which merges fingers into one pan or pinch, where each finger has to pull its own baton.

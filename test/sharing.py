@@ -24,6 +24,13 @@ def test_a_link_that_the_browser_will_not_copy_is_shown_and_stays():
         assert look == {"links": [], "is_refusal_told": False, "copied": start + "0.0.1-500.1.1"}, look
 
 
+def test_the_link_of_a_long_take_is_shown_whole_and_is_ready_to_copy():
+    steps = [("clipboard", "missing")] + 60 * [("key", "KeyI"), ("wait", 13_999)] + [COPY]
+    result = chromium.run("sharing", {"steps": steps})
+    link = f"{result['origin']}/?take=0.24.1" + 59 * "-13999.24.1"
+    assert result["looks"][-1]["links"] == [link] and result["selected"] == link and result["is_in_view"], result
+
+
 def test_the_last_link_that_was_asked_for_is_copied_or_else_shown_until_it_is_dismissed():
     dice = random.Random(0)
     choices = [COPY, COPY, ("click", "Dismiss this link"), ("click", "End this take"), ("click", "Fountain")]

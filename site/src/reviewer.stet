@@ -6,7 +6,7 @@ import ./rules/bells { note_name }
 import ./rules/clashes { mud }
 import ./rules/review { MuddyMoment }
 import ./rules/takes { Take }
-import ./sharing { ShareButton }
+import ./sharing { ShareButton, UncopiedLink }
 import ./timeline { Timeline }
 import ./words
 
@@ -16,6 +16,7 @@ pub view Reviewer() {
       <h2 id="review-title">"Review"</h2>
       if carillon.reviewed is some(shown) { <TakePicker shown={shown}/> }
     </header>
+    <UncopiedLink/>
     if carillon.reviewed is some(shown) {
       <TakeReview key={shown.number} shown={shown}/>
     } else {

@@ -10,6 +10,9 @@ import ./rules/tunes { Tune }
 pub live sent_tune = read_link(router.query("take"))
 pub live is_link_broken = router.query("take") is not none and @sent_tune is none
 
+// The link that the browser wouldn't copy. It outlasts the review of its take.
+var uncopied: Text? = none
+
 fn read_link(text: Text?) -> Tune? {
   Tune { title: "A friend's take", pegs: try links.parse(try text) }
 }
@@ -17,12 +20,13 @@ fn read_link(text: Text?) -> Tune? {
 action copy_link(strikes: List<Strike>) {
   skip if running
 
+  @uncopied = none
   here = window.location
   link = "{here.origin}{here.pathname}?take={links.write(tunes.pegs_for(strikes))}"
   if await Clipboard.write(link) {
     toasts.show("Copied a link that plays this take.", kind: :success)
   } else {
-    toasts.show("This browser wouldn't copy the link.", kind: :error)
+    @uncopied = link
   }
 }
 
@@ -30,4 +34,20 @@ pub view ShareButton(strikes: List<Strike>) {
   <button class="small" on.click={copy_link(strikes)}>
     <Icon name={icons.link}/>"Copy a link"
   </button>
+}
+
+pub view UncopiedLink() {
+  link = @uncopied else return
+
+  <div class="uncopied">
+    <p role="alert">"This browser wouldn't copy the link, so here it is to copy by hand."</p>
+    <button class="small" on.click={@uncopied = none}>"Dismiss this link"</button>
+    // Taking the focus brings it into view and selects it, which a keyboard couldn't otherwise do.
+    <code id="uncopied-link" tabindex="0" autofocus on.focus={select_link()}>{link}</code>
+  </div>
+}
+
+fn select_link() {
+  shown = document.get_element_by_id("uncopied-link") else return
+  if document.get_selection() is some(selection) { selection.select_all_children(shown) }
 }

@@ -50,7 +50,9 @@ async function play({ steps }) {
     for (let frame = 0; frame < 2; frame++) await new Promise(requestAnimationFrame);
     looks.push(look());
   }
-  return { origin: location.origin, looks };
+  const box = document.activeElement.getBoundingClientRect();
+  const is_in_view = box.top < innerHeight && box.bottom > 0 && box.right <= innerWidth;
+  return { origin: location.origin, looks, selected: String(getSelection()), is_in_view };
 }
 
 fetch("/job").then(reply => reply.json()).then(play)
