@@ -36,6 +36,21 @@ test "a major third shows its three clashes, and names the worst" {
     == "The worst clash: the tierce of C4 beats against the prime of E4, 19 times a second."
 }
 
+test "the worst clash says which of a bell's two strokes is to blame" {
+  tab = open_page()
+  tab.click("Hard")
+  tab.press("z")
+  wait(1s)
+  tab.click("Soft")
+  tab.press("z")
+  wait(500ms)
+  tab.click("Medium")
+  tab.press("c")
+  wait(500ms)
+  expect shown_caption(tab)
+    == "The worst clash: the tierce of C4, struck 2.0 s ago, beats against the prime of E4, struck 0.5 s ago, 19 times a second."
+}
+
 test "pointing at a baton shows its overtones, and says what it would clash with" {
   tab = open_page()
   tab.press("z")
