@@ -1,5 +1,9 @@
+import random
 import test_tabs { BrowserTab, css, wait }
 import ./helpers { open_page }
+import ./layout
+import ./rules/square { Spot }
+import ./rules/tower { Force, Tower }
 
 with test_tabs
 
@@ -49,6 +53,59 @@ test "the worst clash says which of a bell's two strokes is to blame" {
   wait(500ms)
   expect shown_caption(tab)
     == "The worst clash: the tierce of C4, struck 2.0 s ago, beats against the prime of E4, struck 0.5 s ago, 19 times a second."
+}
+
+test "the two strikes in the worst clash were really played, as long ago as it says" {
+  set_time_limit(120s)
+  tab = open_page()
+  var dice = random.new(1), played = Tower(), now = 0, older_strokes_named = 0
+  for _ in 0..30 {
+    stroke = Strike { bell: dice.below(3), force: Force.all[dice.below(3)], at: now }
+    tab.click(stroke.force.label)
+    tab.press(layout.key_of(stroke.bell).lower_ascii())
+    _ = played.strike(stroke)
+
+    found = clashes.clashes(played, Spot.door.place, now)
+    if found.max_by(clash => clash.harshness()) is some(worst) {
+      for named in [worst.lower, worst.upper] {
+        (note, tenths) = (note_name(named.strike.bell), (now - named.strike.at) / 100)
+        expect shown_caption(tab).contains(
+          "the {named.partial.label} of {note}, struck {tenths / 10}.{tenths % 10} s ago,"
+        )
+        if played.last_strike_of(named.strike.bell) != named.strike { older_strokes_named += 1 }
+      }
+    }
+
+    gap = 100 * (1 + dice.below(9))
+    wait(Duration.from_ms(gap))
+    now += gap
+  }
+
+  expect older_strokes_named > 0
+}
+
+test "the chart's panel keeps its height whatever it says, on any screen" {
+  set_time_limit(120s)
+  tab = open_page()
+  panel = css("[aria-labelledby=air]")
+  tab.resize(each(320, 360, 390, 430, 650, 820, 1010, 1280), 900)
+  height = tab.bounding_box(panel).height
+
+  // Every bell makes the largest counts, and the last hums to fade make the longest ages.
+  tab.click("Hard")
+  for bell in 0..25 {
+    tab.press(layout.key_of(bell).lower_ascii())
+    if bell is 0 | 1 | 24 { expect tab.bounding_box(panel).height == height }
+  }
+
+  for _ in 0..7 {
+    wait(2s)
+    expect tab.bounding_box(panel).height == height
+  }
+
+  tab.press("d")
+  tab.hover("E4")
+  expect tab.bounding_box(panel).height == height
 }
 
 test "pointing at a baton shows its overtones, and says what it would clash with" {
