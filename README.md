@@ -14,7 +14,6 @@ Play a tower of 25 undamped bells, and see which lingering overtones your next n
 - **Should takes outlast a reload?** They're lost without warning, and a copied link is the only way to keep one.
 - **Should sliding off a baton cancel a tap?** A press that moves up or sideways, however far, strikes when it's let go. Cancelling it could lose a hurried player's notes.
 - **Should the keys' labels follow the visitor's keyboard?** Keys go by position and are labeled as on a US keyboard, so on a German one the baton marked Z is played by Y.
-- **Should the clash in the air give its strikes' times?** It names the two bells and their overtones. Only the review says when each was struck.
 
 ## Playing
 
@@ -42,7 +41,7 @@ These rules hold for tunes, for links, and for takes and moments that are heard 
 - A clapper takes from 720 ms down to 120 ms to return, counted from the strike, whether or not its key is held. A stroke that comes too soon is lost. The drum waits for the clapper instead.
 - A phone allows no sound until a finger has lifted, and may pause it later, as for a call. Bells go on fading meanwhile. Within 0.2 s of the sound's return, by a touch or by itself, each overtone is where the chart has it, even if it was struck during the pause. A pause never takes a ring below the chart.
 - If bells were ringing in a pause of over 0.2 s, the square's echoes are left out for 1.6 s after it, since they'd be those of the old sound. A stall that the browser doesn't report is made up once it comes to 0.2 s, if the page is showing.
-- A tint warns of a strike that hasn't happened, so it names only the one that has. A reported *clash*, in the air or in the review, names two.
+- A tint warns of a strike that hasn't happened, so it names only the one that has. A reported *clash*, in the air or in the review, names two. The one in the air gives each strike's age to a tenth of a second, and its panel keeps one height whatever it says.
 - A bell that's struck again still has one of each overtone, which belongs to the strike that left it loudest. So a baton may warn of a clash that its bell is already making, and that a softer stroke won't add to.
 - You face north, so the heavy bells sound to the left of the light ones, and closer together from further away. Once you've struck a bell, the fountain is heard within 18 m of it, which is where it drowns overtones.
 - The review is worked out for where you stand now, so you can compare places. Its moments are at the times of strikes, and at least 1.5 s apart. Each clash counts for both of its bells, so their shares add up to more than 100%.

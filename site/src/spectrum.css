@@ -1,5 +1,4 @@
 .key { display: flex; flex-wrap: wrap; gap: 0 0.9rem; margin-inline-end: auto; }
-.counts { font-variant-numeric: tabular-nums; }
 
 .key span::before {
   content: "";
@@ -47,10 +46,20 @@
 .tick { top: calc(100% + 3px); color: var(--dim-ink); }
 .ghost-bar span { bottom: 100%; text-shadow: 0 0 4px var(--panel); }
 
-.caption { min-height: 1lh; font-size: 0.92rem; }
+.caption { font-size: 0.92rem; }
+.counts { flex-grow: 1; text-align: end; }
+
+/* Each of these lies over an unseen copy of the most that it can say, so the page never jumps. */
+.caption, .counts { display: grid; font-variant-numeric: tabular-nums; }
+.caption > span, .counts > span { grid-area: 1 / 1; }
+.caption::before, .counts::before { grid-area: 1 / 1; visibility: hidden; }
+.counts::before { content: "000 overtones · 000 clashes · mud 0000"; }
+
+.caption::before {
+  content: "The worst clash: the top\a0 octave of G♯4, struck 00.0 s ago, beats against the top\a0 octave of G♯4, struck 00.0 s ago, 000 times a second.";
+}
 
 @media (max-width: 640px) {
   .ghost-bar span { display: none; }
-  .caption { min-height: 2lh; }
-  .key { order: 1; width: 100%; }
+  .key, .counts { width: 100%; text-align: start; }
 }

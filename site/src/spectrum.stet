@@ -36,7 +36,7 @@ fn describe_baton(bell: Bell) -> Text {
 
 fn describe_air() -> Text {
   if @clashing.max_by(clash => clash.harshness()) is some(worst) {
-    return "The worst clash: {words.clash(worst)}."
+    return "The worst clash: {words.clash(worst, carillon.now)}."
   }
 
   if carillon.ringing.is_empty() {
@@ -74,13 +74,15 @@ pub view Spectrum() {
         <span class="clash">"beating"</span>
       </p>
       <p class="hint counts">
-        "{carillon.ringing.size.with_noun("overtone", "overtones")} · {@clashing.size.with_noun("clash", "clashes")} · mud {words.mud_score(clashes.mud(@clashing))}"
+        <span>
+          "{carillon.ringing.size.with_noun("overtone", "overtones")} · {@clashing.size.with_noun("clash", "clashes")} · mud {words.mud_score(clashes.mud(@clashing))}"
+        </span>
       </p>
     </header>
     <div class="chart" role="img" aria-label="The overtones that can be heard, from low to high">
       for pitch in lowest_pitch..=highest_pitch { <Slot pitch={pitch}/> }
     </div>
-    <p class="caption">{@caption}</p>
+    <p class="caption"><span>{@caption}</span></p>
   </section>
 }
 

@@ -37,7 +37,7 @@ test "a major third shows its three clashes, and names the worst" {
   expect counts(tab) == "14 overtones · 3 clashes · mud 27"
   expect tab.count(css(".beating")) == 3 and style_at(tab, "E♭4", ".beating") == "height: 77.8%;"
   expect shown_caption(tab)
-    == "The worst clash: the tierce of C4 beats against the prime of E4, 19 times a second."
+    == "The worst clash: the tierce of C4, struck 0.0 s ago, beats against the prime of E4, struck 0.0 s ago, 19 times a second."
 }
 
 test "the worst clash says which of a bell's two strokes is to blame" {
@@ -56,8 +56,9 @@ test "the worst clash says which of a bell's two strokes is to blame" {
 }
 
 test "the two strikes in the worst clash were really played, as long ago as it says" {
-  set_time_limit(120s)
+  set_time_limit(180s)
   tab = open_page()
+  tab.set_frame_rate(1)
   var dice = random.new(1), played = Tower(), now = 0, older_strokes_named = 0
   for _ in 0..30 {
     stroke = Strike { bell: dice.below(3), force: Force.all[dice.below(3)], at: now }
@@ -84,28 +85,38 @@ test "the two strikes in the worst clash were really played, as long ago as it s
   expect older_strokes_named > 0
 }
 
+fn panel_heights(tab: BrowserTab) -> List<F64> {
+  var heights = List<F64>()
+  for width in [320, 360, 390, 430, 650, 820, 1010, 1280] {
+    tab.resize(width, 900)
+    heights.push(tab.bounding_box(css("[aria-labelledby=air]")).height)
+  }
+
+  heights
+}
+
 test "the chart's panel keeps its height whatever it says, on any screen" {
-  set_time_limit(120s)
+  set_time_limit(180s)
   tab = open_page()
-  panel = css("[aria-labelledby=air]")
-  tab.resize(each(320, 360, 390, 430, 650, 820, 1010, 1280), 900)
-  height = tab.bounding_box(panel).height
+  tab.set_frame_rate(1)
+  heights = panel_heights(tab)
 
   // Every bell makes the largest counts, and the last hums to fade make the longest ages.
-  tab.click("Hard")
+  // A pointer would come to rest on some baton, so the touch is chosen by key.
+  tab.press_in("Hard", "enter")
   for bell in 0..25 {
     tab.press(layout.key_of(bell).lower_ascii())
-    if bell is 0 | 1 | 24 { expect tab.bounding_box(panel).height == height }
+    if bell is 0 | 1 | 24 { expect panel_heights(tab) == heights }
   }
 
   for _ in 0..7 {
     wait(2s)
-    expect tab.bounding_box(panel).height == height
+    expect panel_heights(tab) == heights
   }
 
   tab.press("d")
-  tab.hover("E4")
-  expect tab.bounding_box(panel).height == height
+  tab.focus("E4")
+  expect panel_heights(tab) == heights
 }
 
 test "pointing at a baton shows its overtones, and says what it would clash with" {

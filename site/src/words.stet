@@ -3,16 +3,21 @@ import ./rules/bells { note_name }
 import ./rules/clashes { Clash, Warning }
 import ./rules/overtones { Overtone }
 import ./rules/takes { Take }
-import ./rules/tower { Strike }
+import ./rules/tower { Strike, Time }
 
 // As in "the tierce of C4".
 pub fn overtone(named: Overtone) -> Text {
   "the {named.partial.label} of {note_name(named.strike.bell)}"
 }
 
-pub fn clash(named: Clash) -> Text {
-  (lower, upper) = (overtone(named.lower), overtone(named.upper))
-  "{lower} beats against {upper}, {named.beats_a_second().to_fixed(0)} times a second"
+// As in "the tierce of C4, struck 2.0 s ago".
+fn overtone_with_age(named: Overtone, now: Time) -> Text {
+  "{overtone(named)}, struck {seconds(now - named.strike.at)} ago"
+}
+
+pub fn clash(named: Clash, now: Time) -> Text {
+  (lower, upper) = (overtone_with_age(named.lower, now), overtone_with_age(named.upper, now))
+  "{lower}, beats against {upper}, {named.beats_a_second().to_fixed(0)} times a second"
 }
 
 pub fn warning(named: Warning) -> Text {
