@@ -44,3 +44,14 @@ test "each bell has at most one of each overtone" (attempts: List<Attempt>, plac
   names = audible(tower, place, now).map(overtone => (overtone.strike.bell, overtone.partial))
   expect Set.of(names).size == names.size
 }
+
+test "a hard C6 fades to six overtones, then to its hum, and then to nothing" {
+  var tower = Tower()
+  expect tower.strike(Strike { bell: 24, force: :hard, at: 0 })
+  door = Spot.door.place
+  expect audible(tower, door, 1000).map(overtone => (overtone.partial, Int(overtone.loudness))) == [
+    (:hum, 3161), (:prime, 2816), (:tierce, 3130), (:quint, 290), (:nominal, 2671), (:twelfth, 295),
+  ]
+  expect partials(audible(tower, door, 4900)) == [:hum]
+  expect audible(tower, door, 5100).is_empty()
+}
