@@ -23,6 +23,20 @@ Play a tower of 25 undamped bells, and see which lingering overtones your next n
 - **The review** marks up to three of a take's muddiest moments, with the bells to blame and the strikes in each clash. You can hear a take or a moment again, or copy a link that plays the take. If the browser won't copy it, the page says so and shows the whole link, until you dismiss it or ask for another.
 - **The drum** plays four tunes, and you can play along.
 
+## How a bell fades
+
+Each overtone fades steadily at its own rate, and faster for each lighter bell. The rate goes up in even steps from C4 to C6, where it's 2.5 times as fast, and is rounded down to 0.01 dB a second. These levels are for a hard stroke, before any is lost on the way to you. A medium stroke starts 4 dB lower, and a soft one 11 dB.
+
+| Overtone | Semitones from the note | Starts at, in dB | C4 loses, in dB a second | C6 loses |
+|-|-|-|-|-|
+| hum | -12 | 68 | 3.2 | 8 |
+| prime | 0 | 71 | 5.6 | 14 |
+| tierce | 3 | 72 | 4.7 | 11.75 |
+| quint | 7 | 52 | 8 | 20 |
+| nominal | 12 | 75 | 7.6 | 19 |
+| twelfth | 19 | 65 | 13 | 32.5 |
+| top octave | 24 | 61 | 19 | 47.5 |
+
 ## How the drum keeps time
 
 These rules hold for tunes, for links, and for takes and moments that are heard again.
@@ -55,7 +69,8 @@ The rules are in site/src/rules/, which has no state or views. carillon.stet hol
 |-|-|-|
 | A bell can't strike again until its clapper returns. | The tower never holds two strikes of a bell that are closer than its clapper's return, and accepts every other strike that comes in time order. A heavier clapper is slower. The page asks once for the sound of each strike that the tower accepts, and for no other. Nothing else starts a voice, strikes one again or makes a clank. | How long each clapper takes. That keys, pulls and the drum strike the right bell at the right time. That strikes don't pile up while a phone holds the sound back. |
 | Releasing a key never cuts off its ring. | A strike only adds to the tower's record, ending a take leaves it as it is, and no handler starts it again. Every overtone that can still be heard from that record is tracked, or else the same overtone of a louder strike of that bell is. Only the square's controls and the volume slider reach the code that turns a ringing bell down, apart from catching up after a pause. That keeps each voice's strike, and asks for its level at the time just read from the page's clock. A voice that's given a later strike of its bell follows whichever of the two is louder. | That a bell goes on shining once its key is let go. That it goes on sounding once a key or a baton is let go, the drum stops or a take ends, until it's lost in the murmur. That after a pause it's as loud as the chart shows, and no quieter. |
-| Warnings use only overtones that are still audible where the listener is. | Each warning is about an overtone of a real strike that's above the noise at its own pitch, at that place and time. That noise is the same from F♯5 up, and falls by 0.6 dB a semitone below it, as far as the murmur. No tracked overtone that the stroke would clash with is left out, and a baton is clear exactly when it has no warnings. If the stroke is made then, each warning comes true at least as loudly, and the stroke is in no clash that it wasn't warned of. That holds for a bell that's already ringing too. | How loud each overtone starts, and how fast it fades. How much each place takes from the sound, and how noisy it is from F♯5 up. That the sound has those levels. Which of the three tints a baton gets, and that the page draws it for the listener's present place. |
+| Warnings use only overtones that are still audible where the listener is. | Each warning is about an overtone of a real strike that's above the noise at its own pitch, at that place and time. That noise is the same from F♯5 up, and falls by 0.6 dB a semitone below it, as far as the murmur. No tracked overtone that the stroke would clash with is left out, and a baton is clear exactly when it has no warnings. If the stroke is made then, each warning comes true at least as loudly, and the stroke is in no clash that it wasn't warned of. That holds for a bell that's already ringing too. | How much each place takes from the sound, and how noisy it is from F♯5 up. That the sound has those levels. Which of the three tints a baton gets, and that the page draws it for the listener's present place. |
+| Each overtone fades at its own rate, and faster for each lighter bell. | No two overtones of a bell fade at the same rate. Each fades faster than that of any heavier bell, and C6's 2.5 times as fast as C4's. | The figures in the table above, which are checked exactly for every bell, overtone and touch. |
 | Every reported clash names two strikes that really occurred. | Each clash, in the air or in the review, is between strikes of two different bells that are in the tower's record, had happened by then and can both be heard. No such pair of tracked overtones is left out. A strike only gets into the record if the page then asks for its sound. | That no clash is counted twice, and the words and figures that are shown. |
 | The review marks the muddiest moments and the bells responsible. | There are up to three moments, at strikes of the take, at least 1.5 s apart and muddiest first. A muddy strike only goes unmarked if it's within 1.5 s of a moment that's at least as muddy, or if three moments are at least as muddy. Up to three different bells are blamed, largest share first. A bell with a share is only left out if three others have at least as much. The strikes chosen for hearing a moment again go back to the first in any of its clashes, so none of theirs is left out. | How harsh a clash is, and that the mud adds those up. That no instant between strikes is muddier than the first moment. That the page reviews the take that you picked, for where you stand. That a moment's strikes are played again in order, and make the same clashes. |
 | Each strike that's played belongs to one take. | A take is a stretch of 1 to 240 of the tower's strikes, with no gap of 14 s, and no two overlap. A strike joins the latest take unless that has been ended, is full or has died away, and otherwise begins one. Only a replay that nobody has joined goes into no take. A take that has ended never changes. A take counts as under way just while the next strike would join it. | That the drum ends a take, that the button ends only the one that's shown and under way, and that a take's link reads back the same. |

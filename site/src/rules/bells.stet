@@ -52,6 +52,15 @@ pub fn fade_rate(bell: Bell, partial: Partial) -> Int {
   partial.decay * (16 + bell) / 16
 }
 
+pub proof fn lighter_bells_fade_faster(heavier: Bell, lighter: Bell, partial: Partial) {
+  claim if heavier < lighter { fade_rate(heavier, partial) < fade_rate(lighter, partial) }
+  claim 2 * fade_rate(24, partial) == 5 * fade_rate(0, partial)
+}
+
+pub proof fn each_overtone_has_its_own_rate(bell: Bell, one: Partial, other: Partial) {
+  claim if one != other { fade_rate(bell, one) != fade_rate(bell, other) }
+}
+
 const middle_c_hertz = 261.6256
 
 pub fn hertz(pitch: Pitch) -> F64 { middle_c_hertz * (F64(pitch) / 12.0).exp2() }

@@ -1,5 +1,6 @@
 import ./helpers { Attempt, play, tower_after }
 import ./square { Spot }
+import ./tower { Force }
 
 fn partials(overtones: [Overtone]) -> List<Partial> { overtones.map(overtone => overtone.partial) }
 
@@ -43,6 +44,33 @@ test "each bell has at most one of each overtone" (attempts: List<Attempt>, plac
   (tower, now) = play(attempts)
   names = audible(tower, place, now).map(overtone => (overtone.strike.bell, overtone.partial))
   expect Set.of(names).size == names.size
+}
+
+// This is README.md's table: a hard stroke's level, and what C4 and C6 lose of it in a second.
+table documented(partial: Partial) -> (Int, Int, Int) {
+  :hum     => (6800, 320, 800)
+  :prime   => (7100, 560, 1400)
+  :tierce  => (7200, 470, 1175)
+  :quint   => (5200, 800, 2000)
+  :nominal => (7500, 760, 1900)
+  :twelfth => (6500, 1300, 3250)
+  :octave  => (6100, 1900, 4750)
+}
+
+test "every overtone of every bell starts and fades as README.md says" {
+  for bell in 0..25 {
+    for partial in Partial.all {
+      (start, slowest, fastest) = documented(partial)
+      rate = slowest + (fastest - slowest) * bell / 24
+      for (force, softening) in [(Force.hard, 0), (Force.medium, 400), (Force.soft, 1100)] {
+        strike = Strike { bell, force, at: 500 }
+        for seconds in 0..=14 {
+          expect level_at_bell(strike, partial, 500 + 1000 * seconds)
+            == start - softening - rate * seconds
+        }
+      }
+    }
+  }
 }
 
 test "a hard C6 fades to six overtones, then to its hum, and then to nothing" {
