@@ -7,14 +7,6 @@ Play a tower of 25 undamped bells, and see which lingering overtones your next n
     stet test --scripts      # runs the tests, many of which need Chromium
     stet release --scripts   # writes the site to site/dist
 
-## Questions for the owner
-
-- **Should a tint allow for a harder pull?** Tints are for the chosen touch, but a pull has its own force. So a quick pull can be harsher than its tint, and by the fountain or in the arcade a clear baton can make a very faint clash. Tinting for a hard stroke would overstate keys and taps.
-- **Should a baton warn of a clash that its own bell is already making?** It does, even if a softer stroke won't add to it. Otherwise it would look clear while its bell is clashing.
-- **Should takes outlast a reload?** They're lost without warning, and a copied link is the only way to keep one.
-- **Should sliding off a baton cancel a tap?** A press that moves up or sideways, however far, strikes when it's let go. Cancelling it could lose a hurried player's notes.
-- **Should the keys' labels follow the visitor's keyboard?** Keys go by position and are labeled as on a US keyboard, so on a German one the baton marked Z is played by Y.
-
 ## Playing
 
 - **Pull a baton down** to strike its bell. A quicker pull strikes harder. You can also tap a baton, or use the keys Z to M and Q to I, with the sharps in the row above each. Those strike with the touch that you've chosen.
@@ -55,11 +47,14 @@ These rules hold for tunes, for links, and for takes and moments that are heard 
 - A clapper takes from 720 ms down to 120 ms to return, counted from the strike, whether or not its key is held. A stroke that comes too soon is lost. The drum waits for the clapper instead.
 - A phone allows no sound until a finger has lifted, and may pause it later, as for a call. Bells go on fading meanwhile. Within 0.2 s of the sound's return, by a touch or by itself, each overtone is where the chart has it, even if it was struck during the pause. A pause never takes a ring below the chart.
 - If bells were ringing in a pause of over 0.2 s, the square's echoes are left out for 1.6 s after it, since they'd be those of the old sound. A stall that the browser doesn't report is made up once it comes to 0.2 s, if the page is showing.
+- A press that slides up or sideways off its baton is still a tap, and strikes when it's let go.
+- Keys go by position, and keep their US labels. So on a German keyboard, the baton marked Z is played by Y.
+- Tints are for the chosen touch, though a pull may strike harder. So a quick pull can be harsher than its tint, and by the fountain or in the arcade it can make a very faint clash from a clear baton.
 - A tint warns of a strike that hasn't happened, so it names only the one that has. A reported *clash*, in the air or in the review, names two. The one in the air gives each strike's age to a tenth of a second, and its panel keeps one height whatever it says.
 - A bell that's struck again still has one of each overtone, which belongs to the strike that left it loudest. So a baton may warn of a clash that its bell is already making, and that a softer stroke won't add to.
 - You face north, so the heavy bells sound to the left of the light ones, and closer together from further away. Once you've struck a bell, the fountain is heard within 18 m of it, which is where it drowns overtones.
-- The review is worked out for where you stand now, so you can compare places. Its moments are at the times of strikes, and at least 1.5 s apart. Each clash counts for both of its bells, so their shares add up to more than 100%.
-- A take ends after 14 s without a strike, after 240 strikes, when the drum starts or stops, or when you end it. Its bells ring on, and may be named in the next take. Nothing is kept after a reload.
+- The review is worked out for where you stand now, so you can compare places. Its moments are at the times of strikes, and at least 1.5 s apart. Each clash counts for both of its bells, so their shares add up to more than 100%. "Hear this moment" begins at the first strike in any of the moment's clashes.
+- A take ends after 14 s without a strike, after 240 strikes, when the drum starts or stops, or when you end it. Its bells ring on, and may be named in the next take. Takes don't outlast a reload, so a link is the only way to keep one.
 
 ## The rules, and how they're checked
 

@@ -83,6 +83,16 @@ test "a baton that's let go halfway down doesn't strike" {
   expect tinted(tab, "clear").size == 25
 }
 
+test "a press that slides off its baton is still a tap" {
+  tab = open_page()
+  grab(tab, "G4")
+  (x, y) = each((200.0, 30.0), (20.0, -150.0))
+  tab.point_at("G4", x, y)
+  expect returning(tab).is_empty()
+  tab.pointer_up()
+  expect returning(tab) == ["G4"]
+}
+
 test "a slow pull is a soft stroke, whichever touch is chosen" {
   tab = open_page()
   tab.click("Hard")
