@@ -77,7 +77,7 @@ The tests compare the review and the takes with slow, plain models on generated 
 
 - test/sound.py measures the minor third, the fading and the volume. It checks that batons, the drum and takes leave a ring just as it is under a key that's never let go.
 - test/square.py compares each overtone of every bell with the chart, to 0.4 dB, from 50 places. It measures each bell's left and right placing from six. Those two leave out the echoes, the limiter and the shimmer. The fountain is measured by thirds of an octave from C3 to C6, at 48 kHz, and one tone of the clank is measured too.
-- test/pauses.py holds back and pauses the sound in several ways, and compares what's heard afterward with the same playing unpaused. The pauses are simulated, and haven't been tried on a real phone.
+- test/pauses.py holds back and pauses the sound in several ways, and compares what's heard afterward with the same playing unpaused. That leaves out the limiter, which takes about 0.1 s to let go if it was holding down a huge chord. The pauses are simulated, and haven't been tried on a real phone.
 
 test/sharing.py asks for links while the clipboard copies, refuses or is missing, and compares what's shown with a plain model.
 
