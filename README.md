@@ -14,6 +14,25 @@ Play a tower of 25 undamped bells, and see which lingering overtones your next n
 - **Walk round the square** by dragging on the map, or with the arrow keys once it has the focus. The heavy bells hang on the west side, the fountain drowns quiet high overtones, and the arcade muffles high ones.
 - **The review** marks up to three of a take's muddiest moments, with the bells to blame and the strikes in each clash. You can hear a take or a moment again, or copy a link that plays the take. If the browser won't copy it, the page says so and shows the whole link, until you dismiss it or ask for another.
 - **The drum** plays four tunes, and you can play along.
+- **Rework a take** to correct it strike by strike in a draft, with a forecast of what would clash.
+
+## Reworking a take
+
+- "Rework this take" copies the reviewed take into a new draft. If that take is under way, it's ended first, which stops the drum. The draft's number is one above the highest that you have, and its name ends with the take's whole name, as in "Draft 2: Draft 1: Greensleeves". It stays open while you play or walk. Deleting it has to be confirmed.
+- Pick a strike on the timeline, from the list, or with Previous and Next. You can give it another touch or bell, remove it, or widen or narrow the gap before it by 100 ms, which moves all that follow. Narrowing stops at no gap, and the first strike has none. Strikes keep their order, and times count from the first that's left.
+- A strike stays picked through its changes. Once it's removed, the next is picked, or else the last.
+- A change is refused, with the reason, if a bell would strike before its clapper is back, if a gap would be 14 s or more, or if no strike would be left. Neither a refusal nor a change that alters nothing is a step for Undo. Each draft has its own history, which lasts until a reload, or until another tab changes that draft.
+- The forecast is the review that the draft would get where you stand now, in a tower that was silent before it. "Worst mud 46 → 35" judges the first copy and the present draft in that way, with 0 for no clash. Their outlines share both scales, and each counts from its own first strike. A strike is marked while its touch or bell differs from the first copy's.
+- The advice offers up to three strikes, each of which would lower the chosen moment's figure if it alone were Soft. The lowest figure comes first, and ties are in the draft's order. Taking an offer is an ordinary change, and leaves the same strike picked.
+- "Play this draft" has the drum play it as it is then, as a real take with the draft's name. Its "Copy a link" works as a take's does.
+- Drafts and their first copies are kept in this browser, and the highest-numbered is open after a reload. If the browser won't store one, the page says so, keeps it until the page is closed, and tries again at each change. A damaged draft gets a notice, and is left as it is until you discard it. The others still open.
+
+These must always hold:
+
+- Every draft can be played just as written. From silence, with every note on time, its take has exactly the moments and clashes that were forecast for that place.
+- Changing a draft never sounds a bell, and never alters a take, a tint or what's in the air.
+- The review and the air report only clashes between strikes that really occurred.
+- An open draft doesn't make the batons or the drum lag.
 
 ## How a bell fades
 
@@ -31,7 +50,7 @@ Each overtone fades steadily at its own rate, and faster for each lighter bell. 
 
 ## How the drum keeps time
 
-These rules hold for tunes, for links, and for takes and moments that are heard again.
+These rules hold for tunes, for links, for drafts, and for takes and moments that are heard again.
 
 - Each note is due at its written time, counted from when the first note sounded. It sounds then, or as soon afterward as the page and its clapper allow.
 - Notes keep their order. None sounds early, and none is dropped.
@@ -54,7 +73,7 @@ These rules hold for tunes, for links, and for takes and moments that are heard 
 - A bell that's struck again still has one of each overtone, which belongs to the strike that left it loudest. So a baton may warn of a clash that its bell is already making, and that a softer stroke won't add to.
 - You face north, so the heavy bells sound to the left of the light ones, and closer together from further away. Once you've struck a bell, the fountain is heard within 18 m of it, which is where it drowns overtones.
 - The review is worked out for where you stand now, so you can compare places. Its moments are at the times of strikes, and at least 1.5 s apart. Each clash counts for both of its bells, so their shares add up to more than 100%. "Hear this moment" begins at the first strike in any of the moment's clashes.
-- A take ends after 14 s without a strike, after 240 strikes, when the drum starts or stops, or when you end it. Its bells ring on, and may be named in the next take. Takes don't outlast a reload, so a link is the only way to keep one.
+- A take ends after 14 s without a strike, after 240 strikes, when the drum starts or stops, or when you end it. Its bells ring on, and may be named in the next take. Takes don't outlast a reload, so keep one as a link or a draft.
 
 ## The rules, and how they're checked
 
