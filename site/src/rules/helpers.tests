@@ -1,6 +1,10 @@
 // What several files' tests share.
 import ./bells { Bell }
+import ./draft { Draft }
+import ./links
+import ./score { Score }
 import ./tower { Force, Strike, Time, Tower }
+import ./tunes
 
 // A tower that has had a medium stroke of each of these bells, at each of these times.
 pub fn tower_after(notes: [(Bell, Time)]) -> Tower {
@@ -25,3 +29,19 @@ pub fn play(attempts: [Attempt]) -> (Tower, Time) {
 
   (tower, now)
 }
+
+// A draft of the strikes in a link, such as "0.0.2-500.4.1".
+pub fn draft_of(link: Str) -> Draft {
+  var strikes = List<Strike>(), at: Time = 0
+  for peg in links.parse(link) else panic("the link is damaged") {
+    at += peg.gap
+    strikes.push(Strike { bell: peg.bell, force: peg.force, at })
+  }
+
+  Draft("Test", Score.of(strikes), [])
+}
+
+pub fn link_of(draft: Draft) -> Text { links.write(tunes.pegs_for(draft.score.strikes())) }
+
+// A hard C4, a medium E4, a medium G4 and a soft B4, half a second apart.
+pub const arpeggio = "0.0.2-500.4.1-500.7.1-500.11.0"
