@@ -3,7 +3,7 @@ import ./carillon
 import ./clash_table { ClashTable }
 import ./drum { ReplayButton }
 import ./rules/bells { note_name }
-import ./rules/clashes { mud }
+import ./rules/clashes { mud, mud_score }
 import ./rules/review { MuddyMoment }
 import ./rules/takes { Take }
 import ./sharing { ShareButton, UncopiedLink }
@@ -103,7 +103,7 @@ view MomentCard(shown: Take, moment: MuddyMoment, rank: Int, is_chosen: Bool, on
     <span class="heading">
       <span class="rank">"{rank + 1}"</span>
       <strong>"At {words.seconds(moment.at - shown.from)}"</strong>
-      <span class="hint">"mud {words.mud_score(@total)}"</span>
+      <span class="hint">"mud {mud_score(@total)}"</span>
     </span>
     for culprit in review.culprits(moment.clashes) key culprit.bell {
       percent = (100 * culprit.mud).ceil_div(@total)

@@ -75,7 +75,7 @@ pub view Spectrum() {
       </p>
       <p class="hint counts">
         <span>
-          "{carillon.ringing.size.with_noun("overtone", "overtones")} · {@clashing.size.with_noun("clash", "clashes")} · mud {words.mud_score(clashes.mud(@clashing))}"
+          "{carillon.ringing.size.with_noun("overtone", "overtones")} · {@clashing.size.with_noun("clash", "clashes")} · mud {clashes.mud_score(clashes.mud(@clashing))}"
         </span>
       </p>
     </header>

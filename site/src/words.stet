@@ -24,9 +24,6 @@ pub fn warning(named: Warning) -> Text {
   "its {named.fresh.partial.label} would beat against {overtone(named.ringing)}"
 }
 
-// Mud is shown in hundreds, rounded up so that only a moment with no clash at all scores 0.
-pub fn mud_score(mud: Int) -> Int { mud.ceil_div(100) }
-
 pub fn seconds(milliseconds: Int) -> Text { "{(F64(milliseconds) / 1000.0).to_fixed(1)} s" }
 
 // A bell may still be ringing from before the take that's being reviewed.

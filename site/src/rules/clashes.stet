@@ -57,6 +57,9 @@ pub fn clashes(tower: Tower, place: Place, now: Time) -> List<Clash> {
 // How muddy these clashes sound together.
 pub fn mud(clashes: [Clash]) -> Int { clashes.sum(clash => clash.harshness()) }
 
+// Mud is shown in hundreds, rounded up so that only a moment with no clash at all scores 0.
+pub fn mud_score(mud: Int) -> Int { mud.ceil_div(100) }
+
 // `fresh` would sound if a bell were struck now. Its strike hasn't happened, which is why this is
 // a warning and not a Clash.
 pub data Warning { ringing: Overtone, fresh: Overtone }

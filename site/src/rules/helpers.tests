@@ -1,8 +1,10 @@
 // What several files' tests share.
-import ./bells { Bell }
+import ./bells { Bell, Partial }
 import ./draft { Draft }
 import ./links
+import ./overtones { loudness }
 import ./score { Score }
+import ./square { Place }
 import ./tower { Force, Strike, Time, Tower }
 import ./tunes
 
@@ -29,6 +31,28 @@ pub fn play(attempts: [Attempt]) -> (Tower, Time) {
 
   (tower, now)
 }
+
+// The mud at one time, worked out the slow way from every strike that there has been.
+pub fn plain_mud(strikes: [Strike], place: Place, at: Time) -> Int {
+  var tones = List<(Int, Int)>()
+  for bell in 0..25 {
+    for partial in Partial.all {
+      levels = strikes.filter(s => s.bell == bell).map(s => loudness(s, partial, place, at))
+      if levels.max() is some(level) { tones.push((bell + partial.interval, level)) }
+    }
+  }
+
+  var total = 0
+  for (pitch, level) in tones {
+    for (other_pitch, other_level) in tones {
+      if other_pitch == pitch + 1 { total += (min(level, other_level).pow(2) + 9999) / 10_000 }
+    }
+  }
+
+  total
+}
+
+pub type Attempts = List<Attempt> where it.size <= 16
 
 // A draft of the strikes in a link, such as "0.0.2-500.4.1".
 pub fn draft_of(link: Str) -> Draft {

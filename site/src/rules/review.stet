@@ -185,7 +185,7 @@ pub fn strikes_to_blame(among: [Clash]) -> List<Strike> {
   strikes_in(among).filter(strike => bells.has(strike.bell))
 }
 
-fn strikes_in(among: [Clash]) -> List<Strike> {
+pub fn strikes_in(among: [Clash]) -> List<Strike> {
   among.map(clash => clash.lower.strike) + among.map(clash => clash.upper.strike)
 }
 

@@ -1,6 +1,4 @@
-import ./bells { Partial }
-import ./helpers { Attempt, play, tower_after }
-import ./overtones { loudness }
+import ./helpers { Attempts, plain_mud, play, tower_after }
 import ./square { Spot }
 
 fn moments_in(notes: [(Bell, Time)]) -> List<MuddyMoment> {
@@ -32,28 +30,6 @@ test "the bell that clashes with both of the others is the most to blame" {
   [moment] = moments_in([(24, 0), (0, 9000), (7, 9000), (6, 9000)]) else panic("not one moment")
   expect culprits(moment.clashes).map(culprit => culprit.bell) == [6, 7, 0]
 }
-
-// The mud at one time, worked out the slow way from every strike that there has been.
-fn plain_mud(strikes: [Strike], place: Place, at: Time) -> Int {
-  var tones = List<(Int, Int)>()
-  for bell in 0..25 {
-    for partial in Partial.all {
-      levels = strikes.filter(s => s.bell == bell).map(s => loudness(s, partial, place, at))
-      if levels.max() is some(level) { tones.push((bell + partial.interval, level)) }
-    }
-  }
-
-  var total = 0
-  for (pitch, level) in tones {
-    for (other_pitch, other_level) in tones {
-      if other_pitch == pitch + 1 { total += (min(level, other_level).pow(2) + 9999) / 10_000 }
-    }
-  }
-
-  total
-}
-
-type Attempts = List<Attempt> where it.size <= 16
 
 test "no instant is muddier than the review's first moment" (attempts: Attempts, place: Place) {
   (tower, end) = play(attempts)

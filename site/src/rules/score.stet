@@ -33,8 +33,8 @@ pub spec fn is_playable(strikes: [Strike]) -> Bool {
 pub spec fn explains(refusal: Refusal, strikes: [Strike]) -> Bool {
   match refusal {
     :no_strikes => strikes.is_empty()
-    :long_gap(gap) =>
-      gap >= 14_000 and any i in 1..strikes.size { strikes[i].at - strikes[i - 1].at == gap }
+    :long_gap(gap) => gap >= 14_000
+      and any i in 1..strikes.size { strikes[i].at - strikes[i - 1].at == gap }
     :clapper(bell) => comes_too_soon(bell, strikes)
   }
 }
@@ -53,7 +53,8 @@ pub fn Score.of(strikes: [Strike]) -> Score fails Refusal {
   claim succeeds == is_playable(strikes)
   claim if fails refusal { explains(refusal, strikes) }
   claim if succeeds {
-    result.tower.strikes == strikes.map(strike => Strike { ..strike, at: strike.at - strikes[0].at })
+    result.tower.strikes
+      == strikes.map(strike => Strike { ..strike, at: strike.at - strikes[0].at })
   }
 
   first = strikes.first() else fail Refusal.no_strikes
