@@ -55,6 +55,11 @@ h1, h2, h3 { font-weight: 600; letter-spacing: 0; }
 }
 
 .panel h2 { font-size: 1.15rem; }
+.panel h3 { font-size: 1rem; }
+.panel .detail { margin-top: 0.5rem; }
+
+.tools { display: flex; flex-wrap: wrap; gap: 0.4rem; align-items: center; min-width: 0; }
+.tools select { width: auto; max-width: 100%; }
 
 .hint { color: var(--dim-ink); font-size: 0.85rem; }
 

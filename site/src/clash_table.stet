@@ -2,7 +2,7 @@
 import fields
 import extra/data_table { Query }
 import ./rules/clashes { Clash }
-import ./rules/takes { Take }
+import ./rules/tower { Time }
 import ./words
 
 data Row {
@@ -16,11 +16,11 @@ data Row {
 
 Row is fields.Fields
 
-fn row_of(clash: Clash, shown: Take, total: Int) -> Row {
+fn row_of(clash: Clash, from: Time, total: Int) -> Row {
   Row {
-    lower: words.strike(clash.lower.strike, shown),
+    lower: words.strike(clash.lower.strike, from),
     lower_overtone: clash.lower.partial.label,
-    upper: words.strike(clash.upper.strike, shown),
+    upper: words.strike(clash.upper.strike, from),
     upper_overtone: clash.upper.partial.label,
     beats: clash.beats_a_second().round().to_int_clamped(),
     share: 100.0 * F64(clash.harshness()) / F64(total),
@@ -31,12 +31,12 @@ fn id_of(row: Row) -> Text {
   "{row.lower} {row.lower_overtone} {row.upper} {row.upper_overtone}"
 }
 
-fn rows_of(listed: [Clash], shown: Take) -> List<Row> {
+fn rows_of(listed: [Clash], from: Time) -> List<Row> {
   total = clashes.mud(listed)
-  listed.map(clash => row_of(clash, shown, total))
+  listed.map(clash => row_of(clash, from, total))
 }
 
-pub view ClashTable(listed: List<Clash>, shown: Take) {
+pub view ClashTable(listed: List<Clash>, from: Time) {
   var query = Query { page_size: 5 }
 
   live columns = [
@@ -48,7 +48,7 @@ pub view ClashTable(listed: List<Clash>, shown: Take) {
     data_table.column("share", "Share of the mud", numeric: true),
   ]
   live table = data_table.table(
-    rows_of(listed, shown),
+    rows_of(listed, from),
     row => id_of(row),
     @columns,
     @query,

@@ -2,9 +2,9 @@
 import ./carillon
 import ./clash_table { ClashTable }
 import ./drum { ReplayButton }
-import ./rules/bells { note_name }
-import ./rules/clashes { mud, mud_score }
-import ./rules/review { MuddyMoment }
+import ./moments { Moments }
+import ./rules/outline { Span }
+import ./rules/review
 import ./rules/takes { Take }
 import ./sharing { ShareButton, UncopiedLink }
 import ./timeline { Timeline }
@@ -52,6 +52,8 @@ view TakeReview(shown: Take) {
   live tower = carillon.tower.after(shown.first + shown.size)
   live strikes = shown.strikes(@tower)
   live found = review.review(@tower, carillon.listener, @strikes)
+  live span = Span.of(shown.from, shown.to)
+  live readings = @span.outline(@tower, carillon.listener, @found.readings)
 
   // The moment that was chosen may be gone once the listener has moved.
   live rank = if @wanted_rank < @found.moments.size { @wanted_rank } else { 0 }
@@ -62,9 +64,10 @@ view TakeReview(shown: Take) {
     "{@strikes.size.with_noun("strike", "strikes")} in {words.seconds(shown.to - shown.from)}, as heard from where you're standing now."
   </p>
   <Timeline
-    shown={shown}
-    tower={@tower}
-    found={@found}
+    span={@span}
+    strikes={@strikes}
+    readings={@readings}
+    moments={@found.moments}
     chosen={@rank}
     blamed={@blamed}
     on.choose={@wanted_rank = value}
@@ -72,17 +75,12 @@ view TakeReview(shown: Take) {
   if @found.moments.is_empty() {
     <p class="verdict">"Not one clash can be heard from here."</p>
   }
-  <div class="moments">
-    for i, moment in @found.moments key i {
-      <MomentCard
-        shown={shown}
-        moment={moment}
-        rank={i}
-        is_chosen={i == @rank}
-        on.choose={@wanted_rank = i}
-      />
-    }
-  </div>
+  <Moments
+    listed={@found.moments}
+    from={shown.from}
+    chosen={@rank}
+    on.choose={@wanted_rank = value}
+  />
   if @chosen is some(moment) {
     <header class="detail">
       <h3>"What clashed at {words.seconds(moment.at - shown.from)}"</h3>
@@ -92,26 +90,6 @@ view TakeReview(shown: Take) {
         strikes={review.lead_up(@tower, moment)}
       />
     </header>
-    <ClashTable key={moment.at} listed={moment.clashes} shown={shown}/>
+    <ClashTable key={moment.at} listed={moment.clashes} from={shown.from}/>
   }
-}
-
-view MomentCard(shown: Take, moment: MuddyMoment, rank: Int, is_chosen: Bool, on.choose) {
-  live total = mud(moment.clashes)
-
-  <button class="plain moment" aria-pressed={is_chosen} on.click={on.choose()}>
-    <span class="heading">
-      <span class="rank">"{rank + 1}"</span>
-      <strong>"At {words.seconds(moment.at - shown.from)}"</strong>
-      <span class="hint">"mud {mud_score(@total)}"</span>
-    </span>
-    for culprit in review.culprits(moment.clashes) key culprit.bell {
-      percent = (100 * culprit.mud).ceil_div(@total)
-      <span class="culprit">
-        <strong>{note_name(culprit.bell)}</strong>
-        <span class="share"><span style.width="{percent}%"></span></span>
-        <span class="hint">"in {percent}% of it"</span>
-      </span>
-    }
-  </button>
 }

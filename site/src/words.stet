@@ -2,7 +2,6 @@
 import ./rules/bells { note_name }
 import ./rules/clashes { Clash, Warning }
 import ./rules/overtones { Overtone }
-import ./rules/takes { Take }
 import ./rules/tower { Strike, Time }
 
 // As in "the tierce of C4".
@@ -26,9 +25,9 @@ pub fn warning(named: Warning) -> Text {
 
 pub fn seconds(milliseconds: Int) -> Text { "{(F64(milliseconds) / 1000.0).to_fixed(1)} s" }
 
-// A bell may still be ringing from before the take that's being reviewed.
-pub fn strike(named: Strike, reviewed: Take) -> Text {
-  (note, offset) = (note_name(named.bell), named.at - reviewed.from)
+// `from` is when the take began. A bell may still be ringing from before then.
+pub fn strike(named: Strike, from: Time) -> Text {
+  (note, offset) = (note_name(named.bell), named.at - from)
   if offset < 0 {
     "{note}, {seconds(-offset)} before this take"
   } else {

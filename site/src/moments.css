@@ -1,6 +1,3 @@
-.tools { display: flex; flex-wrap: wrap; gap: 0.4rem; align-items: center; min-width: 0; }
-.tools select { width: auto; max-width: 100%; }
-
 .moments { display: grid; grid-template-columns: repeat(auto-fill, minmax(240px, 1fr)); gap: 0.6rem; }
 
 .moment {
@@ -38,6 +35,3 @@
 .culprit .hint { text-align: end; white-space: nowrap; }
 .share { height: 6px; border-radius: 3px; background: var(--rule); }
 .share span { display: block; height: 100%; border-radius: 3px; background: var(--rough); }
-
-.detail { margin-top: 0.5rem; }
-h3 { font-size: 1rem; }
