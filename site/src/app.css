@@ -29,7 +29,7 @@ aside {
   position: sticky;
   top: 0.75rem;
   display: grid;
-  grid-area: 1 / 2 / span 4;
+  grid-area: 1 / 2 / span 5;
   gap: 0.75rem;
   align-self: start;
 }

@@ -1,16 +1,21 @@
 import icons { Icon }
+import widgets/dialog
 import widgets/toasts
 import ./town { Town }
 import ./belfry { Belfry }
 import ./carillon
+import ./drafts
 import ./drum { Drum }
 import ./guide { Guide }
 import ./keyboard { Keyboard, TintLegend, TouchPicker }
 import ./reviewer { Reviewer }
+import ./rules/score { Score }
+import ./rules/takes { Takes }
 import ./rules/tower { Tower }
 import ./sound
 import ./spectrum { Spectrum }
 import ./synth
+import ./workshop { Workshop }
 
 // No handler can sound a bell without asking the tower.
 claim never uses sound.ring except [carillon.strike]
@@ -25,8 +30,10 @@ claim never uses synth.Voice.swell except [
 
 claim never uses synth.clank except [sound.ring]
 
-// Nor can one record a strike that wasn't sounded.
-claim never uses Tower.strike except [carillon.strike]
+// Nor can one record a strike that wasn't sounded. A score strikes an imagined tower of its own, and
+// the real one can only be struck through the takes that hold it.
+claim never uses Tower.strike except [carillon.strike, Score.of]
+claim never uses Takes.strike except [carillon.strike]
 
 // Catching up after a pause only brings a voice to its level at the present time.
 claim never uses synth.Voice.catch_up except [sound.catch_up]
@@ -39,9 +46,12 @@ claim never uses sound.hear_from except [carillon.walk_to]
 claim never uses carillon.walk_to except [Town]
 claim never uses sound.set_volume except [Volume]
 
+claim before drafts.delete(_) { dialog.confirm returned true }
+
 view Page() {
   // No handler can start the tower's record again, which would forget what's ringing.
-  claim never uses Tower.new except [carillon.takes]
+  claim never uses Tower.new except [carillon.takes, Score.of]
+  claim never uses Takes.new except [carillon.takes]
 
   <div class="page dark" on.keydown={keyboard.play_key(event)} on.pointerup={sound.wake()}>
     <header class="masthead">
@@ -70,9 +80,11 @@ view Page() {
       <Spectrum/>
       <aside><Drum/><Town/></aside>
       <Reviewer/>
+      <Workshop/>
       <Guide/>
     </main>
     <toasts.ToastList/>
+    <dialog.ConfirmDialog/>
   </div>
 }
 

@@ -36,13 +36,13 @@ fn rows_of(listed: [Clash], from: Time) -> List<Row> {
   listed.map(clash => row_of(clash, from, total))
 }
 
-pub view ClashTable(listed: List<Clash>, from: Time) {
+pub view ClashTable(listed: List<Clash>, from: Time, is_forecast: Bool = false) {
   var query = Query { page_size: 5 }
 
   live columns = [
     data_table.column("lower", "This strike"),
     data_table.column("lower_overtone", "with its"),
-    data_table.column("upper", "met this strike"),
+    data_table.column("upper", if is_forecast { "would meet this strike" } else { "met this strike" }),
     data_table.column("upper_overtone", "and its"),
     data_table.column("beats", "Beats a second", numeric: true),
     data_table.column("share", "Share of the mud", numeric: true),
@@ -56,7 +56,8 @@ pub view ClashTable(listed: List<Clash>, from: Time) {
     on.query: @query = value,
   )
 
-  <data_table.Table table={@table} label="Clashes at this moment">
+  label = if is_forecast { "What would clash at this moment" } else { "Clashes at this moment" }
+  <data_table.Table table={@table} label={label}>
     view cell(row, field) {
       if field == "share" { "{row.share.to_fixed(1)}%" } else { "{@table.cell_text(row, field)}" }
     }

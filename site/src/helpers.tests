@@ -1,5 +1,5 @@
 // What the page's tests share.
-import test_tabs { BrowserTab, css, open_tab }
+import test_tabs { BrowserTab, becomes_true, css, open_tab, wait }
 
 // A bell rings for many seconds, which pass sooner with few frames.
 pub fn open_page(address: Str = "/") -> BrowserTab {
@@ -13,3 +13,23 @@ pub fn summary(tab: BrowserTab) -> Text {
   (counted, _) = tab.texts(css(".summary")).join("").cut(',')
   counted
 }
+
+// A hard C4, a medium E4, a medium G4 and a soft B4, half a second apart.
+pub const arpeggio = "0.0.2-500.4.1-500.7.1-500.11.0"
+
+// Opens a page that has played the strikes in a link, and has reworked their take.
+pub fn open_draft(link: Str, length: Duration = 2s) -> BrowserTab {
+  tab = open_page("/?take={link}")
+  tab.click("A friend's take")
+  wait(length)
+  tab.click("Rework this take")
+  tab
+}
+
+// The texts that match in the drafts' panel, once its forecast is up to date.
+pub fn in_draft(tab: BrowserTab, selector: Str) -> List<Text> {
+  expect becomes_true(5s, () => tab.count(css(".forecast[aria-busy=false]")) == 1)
+  tab.texts(css("#drafts {selector}"))
+}
+
+pub fn worst(tab: BrowserTab) -> Text { in_draft(tab, ".worst").join("") }

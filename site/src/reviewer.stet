@@ -9,6 +9,7 @@ import ./rules/takes { Take }
 import ./sharing { ShareButton, UncopiedLink }
 import ./timeline { Timeline }
 import ./words
+import ./workshop { ReworkButton }
 
 pub view Reviewer() {
   <section class="panel" id="review" aria-labelledby="review-title">
@@ -39,6 +40,7 @@ view TakePicker(shown: Take) {
     </select>
     <ReplayButton label="Hear this take" piece={:whole_take(shown.number)} strikes={@strikes}/>
     <ShareButton strikes={@strikes}/>
+    <ReworkButton/>
     <button class="small" disabled={not @is_under_way} on.click={drum.stop()}>
       "End this take"
     </button>
@@ -64,6 +66,7 @@ view TakeReview(shown: Take) {
     "{@strikes.size.with_noun("strike", "strikes")} in {words.seconds(shown.to - shown.from)}, as heard from where you're standing now."
   </p>
   <Timeline
+    label="The take's strikes, and its mud over time"
     span={@span}
     strikes={@strikes}
     readings={@readings}

@@ -4,6 +4,7 @@ text { font-size: 0.7rem; }
 .tick { text-anchor: middle; }
 .rule { stroke: var(--rule); }
 .mud { fill: #a9683f88; stroke: #d08a58; stroke-linejoin: round; vector-effect: non-scaling-stroke; }
+.first-mud { fill: none; stroke: var(--ink); stroke-dasharray: 3 3; vector-effect: non-scaling-stroke; }
 
 .strike { fill: var(--bronze); stroke: var(--panel); }
 .strike.blamed { fill: var(--harsh); stroke: #fff; stroke-width: 1.5; }

@@ -1,4 +1,4 @@
-// The picture of a take: its strikes by time and pitch, above the mud that they made.
+// The picture of a take or a draft: its strikes by time and pitch, above the mud that they made.
 import ./rules/bells { Bell, note_name }
 import ./rules/outline { Span }
 import ./rules/review { MuddyMoment, Reading }
@@ -18,9 +18,7 @@ fn across(span: Span, at: Time) -> F64 {
 fn y_of(bell: Bell) -> Int { lowest_bell_y - 5 * bell }
 
 // The outline of the mud, in a box that's 100 units each way.
-fn mud_outline(span: Span, readings: [Reading]) -> Text {
-  // A take with little mud stays low, so that it doesn't look as bad as a muddy one.
-  ceiling = max(readings.map(reading => reading.mud).max() else 0, 8000)
+fn mud_outline(span: Span, readings: [Reading], ceiling: Int) -> Text {
   var outline = "M 0 100"
   for reading in readings {
     outline.add(" L {across(span, reading.at)} {100 - 100 * reading.mud / ceiling}")
@@ -34,18 +32,24 @@ fn seconds_between_ticks(span: Span) -> Int {
 }
 
 // `blamed` has the strikes to pick out, and `chosen` is the rank of the moment that they muddied.
+// A draft also has `first_readings`, which are those of its first copy.
 pub view Timeline(
+  label: Str,
   span: Span,
   strikes: List<Strike>,
   readings: List<Reading>,
   moments: List<MuddyMoment>,
   chosen: Int,
   blamed: List<Strike>,
+  first_readings: List<Reading> = [],
   on.choose: Int,
 ) {
-  live outline = mud_outline(span, readings)
+  // A take with little mud stays low, so that it doesn't look as bad as a muddy one.
+  live ceiling = max((readings + first_readings).map(reading => reading.mud).max() else 0, 8000)
+  live outline = mud_outline(span, readings, @ceiling)
+  live first_outline = mud_outline(span, first_readings, @ceiling)
 
-  <svg height="242" role="img" aria-label="The take's strikes, and its mud over time">
+  <svg height="242" role="img" aria-label={label}>
     for bell in [0, 12, 24] {
       <line class="rule" x2="100%" y1={y_of(bell)} y2={y_of(bell)}/>
       <text x="-12" y={y_of(bell) + 4} text-anchor="end">{note_name(bell)}</text>
@@ -58,6 +62,7 @@ pub view Timeline(
     }
     <svg y={mud_top} height={mud_height} viewBox="0 0 100 100" preserveAspectRatio="none">
       <path class="mud" d={@outline}/>
+      if not first_readings.is_empty() { <path class="first-mud" d={@first_outline}/> }
     </svg>
     for rank, moment in moments key rank {
       x = across(span, moment.at)

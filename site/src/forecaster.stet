@@ -1,0 +1,83 @@
+// The forecast for the open draft, from where the listener is now.
+import worker
+import ./carillon
+import ./clash_table { ClashTable }
+import ./drafts
+import ./moments { Moments }
+import ./rules/forecast { Forecast }
+import ./rules/review { MuddyMoment }
+import ./timeline { Timeline }
+import ./words
+
+// This stays on show until the next is ready.
+var latest: Forecast? = none
+
+live is_stale = drafts.open is some(kept)
+  and not (@latest is some(found)
+    and found.draft == kept.draft
+    and found.place == carillon.listener)
+
+// A long draft's forecast takes long enough to hold up the batons and the drum, so a worker makes
+// it. One that's under way is finished, so that they keep coming during a walk.
+task keep_up {
+  loop {
+    await until @is_stale
+    draft = drafts.open?.draft else continue
+    place = carillon.listener
+    made = await worker.run(() => Forecast.of(draft, place))
+    @latest = made else Forecast.of(draft, place)
+  }
+}
+
+pub view Forecaster() {
+  if @latest is some(found) {
+    <ForecastView found={found}/>
+  } else {
+    <p class="hint waiting">"Working out the forecast…"</p>
+  }
+}
+
+view ForecastView(found: Forecast) {
+  var wanted_rank = 0
+
+  // The moment that was chosen may be gone after a change or a walk.
+  rank = if @wanted_rank < found.now.moments.size { @wanted_rank } else { 0 }
+  chosen: read MuddyMoment? = found.now.moments.get(rank)
+  strikes = found.draft.score.strikes()
+
+  <section class="forecast" aria-labelledby="forecast" aria-busy={@is_stale}>
+    <header>
+      <h3 id="forecast">"Forecast"</h3>
+      <strong class="worst" role="status">
+        "Worst mud {found.first.worst} → {found.now.worst}"
+      </strong>
+    </header>
+    <p class="hint premise">
+      "{strikes.size.with_noun("strike", "strikes")} in {words.seconds(found.draft.score.end())}, as this draft would sound from where you're standing now, in a silent tower."
+    </p>
+    <Timeline
+      label="The draft's strikes, and the mud that they would make"
+      span={found.span}
+      strikes={strikes}
+      readings={found.now.outline}
+      first_readings={found.first.outline}
+      moments={found.now.moments}
+      chosen={rank}
+      blamed={chosen.map(moment => review.strikes_to_blame(moment.clashes)) else []}
+      on.choose={@wanted_rank = value}
+    />
+    <ul class="key hint" aria-label="What the timeline's marks mean">
+      <li><span class="first"></span>"mud as first copied"</li>
+      <li><span class="now"></span>"mud as it is now"</li>
+    </ul>
+    if found.now.moments.is_empty() { <p>"Not one clash would be heard from here."</p> }
+    <Moments listed={found.now.moments} from={0} chosen={rank} on.choose={@wanted_rank = value}/>
+    if chosen is some(moment) {
+      <header class="detail">
+        <h4>"What would clash at {words.seconds(moment.at)}"</h4>
+        <p class="hint tally">{moment.clashes.size.with_noun("clash", "clashes")}</p>
+      </header>
+      <ClashTable key={moment.at} listed={moment.clashes} from={0} is_forecast={true}/>
+    }
+  </section>
+}

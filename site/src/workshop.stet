@@ -1,0 +1,62 @@
+// The panel in which a take is reworked as a draft.
+import icons { Icon }
+import widgets/dialog
+import ./carillon
+import ./drafts { Kept }
+import ./drum
+import ./forecaster { Forecaster }
+import ./rules/score { Score }
+
+fn rework() {
+  shown = carillon.reviewed else return
+  if carillon.takes.is_under_way(shown.number, carillon.read_clock()) { drum.stop() }
+  copied = Score.of(shown.strikes(carillon.tower)) catch _ { panic("a take can't be played") }
+  drafts.add(shown.title, copied)
+  Window.focus("drafts-title")
+  Window.scroll_to("drafts")
+}
+
+pub view ReworkButton() {
+  <button class="small" on.click={rework()}><Icon name={icons.pencil}/>"Rework this take"</button>
+}
+
+action ask_to_delete(kept: Kept) {
+  skip if running
+
+  question = "Delete “{kept.draft.name()}”?"
+  if await dialog.confirm(
+    question,
+    detail: "This can't be undone.",
+    accept: "Delete",
+    is_destructive: true,
+  ) {
+    drafts.delete(kept.id)
+  }
+}
+
+pub view Workshop() {
+  <section class="panel" id="drafts" aria-labelledby="drafts-title" tabindex="-1">
+    <header>
+      <h2 id="drafts-title" tabindex="-1">"Drafts"</h2>
+      if drafts.open is some(kept) { <DraftPicker kept={kept}/> }
+    </header>
+    if drafts.open is some(kept) {
+      <Forecaster key={kept.id}/>
+    } else {
+      <p class="hint">
+        "Rework a take from the review, and you can correct it here strike by strike."
+      </p>
+    }
+  </section>
+}
+
+view DraftPicker(kept: Kept) {
+  <div class="tools">
+    <select aria-label="Draft" value={kept.id} on.change={drafts.switch_to(value)}>
+      for listed in drafts.all { <option value={listed.id}>{listed.draft.name()}</option> }
+    </select>
+    <button class="small" on.click={ask_to_delete(kept)}>
+      <Icon name={icons.trash}/>"Delete this draft"
+    </button>
+  </div>
+}
