@@ -3,6 +3,7 @@ import worker
 import ./carillon
 import ./clash_table { ClashTable }
 import ./drafts
+import ./editor { Editor }
 import ./moments { Moments }
 import ./rules/forecast { Forecast }
 import ./rules/review { MuddyMoment }
@@ -70,6 +71,7 @@ view ForecastView(found: Forecast) {
       <li><span class="first"></span>"mud as first copied"</li>
       <li><span class="now"></span>"mud as it is now"</li>
     </ul>
+    if drafts.open is some(kept) { <Editor draft={kept.draft}/> }
     if found.now.moments.is_empty() { <p>"Not one clash would be heard from here."</p> }
     <Moments listed={found.now.moments} from={0} chosen={rank} on.choose={@wanted_rank = value}/>
     if chosen is some(moment) {

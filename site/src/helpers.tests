@@ -26,6 +26,13 @@ pub fn open_draft(link: Str, length: Duration = 2s) -> BrowserTab {
   tab
 }
 
+// Picks the draft's strike that has this number, counting from 1.
+pub fn pick(tab: BrowserTab, number: Int) {
+  tab.type("Strike", in_draft(tab, "[aria-label=Strike] option")[number - 1])
+}
+
+pub fn picked(tab: BrowserTab) -> Text { in_draft(tab, "[aria-label=Strike] :checked").join("") }
+
 // The texts that match in the drafts' panel, once its forecast is up to date.
 pub fn in_draft(tab: BrowserTab, selector: Str) -> List<Text> {
   expect becomes_true(5s, () => tab.count(css(".forecast[aria-busy=false]")) == 1)

@@ -1,7 +1,8 @@
 // How the page puts the rules' values into words.
-import ./rules/bells { note_name }
+import ./rules/bells { note_name, return_time }
 import ./rules/clashes { Clash, Warning }
-import ./rules/overtones { Overtone }
+import ./rules/overtones { Overtone, longest_ring }
+import ./rules/score { Refusal }
 import ./rules/tower { Strike, Time }
 
 // As in "the tierce of C4".
@@ -33,4 +34,16 @@ pub fn strike(named: Strike, from: Time) -> Text {
   } else {
     "{note} at {seconds(offset)}"
   }
+}
+
+pub fn refusal(why: Refusal) -> Text {
+  reason = match why {
+    :no_strikes => "no strike would be left"
+    :long_gap(gap) =>
+      "a gap would be {seconds(gap)}, and each has to be under {longest_ring / 1000} s"
+    :clapper(bell) =>
+      "{note_name(bell)}'s clapper needs {return_time(bell)} ms to return, and wouldn't be back"
+  }
+
+  "That change is refused: {reason}."
 }

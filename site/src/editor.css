@@ -1,0 +1,20 @@
+.editor { display: grid; grid-template-columns: minmax(0, 1fr); gap: 0.5rem; outline: none; }
+
+.picker { display: grid; grid-template-columns: auto minmax(0, 18rem) auto; gap: 0.4rem; justify-content: start; }
+
+.bells { display: grid; grid-template-columns: repeat(auto-fill, minmax(2.5rem, 1fr)); gap: 2px; }
+.bells button { min-width: 0; padding-inline: 0; border-radius: 6px; font-size: 0.8rem; }
+.bells .sharp { background: var(--night); }
+.bells button[aria-pressed="true"] { background: var(--bronze); color: #26130a; }
+
+/* A wide panel has an octave in each row. */
+@media (min-width: 700px) {
+  .bells { grid-template-columns: repeat(13, 1fr); }
+  .bells :nth-child(13) { grid-column: 1; }
+}
+
+.controls { display: flex; flex-wrap: wrap; gap: 0.5rem 1rem; align-items: center; justify-content: space-between; }
+
+/* These keep their sizes, so that nothing moves from under a finger that's pressing again. */
+.gap { width: 8.2rem; text-align: center; white-space: nowrap; }
+.refusal { min-height: 1lh; color: var(--faint); font-size: 0.92rem; }

@@ -1,0 +1,121 @@
+// The controls that pick one of the open draft's strikes, and change it.
+import icons { Icon }
+import widgets/list_keys
+import ./drafts
+import ./rules/bells { Bell, bell_count, is_sharp, note_name }
+import ./rules/draft { Draft, gap_step }
+import ./rules/score { gap_before }
+import ./rules/tower { Force }
+import ./words
+
+pub view Editor(draft: Draft) {
+  live index = draft.index_near(drafts.picked)
+  live strike = draft.score.strikes()[@index]
+  live gap = gap_before(draft.score.strikes(), @index)
+
+  <div class="editor" role="group" aria-label="Change a strike" tabindex="-1">
+    <StrikePicker draft={draft} index={@index}/>
+    <BellPicker current={@strike.bell}/>
+    <div class="controls">
+      <div class="segmented" role="group" aria-label="This strike's touch">
+        for force in Force.all {
+          <button
+            aria-label="Change to {force.label}"
+            aria-pressed={force == @strike.force}
+            on.click={drafts.change_picked(:touch(force))}
+          >
+            {force.label}
+          </button>
+        }
+      </div>
+      <div class="tools">
+        <button
+          aria-label="Narrow the gap"
+          title="Narrow the gap before this strike by {gap_step} ms"
+          disabled={@gap == 0}
+          on.click={drafts.change_picked(:narrow)}
+        >
+          "Narrow"
+        </button>
+        <span class="hint gap">
+          if @index == 0 { "No gap to change" } else { "Gap before: {@gap} ms" }
+        </span>
+        <button
+          aria-label="Widen the gap"
+          title="Widen the gap before this strike by {gap_step} ms"
+          disabled={@index == 0}
+          on.click={drafts.change_picked(:widen)}
+        >
+          "Widen"
+        </button>
+      </div>
+      <div class="tools">
+        <button on.click={drafts.change_picked(:remove)}>
+          <Icon name={icons.x}/>"Remove this strike"
+        </button>
+        <button disabled={not drafts.can_undo} on.click={drafts.undo()}>
+          <Icon name={icons.undo_2}/>"Undo"
+        </button>
+      </div>
+    </div>
+    <p class="refusal" role="alert">
+      if drafts.refusal is some(why) { {words.refusal(why)} }
+    </p>
+  </div>
+}
+
+view StrikePicker(draft: Draft, index: Size) {
+  <div class="picker">
+    <button
+      class="icon"
+      aria-label="Previous strike"
+      disabled={index == 0}
+      on.click={drafts.pick(draft.origins[index - 1])}
+    >
+      <Icon name={icons.chevron_left}/>
+    </button>
+    <select aria-label="Strike" value={draft.origins[index]} on.change={drafts.pick(value)}>
+      for i, strike in draft.score.strikes() key i {
+        <option value="{draft.origins[i]}">
+          "{i + 1}. {words.strike(strike, 0)}, {strike.force.label}"
+        </option>
+      }
+    </select>
+    <button
+      class="icon"
+      aria-label="Next strike"
+      disabled={index + 1 == draft.origins.size}
+      on.click={drafts.pick(draft.origins[index + 1])}
+    >
+      <Icon name={icons.chevron_right}/>
+    </button>
+  </div>
+}
+
+// In a <select>, each arrow would be a change, and typing a note's name would strike a bell. Here
+// Tab stops once, and the arrows only move the focus.
+view BellPicker(current: Bell) {
+  fn move_focus(event: KeyEvent, from: Bell) {
+    move = list_keys.move_for(event.key, :row) else return
+    event.prevent_default()
+    if list_keys.item_after(move, from, bell_count, :stop, _ => true) is some(bell) {
+      Window.focus("change-to-{bell}")
+    }
+  }
+
+  <div class="bells" role="toolbar" aria-label="This strike's bell">
+    for bell in 0..bell_count {
+      <button
+        id="change-to-{bell}"
+        class.sharp={is_sharp(bell)}
+        aria-label="Change to {note_name(bell)}"
+        aria-pressed={bell == current}
+        tabindex={if bell == current { 0 } else { -1 }}
+        on.keydown={move_focus(event, bell)}
+        on.click={drafts.change_picked(:bell(bell))}
+      >
+        {note_name(bell)}
+      </button>
+    }
+  </div>
+}
