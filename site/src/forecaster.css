@@ -19,6 +19,12 @@ h4 { font-size: 1rem; font-weight: 600; }
 .key li { display: flex; gap: 0.4rem; align-items: center; margin: 0; }
 .first { width: 18px; border-top: 1px dashed var(--ink); }
 .now { width: 18px; height: 9px; border-top: 1px solid #d08a58; background: #a9683f88; }
+.ring { width: 12px; height: 12px; border: 2px solid var(--tierce); border-radius: 50%; }
+.box { width: 12px; height: 12px; border: 1px solid #fff; border-radius: 3px; }
 
 /* This keeps room for the forecast, so that a new draft can be scrolled to the top. */
 .waiting { min-height: 80vh; }
+
+.advice { display: grid; gap: 0.4rem; margin-top: 0.5rem; outline: none; }
+.offers { display: grid; grid-template-columns: repeat(auto-fill, minmax(240px, 1fr)); gap: 0.4rem 0.6rem; }
+.offer { flex-wrap: wrap; gap: 0 0.5rem; justify-content: space-between; height: auto; opacity: 1; }

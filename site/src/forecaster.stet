@@ -5,8 +5,11 @@ import ./clash_table { ClashTable }
 import ./drafts
 import ./editor { Editor }
 import ./moments { Moments }
+import ./rules/advice { Offer }
+import ./rules/draft { Draft }
 import ./rules/forecast { Forecast }
 import ./rules/review { MuddyMoment }
+import ./rules/tower { Time }
 import ./timeline { Timeline }
 import ./words
 
@@ -65,16 +68,22 @@ view ForecastView(found: Forecast) {
       moments={found.now.moments}
       chosen={rank}
       blamed={chosen.map(moment => review.strikes_to_blame(moment.clashes)) else []}
+      altered={found.draft.altered()}
+      picked={strikes[found.draft.index_near(drafts.picked)]}
       on.choose={@wanted_rank = value}
+      on.pick={drafts.pick(found.draft.origins[value])}
     />
     <ul class="key hint" aria-label="What the timeline's marks mean">
       <li><span class="first"></span>"mud as first copied"</li>
       <li><span class="now"></span>"mud as it is now"</li>
+      <li><span class="ring"></span>"another touch or bell"</li>
+      <li><span class="box"></span>"picked"</li>
     </ul>
     if drafts.open is some(kept) { <Editor draft={kept.draft}/> }
     if found.now.moments.is_empty() { <p>"Not one clash would be heard from here."</p> }
     <Moments listed={found.now.moments} from={0} chosen={rank} on.choose={@wanted_rank = value}/>
     if chosen is some(moment) {
+      <Advice draft={found.draft} at={moment.at} offers={found.advice[rank]}/>
       <header class="detail">
         <h4>"What would clash at {words.seconds(moment.at)}"</h4>
         <p class="hint tally">{moment.clashes.size.with_noun("clash", "clashes")}</p>
@@ -82,4 +91,28 @@ view ForecastView(found: Forecast) {
       <ClashTable key={moment.at} listed={moment.clashes} from={0} is_forecast={true}/>
     }
   </section>
+}
+
+view Advice(draft: Draft, at: Time, offers: List<Offer>) {
+  // Until the next forecast comes, an offer may be for a strike that has since moved or gone.
+  live is_current = drafts.open?.draft == draft
+
+  <div class="advice" role="group" aria-labelledby="advice" tabindex="-1">
+    <h4 id="advice">"What would help at {words.seconds(at)}"</h4>
+    if offers.is_empty() {
+      <p class="hint">"Making any one strike Soft wouldn't lower the mud at this moment."</p>
+    }
+    <div class="offers">
+      for rank, offer in offers key rank {
+        <button
+          class="offer"
+          aria-disabled={not @is_current}
+          on.click={if @is_current { drafts.change_strike(offer.index, :touch(:soft)) }}
+        >
+          <span>"Soften {words.strike(draft.score.strikes()[offer.index], 0)}"</span>
+          <span class="hint">"would leave mud {offer.left}"</span>
+        </button>
+      }
+    </div>
+  </div>
 }

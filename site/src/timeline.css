@@ -8,6 +8,9 @@ text { font-size: 0.7rem; }
 
 .strike { fill: var(--bronze); stroke: var(--panel); }
 .strike.blamed { fill: var(--harsh); stroke: #fff; stroke-width: 1.5; }
+.altered { fill: none; stroke: var(--tierce); stroke-width: 2; }
+.picked { fill: #ffffff22; stroke: #fff; stroke-width: 1.5; }
+.pickable { cursor: pointer; }
 
 .marker { cursor: pointer; }
 .marker line { stroke: var(--dim-ink); stroke-dasharray: 2 3; }

@@ -6,6 +6,7 @@ import ./rules/tower { Strike, Time }
 import ./words
 
 // These are in pixels from the top.
+const markers_end = 22
 const lowest_bell_y = 152
 const mud_top = 166
 const mud_height = 56
@@ -27,12 +28,23 @@ fn mud_outline(span: Span, readings: [Reading], ceiling: Int) -> Text {
   outline + " V 100 Z"
 }
 
+// Strikes are too small for a finger to hit, so any press among them goes to the nearest.
+fn strike_near(event: PointerEvent, span: Span, strikes: [Strike]) -> Size? {
+  if not (F64(markers_end) < event.y < F64(mud_top)) { return none }
+  distances = strikes.map(strike => {
+    x = across(span, strike.at) * event.width / 100.0
+    (x - event.x).hypot(F64(y_of(strike.bell)) - event.y)
+  })
+
+  distances.find(try distances.min())
+}
+
 fn seconds_between_ticks(span: Span) -> Int {
   [1, 2, 5, 10, 20, 60, 120].first_where(step => span.length <= 7000 * step) else 600
 }
 
 // `blamed` has the strikes to pick out, and `chosen` is the rank of the moment that they muddied.
-// A draft also has `first_readings`, which are those of its first copy.
+// A draft also has the `first_readings` of its first copy, and strikes that are altered or picked.
 pub view Timeline(
   label: Str,
   span: Span,
@@ -42,14 +54,17 @@ pub view Timeline(
   chosen: Int,
   blamed: List<Strike>,
   first_readings: List<Reading> = [],
+  altered: List<Strike> = [],
+  picked: Strike? = none,
   on.choose: Int,
+  on.pick: Size,
 ) {
   // A take with little mud stays low, so that it doesn't look as bad as a muddy one.
   live ceiling = max((readings + first_readings).map(reading => reading.mud).max() else 0, 8000)
   live outline = mud_outline(span, readings, @ceiling)
   live first_outline = mud_outline(span, first_readings, @ceiling)
 
-  <svg height="242" role="img" aria-label={label}>
+  <svg height="242" role="img" aria-label={label} class.pickable={picked is not none} on.click={if strike_near(event, span, strikes) is some(index) { on.pick(index) }}>
     for bell in [0, 12, 24] {
       <line class="rule" x2="100%" y1={y_of(bell)} y2={y_of(bell)}/>
       <text x="-12" y={y_of(bell) + 4} text-anchor="end">{note_name(bell)}</text>
@@ -76,6 +91,12 @@ pub view Timeline(
         <circle cx="{x}%" cy="11" r="10"/>
         <text x="{x}%" y="15">"{rank + 1}"</text>
       </g>
+    }
+    for i, strike in altered key i {
+      <circle class="altered" cx="{across(span, strike.at)}%" cy={y_of(strike.bell)} r={6 + Int(strike.force)}/>
+    }
+    if picked is some(strike) {
+      <rect class="picked" x="{across(span, strike.at)}%" y={y_of(strike.bell)} width="22" height="22" rx="4" transform="translate(-11 -11)"/>
     }
     for i, strike in strikes key i {
       <circle
