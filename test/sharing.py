@@ -31,6 +31,20 @@ def test_the_link_of_a_long_take_is_shown_whole_and_is_ready_to_copy():
     assert result["looks"][-1]["links"] == [link] and result["selected"] == link and result["is_in_view"], result
 
 
+def test_the_link_of_a_draft_is_shown_beside_it_and_takes_the_place_of_another():
+    steps = [("clipboard", "refusing"), ("key", "KeyZ"), ("wait", 500), ("key", "KeyS"), COPY]
+    steps += [("click", "Rework this take"), ("until", ".editor"), ("click_in_draft", "Soft")]
+    steps += [("click_in_draft", "Copy a link")]
+    result = chromium.run("sharing", {"steps": steps})
+    link = f"{result['origin']}/?take=0.0.0-500.1.1"
+    assert result["looks"][-1] == {"links": [link], "is_refusal_told": True, "copied": None}, result
+    assert result["panel"] == "drafts" and result["selected"] == link and result["is_in_view"], result
+
+    steps += [("click", "Delete this draft"), ("click", "Delete"), ("click", "Dismiss this link")]
+    _, looks = play(steps)
+    assert [len(look["links"]) for look in looks[-2:]] == [1, 0], looks
+
+
 def test_the_last_link_that_was_asked_for_is_copied_or_else_shown_until_it_is_dismissed():
     dice = random.Random(0)
     choices = [COPY, COPY, ("click", "Dismiss this link"), ("click", "End this take"), ("click", "Fountain")]

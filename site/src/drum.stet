@@ -1,18 +1,22 @@
-// The drum plays a tune, or a take again, on the same clappers as the batons.
+// The drum plays a tune, a draft or a take again, on the same clappers as the batons.
 import icons { Icon }
 import ./sharing
 import ./carillon
 import ./rules/tower { Strike, Time }
 import ./rules/tunes { Peg, Tune }
 
-// What the drum can play. A take is known by its number.
-pub type Piece = tune(title: Text) | whole_take(number: Int) | moment(number: Int, at: Time)
+// What the drum can play. A take is known by its number, and a draft by its id.
+pub type Piece =
+  | tune(title: Text)
+  | draft(id: Text)
+  | whole_take(number: Int)
+  | moment(number: Int, at: Time)
 
 var playing: Piece? = none
 
-pub fn play_tune(tune: Tune) {
+fn play_tune(piece: Piece, tune: Tune) {
   carillon.start_take(tune.title)
-  turn(:tune(tune.title), tune.pegs, is_replay: false)
+  turn(piece, tune.pegs, is_replay: false)
 }
 
 // A replay makes no take of its own, so the review stays on the one that's being heard.
@@ -71,11 +75,19 @@ pub view Drum() {
 }
 
 view TuneButton(tune: Tune) {
-  live is_playing = @playing == Piece.tune(tune.title)
+  <PlayButton label={tune.title} piece={:tune(tune.title)} tune={tune}/>
+}
 
-  <button aria-pressed={@is_playing} on.click={if @is_playing { stop() } else { play_tune(tune) }}>
+pub view PlayButton(label: Str, piece: Piece, tune: Tune, ...button) {
+  live is_playing = @playing == piece
+
+  <button
+    aria-pressed={@is_playing}
+    on.click={if @is_playing { stop() } else { play_tune(piece, tune) }}
+    ...
+  >
     <Icon name={if @is_playing { icons.square } else { icons.play }}/>
-    {tune.title}
+    {label}
   </button>
 }
 

@@ -40,3 +40,10 @@ pub fn in_draft(tab: BrowserTab, selector: Str) -> List<Text> {
 }
 
 pub fn worst(tab: BrowserTab) -> Text { in_draft(tab, ".worst").join("") }
+
+// The strikes in the link that a panel copies, as in "0.0.1-500.4.2".
+pub fn link_from(tab: BrowserTab, panel: Str = "#drafts") -> Text {
+  tab.click(css("{panel} button", text: "Copy a link"))
+  (_, written) = (tab.copied() else "").cut_text("?take=")
+  written else ""
+}

@@ -17,7 +17,7 @@ pub view Reviewer() {
       <h2 id="review-title">"Review"</h2>
       if carillon.reviewed is some(shown) { <TakePicker shown={shown}/> }
     </header>
-    <UncopiedLink/>
+    <UncopiedLink subject={:a_take}/>
     if carillon.reviewed is some(shown) {
       <TakeReview key={shown.number} shown={shown}/>
     } else {
@@ -39,7 +39,7 @@ view TakePicker(shown: Take) {
       }
     </select>
     <ReplayButton label="Hear this take" piece={:whole_take(shown.number)} strikes={@strikes}/>
-    <ShareButton strikes={@strikes}/>
+    <ShareButton subject={:a_take} strikes={@strikes}/>
     <ReworkButton/>
     <button class="small" disabled={not @is_under_way} on.click={drum.stop()}>
       "End this take"

@@ -1,4 +1,4 @@
-// Sends a take to a friend in a link, and puts one that's been sent on the drum.
+// Sends a take or a draft to a friend in a link, and puts one that's been sent on the drum.
 import browser
 import icons { Icon }
 import router
@@ -10,34 +10,41 @@ import ./rules/tunes { Tune }
 pub live sent_tune = read_link(router.query("take"))
 pub live is_link_broken = router.query("take") is not none and @sent_tune is none
 
-// The link that the browser wouldn't copy. It outlasts the review of its take.
-var uncopied: Text? = none
+pub table Subject | noun: Str {
+  a_take          | "take"
+  a_draft         | "draft"
+}
+
+// The link that the browser wouldn't copy. It outlasts the review of its take, or its draft.
+var uncopied: (Subject, Text)? = none
 
 fn read_link(text: Text?) -> Tune? {
   Tune { title: "A friend's take", pegs: try links.parse(try text) }
 }
 
-action copy_link(strikes: List<Strike>) {
+action copy_link(subject: Subject, strikes: List<Strike>) {
   skip if running
 
   @uncopied = none
   here = window.location
   link = "{here.origin}{here.pathname}?take={links.write(tunes.pegs_for(strikes))}"
   if await Clipboard.write(link) {
-    toasts.show("Copied a link that plays this take.", kind: :success)
+    toasts.show("Copied a link that plays this {subject.noun}.", kind: :success)
   } else {
-    @uncopied = link
+    @uncopied = (subject, link)
   }
 }
 
-pub view ShareButton(strikes: List<Strike>) {
-  <button class="small" on.click={copy_link(strikes)}>
+pub view ShareButton(subject: Subject, strikes: List<Strike>) {
+  <button class="small" on.click={copy_link(subject, strikes)}>
     <Icon name={icons.link}/>"Copy a link"
   </button>
 }
 
-pub view UncopiedLink() {
-  link = @uncopied else return
+pub view UncopiedLink(subject: Subject) {
+  (asked_for, link) = @uncopied else return
+
+  if asked_for != subject { return }
 
   <div class="uncopied">
     <p role="alert">"This browser wouldn't copy the link, so here it is to copy by hand."</p>

@@ -3,9 +3,11 @@ import icons { Icon }
 import widgets/dialog
 import ./carillon
 import ./drafts { Kept }
-import ./drum
+import ./drum { PlayButton }
 import ./forecaster { Forecaster }
 import ./rules/score { Score }
+import ./rules/tunes { Tune }
+import ./sharing { ShareButton, UncopiedLink }
 
 fn rework() {
   shown = carillon.reviewed else return
@@ -40,6 +42,7 @@ pub view Workshop() {
       <h2 id="drafts-title" tabindex="-1">"Drafts"</h2>
       if drafts.open is some(kept) { <DraftPicker kept={kept}/> }
     </header>
+    <UncopiedLink subject={:a_draft}/>
     if drafts.open is some(kept) {
       <Forecaster key={kept.id}/>
     } else {
@@ -51,10 +54,14 @@ pub view Workshop() {
 }
 
 view DraftPicker(kept: Kept) {
+  live tune = Tune { title: kept.draft.name(), pegs: tunes.pegs_for(kept.draft.score.strikes()) }
+
   <div class="tools">
     <select aria-label="Draft" value={kept.id} on.change={drafts.switch_to(value)}>
       for listed in drafts.all { <option value={listed.id}>{listed.draft.name()}</option> }
     </select>
+    <PlayButton class="small" label="Play this draft" piece={:draft(kept.id)} tune={@tune}/>
+    <ShareButton subject={:a_draft} strikes={kept.draft.score.strikes()}/>
     <button class="small" on.click={ask_to_delete(kept)}>
       <Icon name={icons.trash}/>"Delete this draft"
     </button>

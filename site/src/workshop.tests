@@ -1,5 +1,5 @@
 import test_tabs { BrowserTab, css, wait }
-import ./helpers { open_page, summary, worst }
+import ./helpers { arpeggio, link_from, open_draft, open_page, pick, summary, worst }
 
 with test_tabs
 
@@ -70,4 +70,41 @@ test "the open draft stays open while you play and walk" {
   tab.click("Arcade")
   tab.click("Tower door")
   expect open_name(tab) == "Draft 1: Your playing" and worst(tab) == "Worst mud 27 → 27"
+}
+
+test "a draft's link has its changes" {
+  tab = open_draft(arpeggio)
+  pick(tab, 3)
+  tab.click("Widen the gap")
+  expect link_from(tab) == "0.0.2-500.4.1-600.7.1-500.11.0"
+  expect tab.is_visible("Copied a link that plays this draft.")
+  expect link_from(tab, panel: "#review") == arpeggio
+}
+
+test "a draft is played as it was, even if it's changed or deleted meanwhile" {
+  tab = open_draft(arpeggio)
+  pick(tab, 4)
+  tab.click("Change to C6")
+  tab.click("Play this draft")
+  wait(600ms)
+  tab.click("Remove this strike")
+  expect tab.attribute("Play this draft", "aria-pressed") == "true"
+  delete_open(tab)
+
+  // This has the deleted draft's name, but isn't the one that's playing.
+  tab.type("Take", "Take 1: A friend's take")
+  tab.click("Rework this take")
+  expect tab.attribute("Play this draft", "aria-pressed") == "false"
+  wait(2s)
+  expect tab.texts(css("[aria-label=Take] :checked")) == ["Take 2: Draft 1: A friend's take"]
+  expect link_from(tab, panel: "#review") == "0.0.2-500.4.1-500.7.1-500.24.0"
+}
+
+test "a draft's button stops its playing" {
+  tab = open_draft(arpeggio)
+  tab.click("Play this draft")
+  wait(600ms)
+  tab.click("Play this draft")
+  wait(2s)
+  expect summary(tab) == "2 strikes in 0.5 s"
 }

@@ -26,8 +26,10 @@ const clipboards = {
 
 const actions = {
   click: label => all("button").find(button => button.textContent == label)?.click(),
+  click_in_draft: label => all("#drafts button").find(button => button.textContent == label).click(),
   key: code => all(".page")[0].dispatchEvent(new KeyboardEvent("keydown", { code, bubbles: true })),
   clipboard: kind => Object.defineProperty(navigator, "clipboard", { value: clipboards[kind], configurable: true }),
+  async until(selector) { while (all(selector).length == 0) await pause(50); },
   wait(time) { now += time; },
 };
 
@@ -41,7 +43,7 @@ async function play({ steps }) {
   simulateTimers();
   const looks = [];
   for (const [kind, detail] of steps) {
-    actions[kind](detail);
+    await actions[kind](detail);
     await pause(10);
     for (const timer of timers.filter(timer => timer.at <= now)) {
       clearTimeout(timer.id);
@@ -52,7 +54,8 @@ async function play({ steps }) {
   }
   const box = document.activeElement.getBoundingClientRect();
   const is_in_view = box.top < innerHeight && box.bottom > 0 && box.right <= innerWidth;
-  return { origin: location.origin, looks, selected: String(getSelection()), is_in_view };
+  const panel = document.activeElement.closest(".panel")?.id;
+  return { origin: location.origin, panel, looks, selected: String(getSelection()), is_in_view };
 }
 
 fetch("/job").then(reply => reply.json()).then(play)
