@@ -30,8 +30,8 @@ claim never uses synth.Voice.swell except [
 
 claim never uses synth.clank except [sound.ring]
 
-// Nor can one record a strike that wasn't sounded. A score strikes an imagined tower of its own, and
-// the real one can only be struck through the takes that hold it.
+// Nor can one record a strike that wasn't sounded. A score strikes an imagined tower of its own,
+// and the real one can only be struck through the takes that hold it.
 claim never uses Tower.strike except [carillon.strike, Score.of]
 claim never uses Takes.strike except [carillon.strike]
 

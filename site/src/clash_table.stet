@@ -42,7 +42,10 @@ pub view ClashTable(listed: List<Clash>, from: Time, is_forecast: Bool = false) 
   live columns = [
     data_table.column("lower", "This strike"),
     data_table.column("lower_overtone", "with its"),
-    data_table.column("upper", if is_forecast { "would meet this strike" } else { "met this strike" }),
+    data_table.column(
+      "upper",
+      if is_forecast { "would meet this strike" } else { "met this strike" },
+    ),
     data_table.column("upper_overtone", "and its"),
     data_table.column("beats", "Beats a second", numeric: true),
     data_table.column("share", "Share of the mud", numeric: true),
@@ -57,6 +60,7 @@ pub view ClashTable(listed: List<Clash>, from: Time, is_forecast: Bool = false) 
   )
 
   label = if is_forecast { "What would clash at this moment" } else { "Clashes at this moment" }
+
   <data_table.Table table={@table} label={label}>
     view cell(row, field) {
       if field == "share" { "{row.share.to_fixed(1)}%" } else { "{@table.cell_text(row, field)}" }

@@ -1,8 +1,14 @@
-// The state of the drafts: which there are, which one is open, and how to undo their changes.
-import extra/undo { History }
+// The state of the drafts: which there are, which one is open, how to undo their changes, and
+// whether the browser has them.
 import page
+import storage
+import extra/undo { History }
 import ./rules/draft { Change, Draft }
+import ./rules/saving
 import ./rules/score { Refusal, Score }
+
+// Each draft is stored by itself, so that neither damage nor another tab's save can cost the rest.
+const key_prefix = "draft/"
 
 // A deleted draft's number can be used again, but its id never is.
 pub data Kept { key id: Text, draft: Draft }
@@ -22,6 +28,15 @@ pub var picked: Size = 0
 // Why the latest change was refused.
 pub var refusal: Refusal? = none
 
+// The ids of the drafts whose latest change the browser wouldn't store, and of those that it has
+// but that can't be read.
+pub var unsaved = List<Text>()
+pub var damaged = List<Text>()
+
+live other_tabs = storage.watch(key_prefix, on.outside_change: load())
+
+task load_at_start { load() }
+
 pub fn switch_to(id: Text?) {
   @open_id = id
   pick(0)
@@ -37,12 +52,14 @@ pub fn add(title: Str, score: Score) {
   draft = Draft(title, score, @all.map(kept => kept.draft.number))
   @all.push(Kept { id, draft })
   switch_to(id)
+  save(id)
 }
 
 pub fn delete(id: Str) {
   @all.retain(kept => kept.id != id)
   _ = @histories.swap_remove(id)
   if @open is none { switch_to(@all.last()?.id) }
+  save(id)
 }
 
 pub fn change_picked(change: Change) {
@@ -62,6 +79,7 @@ pub fn change_strike(index: Size, change: Change) {
   }
 
   @refusal = none
+  save(id)
 }
 
 pub fn undo() {
@@ -70,4 +88,49 @@ pub fn undo() {
   edit history = @histories.get(id) else return
   history.undo(edit kept.draft)
   @refusal = none
+  save(id)
+}
+
+fn draft_with(id: Str) -> Draft? { @all.first_where(kept => kept.id == id)?.draft }
+
+// Earlier failures are tried again afterward, since this change may have made room.
+fn save(id: Str) {
+  @unsaved.retain(other => other != id)
+  @unsaved.insert(0, id)
+  @unsaved = @unsaved.filter(other => not store(other))
+}
+
+// Returns whether the browser now has the draft as it is here, or has lost it if it's gone.
+fn store(id: Str) -> Bool {
+  (key, text) = (key_prefix + id, draft_with(id).map(draft => saving.write(draft)))
+  Storage.get(:local, key) == text or Storage.set(:local, key, text)
+}
+
+// What couldn't be saved is newer than what the browser has, so it's kept.
+fn load() {
+  var found = @all.filter(kept => @unsaved.has(kept.id))
+  @damaged = []
+  for key in Storage.keys(:local) {
+    id = key.strip_prefix(key_prefix) else continue
+    if @unsaved.has(id) { continue }
+    text = Storage.get(:local, key) else continue
+    if saving.parse(text) is some(draft) {
+      found.push(Kept { id, draft })
+    } else {
+      @damaged.push(id)
+    }
+  }
+
+  // Undo would erase what another tab has done.
+  for kept in @all {
+    if not found.has(kept) { _ = @histories.swap_remove(kept.id) }
+  }
+
+  @all = found.sorted_by(kept => kept.draft.number)
+  if @open is none { switch_to(@all.last()?.id) }
+}
+
+pub fn discard_damaged() {
+  for id in @damaged { save(id) }
+  @damaged = []
 }

@@ -47,3 +47,17 @@ pub fn link_from(tab: BrowserTab, panel: Str = "#drafts") -> Text {
   (_, written) = (tab.copied() else "").cut_text("?take=")
   written else ""
 }
+
+pub fn names(tab: BrowserTab) -> List<Text> { tab.texts(css("[aria-label=Draft] option")) }
+
+pub fn delete_open(tab: BrowserTab) {
+  tab.click("Delete this draft")
+  tab.click("Delete")
+}
+
+// A reloaded page holds its scroll position until a person does something, which a test's own
+// scrolling doesn't count as.
+pub fn reload(tab: BrowserTab) {
+  tab.reload()
+  tab.press("shift")
+}

@@ -9,7 +9,13 @@ import ./words
 pub view Moments(listed: List<MuddyMoment>, from: Time, chosen: Int, on.choose: Int) {
   <div class="moments">
     for i, moment in listed key i {
-      <MomentCard from={from} moment={moment} rank={i} is_chosen={i == chosen} on.choose={on.choose(i)}/>
+      <MomentCard
+        from={from}
+        moment={moment}
+        rank={i}
+        is_chosen={i == chosen}
+        on.choose={on.choose(i)}
+      />
     }
   </div>
 }

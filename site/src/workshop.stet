@@ -42,6 +42,7 @@ pub view Workshop() {
       <h2 id="drafts-title" tabindex="-1">"Drafts"</h2>
       if drafts.open is some(kept) { <DraftPicker kept={kept}/> }
     </header>
+    <Notices/>
     <UncopiedLink subject={:a_draft}/>
     if drafts.open is some(kept) {
       <Forecaster key={kept.id}/>
@@ -66,4 +67,20 @@ view DraftPicker(kept: Kept) {
       <Icon name={icons.trash}/>"Delete this draft"
     </button>
   </div>
+}
+
+view Notices() {
+  if not drafts.unsaved.is_empty() {
+    <p class="notice" role="alert">
+      "This browser won't store your latest changes to drafts. You can work on, but they'll be lost when the page is closed or reloaded, so copy a link to keep one."
+    </p>
+  }
+  if not drafts.damaged.is_empty() {
+    <div class="notice">
+      <p role="alert">
+        "{drafts.damaged.size.with_noun("saved draft is", "saved drafts are")} damaged, and can't be opened."
+      </p>
+      <button class="small" on.click={drafts.discard_damaged()}>"Discard what's damaged"</button>
+    </div>
+  }
 }

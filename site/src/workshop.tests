@@ -1,17 +1,12 @@
 import test_tabs { BrowserTab, css, wait }
-import ./helpers { arpeggio, link_from, open_draft, open_page, pick, summary, worst }
+import ./helpers {
+  arpeggio, delete_open, link_from, names, open_draft, open_page, pick, summary, worst,
+}
 
 with test_tabs
 
-fn names(tab: BrowserTab) -> List<Text> { tab.texts(css("[aria-label=Draft] option")) }
-
 fn open_name(tab: BrowserTab) -> Text {
   tab.texts(css("[aria-label=Draft] option:checked")).join("")
-}
-
-fn delete_open(tab: BrowserTab) {
-  tab.click("Delete this draft")
-  tab.click("Delete")
 }
 
 test "reworking a take that's under way ends it, and stops the drum" {

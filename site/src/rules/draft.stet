@@ -31,6 +31,23 @@ pub fn Draft.new(title: Str, score: Score, numbers: [Int]) -> Draft {
   Draft { number: (numbers.max() else 0) + 1, title, first: score, score, origins }
 }
 
+// Puts a saved draft together again. Gives none if the origins don't fit its two scores.
+pub fn Draft.restore(
+  number: Int,
+  title: Str,
+  first: Score,
+  score: Score,
+  origins: [Size],
+) -> Draft? {
+  if origins.size != score.strikes().size { return none }
+  if origins.any(origin => origin >= first.strikes().size) { return none }
+  for i in 1..origins.size {
+    if origins[i - 1] >= origins[i] { return none }
+  }
+
+  Draft { number, title, first, score, origins }
+}
+
 pub fn Draft.name(self) -> Text { "Draft {@number}: {@title}" }
 
 // The strikes that have another touch or bell than they were copied with.

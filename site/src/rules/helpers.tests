@@ -3,7 +3,7 @@ import ./bells { Bell, Partial }
 import ./draft { Draft }
 import ./links
 import ./overtones { loudness }
-import ./score { Score }
+import ./saving
 import ./square { Place }
 import ./tower { Force, Strike, Time, Tower }
 import ./tunes
@@ -56,13 +56,7 @@ pub type Attempts = List<Attempt> where it.size <= 16
 
 // A draft of the strikes in a link, such as "0.0.2-500.4.1".
 pub fn draft_of(link: Str) -> Draft {
-  var strikes = List<Strike>(), at: Time = 0
-  for peg in links.parse(link) else panic("the link is damaged") {
-    at += peg.gap
-    strikes.push(Strike { bell: peg.bell, force: peg.force, at })
-  }
-
-  Draft("Test", Score.of(strikes), [])
+  Draft("Test", saving.parse_score(link) else panic("the link can't be played"), [])
 }
 
 pub fn link_of(draft: Draft) -> Text { links.write(tunes.pegs_for(draft.score.strikes())) }
