@@ -1,4 +1,5 @@
-svg[role="img"] { width: calc(100% - 44px); margin-left: 40px; overflow: visible; }
+.timeline { min-width: 0; margin-inline: 40px 4px; }
+svg[role="img"] { overflow: visible; }
 
 text { font-size: 0.7rem; }
 .tick { text-anchor: middle; }

@@ -64,50 +64,71 @@ pub view Timeline(
   live outline = mud_outline(span, readings, @ceiling)
   live first_outline = mud_outline(span, first_readings, @ceiling)
 
-  <svg height="242" role="img" aria-label={label} class.pickable={picked is not none} on.click={if strike_near(event, span, strikes) is some(index) { on.pick(index) }}>
-    for bell in [0, 12, 24] {
-      <line class="rule" x2="100%" y1={y_of(bell)} y2={y_of(bell)}/>
-      <text x="-12" y={y_of(bell) + 4} text-anchor="end">{note_name(bell)}</text>
-    }
-    <text x="-12" y={mud_top + mud_height - 4} text-anchor="end">"mud"</text>
-    for second in 0..span.length / 1000 by seconds_between_ticks(span) {
-      <text class="tick" x="{across(span, span.from + 1000 * second)}%" y="238">
-        "{second} s"
-      </text>
-    }
-    <svg y={mud_top} height={mud_height} viewBox="0 0 100 100" preserveAspectRatio="none">
-      <path class="mud" d={@outline}/>
-      if not first_readings.is_empty() { <path class="first-mud" d={@first_outline}/> }
+  // A keyboard picks strikes from the draft's list instead.
+  <div
+    class="timeline"
+    class.pickable={picked is not none}
+    role="presentation"
+    on.click={if strike_near(event, span, strikes) is some(index) { on.pick(index) }}
+  >
+    <svg width="100%" height="242" role="img" aria-label={label}>
+      for bell in [0, 12, 24] {
+        <line class="rule" x2="100%" y1={y_of(bell)} y2={y_of(bell)}/>
+        <text x="-12" y={y_of(bell) + 4} text-anchor="end">{note_name(bell)}</text>
+      }
+      <text x="-12" y={mud_top + mud_height - 4} text-anchor="end">"mud"</text>
+      for second in 0..span.length / 1000 by seconds_between_ticks(span) {
+        <text class="tick" x="{across(span, span.from + 1000 * second)}%" y="238">
+          "{second} s"
+        </text>
+      }
+      <svg y={mud_top} height={mud_height} viewBox="0 0 100 100" preserveAspectRatio="none">
+        <path class="mud" d={@outline}/>
+        if not first_readings.is_empty() { <path class="first-mud" d={@first_outline}/> }
+      </svg>
+      for rank, moment in moments key rank {
+        x = across(span, moment.at)
+        <g
+          role="presentation"
+          class="marker"
+          class.chosen={rank == chosen}
+          on.click={on.choose(rank)}
+        >
+          <line x1="{x}%" x2="{x}%" y1="20" y2={mud_top + mud_height}/>
+          <circle cx="{x}%" cy="11" r="10"/>
+          <text x="{x}%" y="15">"{rank + 1}"</text>
+        </g>
+      }
+      for i, strike in altered key i {
+        <circle
+          class="altered"
+          cx="{across(span, strike.at)}%"
+          cy={y_of(strike.bell)}
+          r={6 + Int(strike.force)}
+        />
+      }
+      if picked is some(strike) {
+        <rect
+          class="picked"
+          x="{across(span, strike.at)}%"
+          y={y_of(strike.bell)}
+          width="22"
+          height="22"
+          rx="4"
+          transform="translate(-11 -11)"
+        />
+      }
+      for i, strike in strikes key i {
+        <circle
+          class="strike"
+          class.blamed={blamed.has(strike)}
+          cx="{across(span, strike.at)}%"
+          cy={y_of(strike.bell)}
+          r={3 + Int(strike.force)}
+        >
+          <title>{words.strike(strike, span.from)}</title>
+        </circle>
+      }
     </svg>
-    for rank, moment in moments key rank {
-      x = across(span, moment.at)
-      <g
-        role="presentation"
-        class="marker"
-        class.chosen={rank == chosen}
-        on.click={on.choose(rank)}
-      >
-        <line x1="{x}%" x2="{x}%" y1="20" y2={mud_top + mud_height}/>
-        <circle cx="{x}%" cy="11" r="10"/>
-        <text x="{x}%" y="15">"{rank + 1}"</text>
-      </g>
-    }
-    for i, strike in altered key i {
-      <circle class="altered" cx="{across(span, strike.at)}%" cy={y_of(strike.bell)} r={6 + Int(strike.force)}/>
-    }
-    if picked is some(strike) {
-      <rect class="picked" x="{across(span, strike.at)}%" y={y_of(strike.bell)} width="22" height="22" rx="4" transform="translate(-11 -11)"/>
-    }
-    for i, strike in strikes key i {
-      <circle
-        class="strike"
-        class.blamed={blamed.has(strike)}
-        cx="{across(span, strike.at)}%"
-        cy={y_of(strike.bell)}
-        r={3 + Int(strike.force)}
-      >
-        <title>{words.strike(strike, span.from)}</title>
-      </circle>
-    }
-  </svg>
+  </div>
 }
