@@ -38,6 +38,7 @@ h1, h2, h3 { font-weight: 600; letter-spacing: 0; }
 
 .panel {
   display: grid;
+  grid-template-columns: minmax(0, 1fr);
   gap: 0.6rem;
   align-content: start;
   min-width: 0;
