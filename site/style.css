@@ -20,6 +20,8 @@
 
 :root, body { background: var(--night); color-scheme: dark; }
 
+dialog { background: var(--panel); }
+
 .panel tr { --row-background: var(--panel); }
 .panel th { background: var(--panel); }
 

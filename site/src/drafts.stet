@@ -3,6 +3,7 @@
 import page
 import storage
 import extra/undo { History }
+import widgets/toasts
 import ./rules/draft { Change, Draft }
 import ./rules/saving
 import ./rules/score { Refusal, Score }
@@ -95,9 +96,15 @@ fn draft_with(id: Str) -> Draft? { @all.first_where(kept => kept.id == id)?.draf
 
 // Earlier failures are tried again afterward, since this change may have made room.
 fn save(id: Str) {
+  was_saved = @unsaved.is_empty()
   @unsaved.retain(other => other != id)
   @unsaved.insert(0, id)
   @unsaved = @unsaved.filter(other => not store(other))
+
+  // The panel's lasting notice may be off the screen.
+  if was_saved and not @unsaved.is_empty() {
+    toasts.show("That couldn't be saved in this browser.")
+  }
 }
 
 // Returns whether the browser now has the draft as it is here, or has lost it if it's gone.

@@ -58,6 +58,7 @@ test "the notice goes with the only draft that couldn't be stored" {
   tab.press("z")
   tab.click("Rework this take")
   expect notices(tab).contains("won't store")
+  expect tab.is_visible("That couldn't be saved in this browser.")
   delete_open(tab)
   expect notices(tab) == ""
 }

@@ -1,4 +1,4 @@
-.editor { display: grid; grid-template-columns: minmax(0, 1fr); gap: 0.5rem; outline: none; }
+.editor { display: flex; flex-direction: column; gap: 0.5rem; outline: none; }
 
 .picker { display: grid; grid-template-columns: auto minmax(0, 18rem) auto; gap: 0.4rem; justify-content: start; }
 
@@ -16,5 +16,8 @@
 .controls { display: flex; flex-wrap: wrap; gap: 0.5rem 1rem; align-items: center; justify-content: space-between; }
 
 /* These keep their sizes, so that nothing moves from under a finger that's pressing again. */
-.gap { width: 8.2rem; text-align: center; white-space: nowrap; }
+.gap { display: grid; grid-template-columns: auto minmax(0, 8.2rem) auto; gap: 0.4rem; align-items: center; text-align: center; }
 .refusal { min-height: 1lh; color: var(--faint); font-size: 0.92rem; }
+
+/* On a phone, the reason would otherwise be below the screen when a bell is refused. */
+.refusal.given { position: sticky; bottom: 0; background: var(--panel); box-shadow: 0 0 0 0.25rem var(--panel); }

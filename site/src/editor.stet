@@ -28,7 +28,7 @@ pub view Editor(draft: Draft) {
           </button>
         }
       </div>
-      <div class="tools">
+      <div class="gap">
         <button
           aria-label="Narrow the gap"
           title="Narrow the gap before this strike by {gap_step} ms"
@@ -37,7 +37,7 @@ pub view Editor(draft: Draft) {
         >
           "Narrow"
         </button>
-        <span class="hint gap">
+        <span class="hint">
           if @index == 0 { "No gap to change" } else { "Gap before: {@gap} ms" }
         </span>
         <button
@@ -58,7 +58,7 @@ pub view Editor(draft: Draft) {
         </button>
       </div>
     </div>
-    <p class="refusal" role="alert">
+    <p class="refusal" class.given={drafts.refusal is not none} role="alert">
       if drafts.refusal is some(why) { {words.refusal(why)} }
     </p>
   </div>

@@ -54,7 +54,8 @@ test "a refusal says why until the next change, and is no step" {
   tab.click(each("Narrow the gap", "Change to C4"))
   expect refusal(tab)
     == "That change is refused: C4's clapper needs 720 ms to return, and wouldn't be back."
-  expect picked(tab) == "2. E4 at 0.2 s, Medium" and in_draft(tab, ".gap") == ["Gap before: 200 ms"]
+  expect picked(tab) == "2. E4 at 0.2 s, Medium"
+    and in_draft(tab, ".gap .hint") == ["Gap before: 200 ms"]
   tab.click("Undo")
   expect picked(tab) == "2. E4 at 0.3 s, Medium" and tab.is_disabled("Undo") and refusal(tab) == ""
 }
@@ -105,4 +106,14 @@ test "changing a draft leaves the review, the tints and the air as they are" {
   }
 
   expect summary(tab) == "4 strikes in 1.5 s"
+}
+
+test "on a phone, the reason for a refusal is on the screen" {
+  tab = open_draft("0.0.1-300.4.1")
+  tab.resize(360, 500)
+  pick(tab, 2)
+  tab.click("Change to C4")
+  expect refusal(tab).contains("720 ms")
+  reason = tab.bounding_box(css(".refusal"))
+  expect reason.y >= 0.0 and reason.y + reason.height <= 500.5
 }

@@ -27,4 +27,8 @@ h4 { font-size: 1rem; font-weight: 600; }
 
 .advice { display: grid; gap: 0.4rem; margin-top: 0.5rem; outline: none; }
 .offers { display: grid; grid-template-columns: repeat(auto-fill, minmax(240px, 1fr)); gap: 0.4rem 0.6rem; }
-.offer { flex-wrap: wrap; gap: 0 0.5rem; justify-content: space-between; height: auto; opacity: 1; }
+.offer { flex-wrap: wrap; gap: 0 0.5rem; justify-content: space-between; height: auto; padding-block: 0.4rem; opacity: 1; }
+
+@media (max-width: 640px) {
+  .forecast { padding-inline: 0; border-width: 1px 0; border-radius: 0; }
+}
