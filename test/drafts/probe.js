@@ -1,0 +1,59 @@
+// Runs in the built page. It takes some steps in a browser whose worker or storage may misbehave,
+// and reports what the drafts' panel shows after each one.
+const pause = time => new Promise(done => setTimeout(done, time));
+const all = selector => [...document.querySelectorAll(selector)];
+const options = new URLSearchParams(location.search);
+
+if (options.has("no_storage")) {
+  Object.defineProperty(window, "localStorage", {
+    get() { throw new DOMException("It's not allowed.", "SecurityError"); },
+  });
+}
+
+// While `held` is a list, what the page asks of its workers waits there.
+let asked = 0, held = null;
+window.Worker = class extends Worker {
+  constructor(address, ...rest) { super(options.has("no_worker") ? "/missing.js" : address, ...rest); }
+  postMessage(...message) {
+    asked++;
+    if (held) held.push(() => super.postMessage(...message));
+    else super.postMessage(...message);
+  }
+};
+
+let redraws = 0, tones = 0;
+const startTone = OscillatorNode.prototype.start;
+OscillatorNode.prototype.start = function (...args) {
+  tones++;
+  startTone.apply(this, args);
+};
+
+const actions = {
+  click: label => all("button").find(button => (button.ariaLabel ?? button.textContent).startsWith(label)).click(),
+  key: code => all(".page")[0].dispatchEvent(new KeyboardEvent("keydown", { code, bubbles: true })),
+  async until(selector) { while (all(selector).length == 0) await pause(20); },
+  hold() { held = []; },
+  release() {
+    for (const send of held) send();
+    held = null;
+  },
+};
+
+async function play({ steps }) {
+  await actions.until("#drafts");
+  const everything = { subtree: true, childList: true, attributes: true, characterData: true };
+  new MutationObserver(() => redraws++).observe(all("#drafts")[0], everything);
+  const looks = [];
+  for (const [kind, detail] of steps) {
+    await actions[kind](detail);
+    await pause(30);
+    const [worst, notice, strike] = [".worst", ".notice", "[aria-label=Strike] :checked"]
+      .map(selector => all(selector)[0]?.textContent ?? null);
+    looks.push({ worst, notice, strike, asked, redraws, tones });
+  }
+  return { looks };
+}
+
+fetch("/job").then(reply => reply.json()).then(play)
+  .catch(error => ({ error: String(error) }))
+  .then(result => fetch("/result", { method: "POST", body: JSON.stringify(result) }));
