@@ -10,4 +10,8 @@ limits site
   only site/src/sound may use site/src/synth.stet
   only site/src/sound may use site/src/sound.stet except site/src/sound.volume_percent, site/src/sound.prepare, site/src/sound.ring, site/src/sound.hear_from, site/src/sound.set_volume, site/src/sound.wake
 
+  // A draft's tower is imagined, so it's kept from the review, the air and the tints.
+  only site/src/workshop, site/src/editor, site/src/forecaster may use site/src/drafts.stet
+  only site/src/workshop, site/src/rules/ may use site/src/rules/score.Score.of
+
 ui site/

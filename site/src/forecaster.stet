@@ -9,6 +9,7 @@ import ./rules/advice { Offer }
 import ./rules/draft { Draft }
 import ./rules/forecast { Forecast }
 import ./rules/review { MuddyMoment }
+import ./rules/takes { Takes }
 import ./rules/tower { Time }
 import ./timeline { Timeline }
 import ./words
@@ -34,6 +35,13 @@ task keep_up {
 }
 
 pub view Forecaster() {
+  // Nothing in here, which has every control that changes a draft, can touch the instrument.
+  claim never uses carillon.strike
+  claim never uses Takes.cut
+  claim never uses carillon.set_touch
+  claim never uses carillon.walk_to
+  claim never uses carillon.review_take
+
   if @latest is some(found) {
     <ForecastView found={found}/>
   } else {

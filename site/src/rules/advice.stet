@@ -49,6 +49,18 @@ pub fn offers(score: Score, place: Place, moment: MuddyMoment) -> List<Offer> {
   (shown, involved) = (mud_score(mud(moment.clashes)), strikes_in(moment.clashes))
   var found = List<Offer>()
   for index, strike in score.strikes() {
+    invariant every later in 0..found.size {
+      found[later].index < index
+        and every earlier in 0..later { found[earlier].index < found[later].index }
+    }
+
+    invariant every done in 0..index {
+      if involved.has(score.strikes()[done]) {
+        offer = Offer { index: done, left: left_if_soft(score, done, place, moment.at) }
+        offer.left >= shown or found.has(offer)
+      }
+    }
+
     // Softening a strike that's in none of the clashes would leave them all as they are.
     if not involved.has(strike) { continue }
     left = left_if_soft(score, index, place, moment.at)

@@ -79,6 +79,9 @@ pub fn Draft.change(edit self, index: Size, change: Change) fails Refusal {
     @score.strikes() == wanted.map(strike => Strike { ..strike, at: strike.at - wanted[0].at })
   }
 
+  // An offer to soften a strike can always be taken.
+  claim if change is :touch(_) { succeeds }
+
   claim @number == was.number and @title == was.title and @first == was.first
   claim if succeeds and change == :remove {
     @origins == was.origins[..index] + was.origins[index + 1..]
