@@ -19,13 +19,14 @@ Play a tower of 25 undamped bells, and see which lingering overtones your next n
 ## Reworking a take
 
 - "Rework this take" copies the reviewed take into a new draft. If that take is under way, it's ended first, which stops the drum. The draft's number is one above the highest that you have, and its name ends with the take's whole name, as in "Draft 2: Draft 1: Greensleeves". It stays open while you play or walk. Deleting it has to be confirmed.
-- Pick a strike on the timeline, from the list, or with Previous and Next. You can give it another touch or bell, remove it, or widen or narrow the gap before it by 100 ms, which moves all that follow. Narrowing stops at no gap, and the first strike has none. Strikes keep their order, and times count from the first that's left.
+- Pick a strike on the timeline, from the list, or with the arrows beside it. The batons' keys still play meanwhile. You can give it another touch or bell, remove it, or widen or narrow the gap before it by 100 ms, which moves all that follow. Narrowing stops at no gap, and the first strike has none. Strikes keep their order, and times count from the first that's left.
 - A strike stays picked through its changes. Once it's removed, the next is picked, or else the last.
 - A change is refused, with the reason, if a bell would strike before its clapper is back, if a gap would be 14 s or more, or if no strike would be left. Neither a refusal nor a change that alters nothing is a step for Undo. Each draft has its own history, which lasts until a reload, or until another tab changes that draft.
 - The forecast is the review that the draft would get where you stand now, in a tower that was silent before it. "Worst mud 46 → 35" judges the first copy and the present draft in that way, with 0 for no clash. Their outlines share both scales, and each counts from its own first strike. A strike is marked while its touch or bell differs from the first copy's.
+- The forecast is worked out in the background, so the last one stays on show for a moment after a change, a walk or a switch. An offer can't be taken until the forecast is of the present draft.
 - The advice offers up to three strikes, each of which would lower the chosen moment's figure if it alone were Soft. The lowest figure comes first, and ties are in the draft's order. Taking an offer is an ordinary change, and leaves the same strike picked.
 - "Play this draft" has the drum play it as it is then, as a real take with the draft's name. Its "Copy a link" works as a take's does.
-- Drafts and their first copies are kept in this browser, and the highest-numbered is open after a reload. If the browser won't store one, the page says so, keeps it until the page is closed, and tries again at each change. A damaged draft gets a notice, and is left as it is until you discard it. The others still open.
+- Drafts and their first copies are kept in this browser, and the highest-numbered is open after a reload. If the browser won't store one, the page says so, keeps it until the page is closed, and tries again at each change. A damaged draft gets a notice, and is left as it is until you discard it. The others still open, and other tabs share them all.
 
 These must always hold:
 
@@ -77,7 +78,7 @@ These rules hold for tunes, for links, for drafts, and for takes and moments tha
 
 ## The rules, and how they're checked
 
-The rules are in site/src/rules/, which has no state or views. carillon.stet holds the state, sound.stet and synth.stet make the sound, and most of the other files each draw one part of the page.
+The rules are in site/src/rules/, which has no state or views. carillon.stet and drafts.stet hold the state, sound.stet and synth.stet make the sound, and most of the other files each draw one part of the page.
 
 | Rule | Proved | Only tested |
 |-|-|-|
@@ -85,18 +86,24 @@ The rules are in site/src/rules/, which has no state or views. carillon.stet hol
 | Releasing a key never cuts off its ring. | A strike only adds to the tower's record, ending a take leaves it as it is, and no handler starts it again. Every overtone that can still be heard from that record is tracked, or else the same overtone of a louder strike of that bell is. Only the square's controls and the volume slider reach the code that turns a ringing bell down, apart from catching up after a pause. That keeps each voice's strike, and asks for its level at the time just read from the page's clock. A voice that's given a later strike of its bell follows whichever of the two is louder. | That a bell goes on shining once its key is let go. That it goes on sounding once a key or a baton is let go, the drum stops or a take ends, until it's lost in the murmur. That after a pause it's as loud as the chart shows, and no quieter. |
 | Warnings use only overtones that are still audible where the listener is. | Each warning is about an overtone of a real strike that's above the noise at its own pitch, at that place and time. That noise is the same from F♯5 up, and falls by 0.6 dB a semitone below it, as far as the murmur. No tracked overtone that the stroke would clash with is left out, and a baton is clear exactly when it has no warnings. If the stroke is made then, each warning comes true at least as loudly, and the stroke is in no clash that it wasn't warned of. That holds for a bell that's already ringing too. | How much each place takes from the sound, and how noisy it is from F♯5 up. That the sound has those levels. Which of the three tints a baton gets, and that the page draws it for the listener's present place. |
 | Each overtone fades at its own rate, and faster for each lighter bell. | No two overtones of a bell fade at the same rate. Each fades faster than that of any heavier bell, and C6's 2.5 times as fast as C4's. | The figures in the table above, which are checked exactly for every bell, overtone and touch. |
-| Every reported clash names two strikes that really occurred. | Each clash, in the air or in the review, is between strikes of two different bells that are in the tower's record, had happened by then and can both be heard. No such pair of tracked overtones is left out. A strike only gets into the record if the page then asks for its sound. | That no clash is counted twice, and the words and figures that are shown. |
+| Every reported clash names two strikes that really occurred. | Each clash, in the air or in the review, is between strikes of two different bells that are in the tower's record, had happened by then and can both be heard. No such pair of tracked overtones is left out. A strike only gets into the record if the page then asks for its sound. A draft's strikes are in an imagined tower of their own, and only the drafts' panel can call on the drafts. | That no clash is counted twice, and the words and figures that are shown. |
 | The review marks the muddiest moments and the bells responsible. | There are up to three moments, at strikes of the take, at least 1.5 s apart and muddiest first. A muddy strike only goes unmarked if it's within 1.5 s of a moment that's at least as muddy, or if three moments are at least as muddy. Up to three different bells are blamed, largest share first. A bell with a share is only left out if three others have at least as much. The strikes chosen for hearing a moment again go back to the first in any of its clashes, so none of theirs is left out. | How harsh a clash is, and that the mud adds those up. That no instant between strikes is muddier than the first moment. That the page reviews the take that you picked, for where you stand. That a moment's strikes are played again in order, and make the same clashes. |
 | Each strike that's played belongs to one take. | A take is a stretch of 1 to 240 of the tower's strikes, with no gap of 14 s, and no two overlap. A strike joins the latest take unless that has been ended, is full or has died away, and otherwise begins one. Only a replay that nobody has joined goes into no take. A take that has ended never changes. A take counts as under way just while the next strike would join it. | That the drum ends a take, that the button ends only the one that's shown and under way, and that a take's link reads back the same. |
 | The drum's small delays never add up. | After any note but the first that's at most a second late, the next gap is counted from when it was due. After the first note, or one that's over a second late, it's counted from when the note sounded. That never brings the rest forward, or leaves the drum more than a second behind. | That the drum adds up the gaps, waits for each note's time and its clapper, and plays every note in order. That the review has each strike at the time when it sounded. |
+| Every draft can be played just as written. | A draft has 1 to 240 strikes in order, with the first at 0, no gap of 14 s, and no bell before its clapper is back. That holds for one that's read from storage too. | That from silence it makes one take, with exactly the moments and clashes that were forecast. That the drum plays it as it was when it began. |
+| A change does just what was asked, or is refused. | Each kind of change gives exactly the strikes that the rules above describe, and leaves the first copy alone. It's refused just when those couldn't be played, with a reason that's true of them, and then nothing changes. A new draft's number is one above the highest that it's given. A draft is only deleted after a yes. | That the controls change the picked strike. Undo, the marks, and the words of a refusal. That a draft is a copy of the reviewed take. Saving, and noticing damage. |
+| Changing a draft never sounds a bell, or alters a take, a tint or the air. | No control that picks or changes a strike, undoes a change or takes an offer can strike a bell, end a take, move the listener, or choose the touch or the reviewed take. | That deleting a draft does none of those. |
+| The forecast and its advice are right for the draft. | Its moments are the review's for the draft's own tower. Each "Worst mud" is the highest figure at any strike of that copy. There are up to three offers, lowest first and then in the draft's order, and each lowers the figure. A strike in one of the moment's clashes that would lower it is only left out for three better ones. | That an offer's figure is what softening that strike leaves, and that softening a strike in none of the clashes can't help. The outlines. That the page shows the forecast for the open draft and your place. |
 
 The claims about which code may call what rely on Stet's experimental model of a page, and they stop at the browser's Web Audio. package.stet keeps that to sound.stet and synth.stet, and gives the rest of the page five ways in. No claim can name one of the browser's own calls, so what those two files do with a tone is only tested.
 
-The tests compare the review and the takes with slow, plain models on generated playing, and read the page's figures and drawings back. Three scripts record the built page in Chromium. The sound was checked by their measurements, and not by ear.
+The tests compare the review, the takes, a draft's changes and the advice with slow, plain models on generated playing, and read the page's figures and drawings back. Three scripts record the built page in Chromium. The sound was checked by their measurements, and not by ear.
 
 - test/sound.py measures the minor third, the fading and the volume. It checks that batons, the drum and takes leave a ring just as it is under a key that's never let go.
 - test/square.py compares each overtone of every bell with the chart, to 0.4 dB, from 50 places. It measures each bell's left and right placing from six. Those two leave out the echoes, the limiter and the shimmer. The fountain is measured by thirds of an octave from C3 to C6, at 48 kHz, and one tone of the clank is measured too.
 - test/pauses.py holds back and pauses the sound in several ways, and compares what's heard afterward with the same playing unpaused. That leaves out the limiter, which takes about 0.1 s to let go if it was holding down a huge chord. The pauses are simulated, and haven't been tried on a real phone.
+
+test/drafts.py checks that playing neither works out nor redraws a draft of 240 strikes, that bells still sound while a forecast is slow to come, and that drafts work in a browser with no storage and no worker. Without a worker, the forecast is made on the page's own thread, so a change to a long draft can hold the drum up briefly.
 
 test/sharing.py asks for links while the clipboard copies, refuses or is missing, and compares what's shown with a plain model.
 
@@ -104,9 +111,12 @@ test/drum.py plays the built page on a simulated clock, with stalls and someone 
 
 ## Stet's parts
 
-The page uses the look, icons, toasts and extra/data_table. A link that wasn't copied is shown in the review, since the page can't take a toast back when another link is asked for. It leaves out:
+The page uses the look, icons, toasts, extra/data_table, extra/undo, widgets/list_keys, and widgets/dialog to confirm a deletion. A link that wasn't copied is shown in the panel that asked for it, since the page can't take a toast back when another link is asked for. It leaves out:
 
 - widgets/shortcuts, which names keys by their letters, where the batons need keys by their position.
 - extra/gestures, which merges fingers into one pan or pinch, where each finger has to pull its own baton.
 - widgets/tooltips, since a box would cover the neighboring batons. A baton is explained under the chart.
-- widgets/tabs and widgets/dialog, since the review stays on the page with the map beside it.
+- widgets/tabs, since the review and the open draft both stay on the page with the map beside them.
+- widgets/combobox, for picking a strike or a bell, since the keys that you'd type play the batons.
+- extra/zoomable, since the timeline's presses pick strikes, and the list reaches those that overlap.
+- storage's slot, where one damaged draft would cost them all, and its records, which load and save after a wait. Each draft has its own key in `Storage`.
