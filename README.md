@@ -14,23 +14,27 @@ Play a tower of 25 undamped bells, and see which lingering overtones your next n
 - **Walk round the square** by dragging on the map, or with the arrow keys once it has the focus. The heavy bells hang on the west side, the fountain drowns quiet high overtones, and the arcade muffles high ones.
 - **The review** marks up to three of a take's muddiest moments, with the bells to blame and the strikes in each clash. You can hear a take or a moment again, or copy a link that plays the take. If the browser won't copy it, the page says so and shows the whole link, until you dismiss it or ask for another.
 - **The drum** plays four tunes, and you can play along.
-- **Rework a take** to correct it strike by strike in a draft, with a forecast of what would clash.
+- **Rework a take** to correct it strike by strike in a draft, or try it at another tempo, with a forecast of what would clash.
 
 ## Reworking a take
 
 - "Rework this take" copies the reviewed take into a new draft. If that take is under way, it's ended first, which stops the drum. The draft's number is one above the highest that you have, and its name ends with the take's whole name, as in "Draft 2: Draft 1: Greensleeves". It stays open while you play or walk. Deleting it has to be confirmed.
-- Pick a strike on the timeline, from the list, or with the arrows beside it. The batons' keys still play meanwhile. You can give it another touch or bell, remove it, or widen or narrow the gap before it by 100 ms, which moves all that follow. Narrowing stops at no gap, and the first strike has none. Strikes keep their order, and times count from the first that's left.
+- Pick a strike on the timeline, from the list, or with the arrows beside it. The batons' keys still play meanwhile. You can give it another touch or bell, remove it, or widen or narrow the written gap before it by 100 ms, which moves all that follow. Narrowing stops at no gap, and the first strike has none. Strikes keep their order, and times count from the first that's left.
 - A strike stays picked through its changes. Once it's removed, the next is picked, or else the last.
-- A change is refused, with the reason, if a bell would strike before its clapper is back, if a gap would be 14 s or more, or if no strike would be left. Neither a refusal nor a change that alters nothing is a step for Undo. Each draft has its own history, which lasts until a reload, or until another tab changes that draft.
-- The forecast is the review that the draft would get where you stand now, in a tower that was silent before it. "Worst mud 46 → 35" judges the first copy and the present draft in that way, with 0 for no clash. Their outlines share both scales, and each counts from its own first strike. A strike is marked while its touch or bell differs from the first copy's.
+- A draft's tempo starts at 100%. "Slower" and "Faster" move it by 10, from 50% to 150%, and each is off at its end. A press is an ordinary change, which marks no strike and leaves the same one picked.
+- A strike is played at its written time × 100 ÷ the tempo, to the nearest millisecond, with halves rounded up. The tempo never alters the written times. The forecast, the advice, the times and gaps that are shown, playing and links all go by the times as played. So at 80% Widen and Narrow move the later strikes by 125 ms, and their tooltips say so, with "about" at a tempo where that isn't a whole number.
+- A change, of a strike or of the tempo, is refused with the reason if a bell would strike before its clapper is back, if a gap would be 14 s or more, or if no strike would be left. That goes by the times as played, and not by those at 100%. So a slowed draft can be given a quick repeat that then keeps it from going back to 100%, and likewise a long gap in a quickened one. Neither a refusal nor a change that alters nothing is a step for Undo. Each draft has its own history, which lasts until a reload, or until another tab changes that draft.
+- The forecast is the review that the draft would get where you stand now, in a tower that was silent before it. "Worst mud 46 → 35" judges the first copy and the present draft in that way, with 0 for no clash. The first copy is always at 100%. Their outlines share both scales, and each counts from its own first strike. A strike is marked while its touch or bell differs from the first copy's.
 - The forecast is worked out in the background, so the last one stays on show for a moment after a change, a walk or a switch. An offer can't be taken until the forecast is of the present draft.
 - The advice offers up to three strikes, each of which would lower the chosen moment's figure if it alone were Soft. The lowest figure comes first, and ties are in the draft's order. Taking an offer is an ordinary change, and leaves the same strike picked.
 - "Play this draft" has the drum play it as it is then, as a real take with the draft's name. Its "Copy a link" works as a take's does.
-- Drafts and their first copies are kept in this browser, and the highest-numbered is open after a reload. If the browser won't store one, the page says so, keeps it until the page is closed, and tries again at each change. A damaged draft gets a notice, and is left as it is until you discard it. The others still open, and other tabs share them all.
+- Drafts, with their tempos and first copies, are kept in this browser, and the highest-numbered is open after a reload. One that was saved before there were tempos opens at 100%. If the browser won't store one, the page says so, keeps it until the page is closed, and tries again at each change. A damaged draft gets a notice, and is left as it is until you discard it. The others still open, and other tabs share them all.
 
 These must always hold:
 
-- Every draft can be played just as written. From silence, with every note on time, its take has exactly the moments and clashes that were forecast for that place.
+- Every draft can be played just as written, at its tempo. From silence, with every note on time, its take has exactly the moments and clashes that were forecast for that place.
+- Going to another tempo and straight back leaves the draft exactly as it was.
+- A draft's tempo never changes a strike's bell, touch or order, nor any other draft, tune or take.
 - Changing a draft never sounds a bell, and never alters a take, a tint or what's in the air.
 - The review and the air report only clashes between strikes that really occurred.
 - An open draft doesn't make the batons or the drum lag.
