@@ -1,34 +1,43 @@
-// A draft is a copy of a take that can be changed strike by strike, and can always be played.
+// A draft is a copy of a take that can be changed strike by strike or given another tempo, and can
+// always be played.
 import ./bells { Bell }
 import ./score { Refusal, Score, are_in_order, explains, gap_before, is_playable }
+import ./tempo { Nudge, Tempo, as_played, as_written, nudged }
 import ./tower { Force, Strike }
 
-// A gap is widened or narrowed by this many milliseconds.
+// A written gap is widened or narrowed by this many milliseconds.
 pub const gap_step = 100
 
 pub type Change = touch(Force) | bell(Bell) | widen | narrow | remove
 
-// `first` is the draft as it was first copied. Each strike that's left in `score` is known by its
-// origin, which is its position in `first`.
+// `first` is the draft as it was first copied. Each strike that's left in `written` is known by its
+// origin, which is its position in `first`. `score` has those strikes as they're played at `tempo`.
+// Only that has to be playable, since the written times are never heard at any other tempo.
 pub type Draft {
   pub readonly number: Int,
   pub readonly title: Text,
   pub readonly first: Score,
+  pub readonly written: List<Strike>,
+  pub readonly tempo: Tempo,
   pub readonly score: Score,
   pub readonly origins: List<Size>,
 }
   claim @origins.size == @score.strikes().size
+  claim @score.strikes() == as_played(@written, @tempo)
+  claim are_in_order(@written) and @written[0].at == 0
   claim every origin in @origins { origin < @first.strikes().size }
   claim every i in 1..@origins.size { @origins[i - 1] < @origins[i] }
 
 // Makes a draft to go with those that have these numbers.
 pub fn Draft.new(title: Str, score: Score, numbers: [Int]) -> Draft {
   claim result.title == title and result.first == score and result.score == score
+  claim result.tempo == 100 and result.written == score.strikes()
   claim every number in numbers { result.number > number }
   claim if numbers.is_empty() { result.number == 1 } else { numbers.has(result.number - 1) }
 
   origins = List<Size>.filled_by(score.strikes().size, i => i)
-  Draft { number: (numbers.max() else 0) + 1, title, first: score, score, origins }
+  number = (numbers.max() else 0) + 1
+  Draft { number, title, first: score, written: score.strikes(), tempo: as_written, score, origins }
 }
 
 // Puts a saved draft together again. Gives none if the origins don't fit its two scores.
@@ -45,7 +54,7 @@ pub fn Draft.restore(
     if origins[i - 1] >= origins[i] { return none }
   }
 
-  Draft { number, title, first, score, origins }
+  Draft { number, title, first, written: score.strikes(), tempo: as_written, score, origins }
 }
 
 pub fn Draft.name(self) -> Text { "Draft {@number}: {@title}" }
@@ -72,25 +81,38 @@ pub fn Draft.index_near(self, origin: Size) -> Size {
 pub fn Draft.change(edit self, index: Size, change: Change) fails Refusal {
   require index < @origins.size
   spec was = old self
-  spec wanted = changed(was.score.strikes(), index, change)
-  claim succeeds == is_playable(wanted)
-  claim if fails refusal { explains(refusal, wanted) and identical(self, was) }
-  claim if succeeds {
-    @score.strikes() == wanted.map(strike => Strike { ..strike, at: strike.at - wanted[0].at })
-  }
+  spec wanted = counted_from_first(changed(was.written, index, change))
+  spec played = as_played(wanted, was.tempo)
+  claim succeeds == is_playable(played)
+  claim if fails refusal { explains(refusal, played) and identical(self, was) }
+  claim if succeeds { @written == wanted and @score.strikes() == played }
 
   // An offer to soften a strike can always be taken.
   claim if change is :touch(_) { succeeds }
 
   claim @number == was.number and @title == was.title and @first == was.first
+  claim @tempo == was.tempo
   claim if succeeds and change == :remove {
     @origins == was.origins[..index] + was.origins[index + 1..]
   } else {
     @origins == was.origins
   }
 
-  @score = Score.of(changed(@score.strikes(), index, change))
+  written = counted_from_first(changed(@written, index, change))
+  @score = Score.of(as_played(written, @tempo))
+  @written = written
   if change == :remove { _ = @origins.remove(index) }
+}
+
+// Does nothing at the end of the tempo's range.
+pub fn Draft.change_tempo(edit self, nudge: Nudge) fails Refusal {
+  tempo = nudged(@tempo, nudge) else return
+  @score = Score.of(as_played(@written, tempo))
+  @tempo = tempo
+}
+
+fn counted_from_first(strikes: [Strike]) -> List<Strike> {
+  strikes.map(strike => Strike { ..strike, at: strike.at - strikes[0].at })
 }
 
 // The strikes that a change asks for, whether or not they can be played.

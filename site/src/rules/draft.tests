@@ -1,4 +1,4 @@
-import ./helpers { arpeggio, draft_of, link_of }
+import ./helpers { Attempts, Press, arpeggio, draft_of, go_to, link_of, play, press }
 import ./links
 import ./tunes { Peg }
 
@@ -53,45 +53,133 @@ test "a strike is altered while its touch or bell differs from its own first cop
   expect draft.altered().map(strike => strike.bell) == [11]
 }
 
-// This is a plain model of a change, on gaps. It gives none for a refusal.
-fn plainly_changed(was: [Peg], index: Size, change: Change) -> List<Peg>? {
-  var pegs: List<Peg> = was
-  match change {
-    :touch(force) => pegs[index].force = force
-    :bell(bell) => pegs[index].bell = bell
-    :widen => pegs[index].gap += 100
-    :narrow => pegs[index].gap = max(pegs[index].gap - 100, 0)
-    :remove => {
-      removed = pegs.remove(index)
-      if index < pegs.size { pegs[index].gap += removed.gap }
-    }
-  }
+test "a tempo rounds each strike's time, and not each gap" {
+  var draft = draft_of(arpeggio)
+  go_to(edit draft, 150)
+  draft.change_tempo(:faster)
+  expect draft.tempo == 150 and link_of(draft) == "0.0.2-333.4.1-334.7.1-333.11.0"
+  expect draft.altered().is_empty()
 
-  if pegs.is_empty() { return none }
-  pegs[0].gap = 0
-  var now = 0, clapper_back = List.filled(25, 0)
-  for peg in pegs {
-    now += peg.gap
-    if peg.gap >= 14_000 or now < clapper_back[peg.bell] { return none }
-    clapper_back[peg.bell] = now + 720 - 25 * peg.bell
-  }
-
-  pegs
+  // The times are counted from the new first strike before they're rounded.
+  draft.change(0, :remove)
+  expect link_of(draft) == "0.4.1-333.7.1-334.11.0"
 }
 
-test "changes match a plain model" (changes: List<(u8, Change)>) {
-  // These are near every limit.
-  link = "0.0.2-40.1.1-0.24.0-150.24.1-560.0.1-7000.1.2-6950.2.0-13850.0.1-100.1.1"
-  var draft = draft_of(link), pegs = links.parse(link) else []
-  for (number, change) in changes {
-    index = Int(number) % pegs.size
-    if plainly_changed(pegs, index, change) is some(expected) {
-      draft.change(index, change)
-      pegs = expected
+test "no tempo brings a bell back before its clapper, or leaves a gap of 14 s" {
+  var quick = draft_of("0.0.1-792.0.1")
+  quick.change_tempo(:faster)
+  expect quick.change_tempo(:faster) fails Refusal.clapper(0)
+  expect quick.tempo == 110 and link_of(quick) == "0.0.1-720.0.1"
+
+  var slow = draft_of("0.0.1-11200.4.1")
+  slow.change_tempo(:slower)
+  expect slow.change_tempo(:slower) fails Refusal.long_gap(14_000)
+  expect slow.tempo == 90 and link_of(slow) == "0.0.1-12444.4.1"
+}
+
+test "a change is judged as it's played, whether or not that could be done at 100%" {
+  var slowed = draft_of("0.0.1-776.0.1")
+  go_to(edit slowed, 80)
+  for _ in 0..2 { slowed.change(1, :narrow) }
+  expect link_of(slowed) == "0.0.1-720.0.1"
+  expect slowed.change(1, :narrow) fails Refusal.clapper(0)
+  expect slowed.change_tempo(:faster) fails Refusal.clapper(0)
+
+  var quickened = draft_of("0.0.1-800.4.1-7000.7.1-7000.11.1")
+  go_to(edit quickened, 120)
+  expect quickened.change(1, :bell(0)) fails Refusal.clapper(0)
+  quickened.change(2, :remove)
+  expect link_of(quickened) == "0.0.1-667.4.1-11666.11.1"
+  expect go_to(edit quickened, 100) fails Refusal.long_gap(14_000)
+}
+
+test "a change is refused if rounding alone would bring a later bell back too soon" {
+  // At 110%, the C4s are 719.09 ms apart before they're rounded.
+  var draft = draft_of("0.4.1-105.0.1-791.0.1")
+  draft.change_tempo(:faster)
+  expect link_of(draft) == "0.4.1-95.0.1-720.0.1"
+  expect draft.change(1, :widen) fails Refusal.clapper(0)
+  expect draft.change(0, :remove) fails Refusal.clapper(0)
+}
+
+test "going to any other tempo and straight back leaves a draft as it was" (
+  copied: Attempts,
+  presses: List<Press>,
+  other: Tempo,
+) {
+  var draft = Draft("Test", Score.of(play(copied).0.strikes) catch _ { return }, [])
+  for pressed in presses {
+    _ = press(edit draft, pressed) catch _ {}
+  }
+
+  before = copy draft
+  _ = go_to(edit draft, other) catch _ {}
+  go_to(edit draft, before.tempo)
+  expect draft == before
+}
+
+// This is a plain model of a draft, with its written gaps.
+data Plain { pegs: List<Peg>, tempo: Int }
+
+fn Plain.after(self, pressed: Press) -> Plain {
+  var pegs = @pegs, tempo = @tempo
+  match pressed {
+    :tempo(:slower) => tempo = max(tempo - 10, 50)
+    :tempo(:faster) => tempo = min(tempo + 10, 150)
+    :strike(number, change) => {
+      index = Int(number) % pegs.size
+      match change {
+        :touch(force) => pegs[index].force = force
+        :bell(bell) => pegs[index].bell = bell
+        :widen => pegs[index].gap += 100
+        :narrow => pegs[index].gap = max(pegs[index].gap - 100, 0)
+        :remove => {
+          removed = pegs.remove(index)
+          if index < pegs.size { pegs[index].gap += removed.gap }
+        }
+      }
+    }
+  }
+
+  if not pegs.is_empty() { pegs[0].gap = 0 }
+  Plain { pegs, tempo }
+}
+
+// Gives none if it can't be played.
+fn Plain.link(self) -> Text? {
+  if @pegs.is_empty() { return none }
+  var played = List<Peg>(), written = 0, now = 0, clapper_back = List.filled(25, 0)
+  for peg in @pegs {
+    written += peg.gap
+    (whole, rest) = (written * 100 / @tempo, written * 100 % @tempo)
+    gap = whole + (if 2 * rest >= @tempo { 1 } else { 0 }) - now
+    now += gap
+    if gap >= 14_000 or now < clapper_back[peg.bell] { return none }
+    clapper_back[peg.bell] = now + 720 - 25 * peg.bell
+    played.push(Peg { ..peg, gap })
+  }
+
+  links.write(played)
+}
+
+test "changes match a plain model" (presses: List<Press>) {
+  // The first is near every limit at 100%, and the others are at 50% and 150%.
+  (link, tempo) = each(
+    ("0.0.2-40.1.1-0.24.0-150.24.1-560.0.1-7000.1.2-6950.2.0-13850.0.1-100.1.1", 100),
+    ("0.0.2-41.1.1-0.24.0-150.24.1-560.0.1-3501.1.2-3450.2.0-6950.0.1-101.1.1", 50),
+    ("0.0.2-1.1.1-1.24.0-181.24.1-897.0.1-10501.1.2-10450.2.0-13850.0.1-101.1.1", 150),
+  )
+  var draft = draft_of(link), plain = Plain { pegs: links.parse(link) else [], tempo }
+  go_to(edit draft, tempo)
+  for pressed in presses {
+    if plain.after(pressed).link() is none {
+      expect press(edit draft, pressed) fails _
     } else {
-      expect draft.change(index, change) fails _
+      press(edit draft, pressed)
+      plain = plain.after(pressed)
     }
 
-    expect link_of(draft) == links.write(pegs) and draft.score.strikes()[0].at == 0
+    expect link_of(draft) == plain.link() and draft.score.strikes()[0].at == 0
+    expect draft.tempo == plain.tempo
   }
 }

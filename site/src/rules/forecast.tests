@@ -1,5 +1,4 @@
-import ./draft { Change }
-import ./helpers { Attempts, arpeggio, draft_of, play }
+import ./helpers { Attempts, Press, arpeggio, draft_of, go_to, play, press }
 import ./square { Spot }
 import ./takes { Takes }
 import ./tower { Strike, Time }
@@ -13,6 +12,16 @@ test "the first copy and the present draft are judged at one place, over one spa
   for _ in 0..6 { draft.change(1, :widen) }
   expect Forecast.of(draft, Spot.fountain.place).first.worst == 17
   expect Forecast.of(draft, Spot.fountain.place).span.length == 4600
+}
+
+test "the first copy is judged at 100%, whatever the draft's tempo" {
+  var draft = draft_of(arpeggio)
+  before = Forecast.of(draft, Spot.door.place)
+  go_to(edit draft, 150)
+  found = Forecast.of(draft, Spot.door.place)
+  expect found.first == before.first and found.now.worst == 54
+  go_to(edit draft, 50)
+  expect Forecast.of(draft, Spot.door.place).span.length == 6000
 }
 
 test "with no clash, the figure is 0" {
@@ -35,13 +44,13 @@ fn delayed(moment: MuddyMoment, delay: Int) -> MuddyMoment {
 test "any draft, played from silence, makes one take with just the moments that were forecast" (
   earlier: Attempts,
   copied: Attempts,
-  changes: List<(u8, Change)>,
+  presses: List<Press>,
   place: Place,
 ) {
   score = Score.of(play(copied).0.strikes) catch _ { return }
   var draft = Draft("Test", score, [])
-  for (number, change) in changes {
-    _ = draft.change(Int(number) % draft.origins.size, change) catch _ {}
+  for pressed in presses {
+    _ = press(edit draft, pressed) catch _ {}
   }
 
   var takes = Takes()

@@ -1,10 +1,11 @@
 // What several files' tests share.
 import ./bells { Bell, Partial }
-import ./draft { Draft }
+import ./draft { Change, Draft }
 import ./links
 import ./overtones { loudness }
 import ./saving
 import ./square { Place }
+import ./tempo { Nudge, Tempo }
 import ./tower { Force, Strike, Time, Tower }
 import ./tunes
 
@@ -57,6 +58,22 @@ pub type Attempts = List<Attempt> where it.size <= 16
 // A draft of the strikes in a link, such as "0.0.2-500.4.1".
 pub fn draft_of(link: Str) -> Draft {
   Draft("Test", saving.parse_score(link) else panic("the link can't be played"), [])
+}
+
+pub fn go_to(edit draft: Draft, tempo: Tempo) {
+  while draft.tempo != tempo {
+    draft.change_tempo(if tempo < draft.tempo { :slower } else { :faster })
+  }
+}
+
+// A change to one of a draft's strikes, or to its tempo.
+pub type Press = strike(u8, Change) | tempo(Nudge)
+
+pub fn press(edit draft: Draft, pressed: Press) {
+  match pressed {
+    :strike(number, change) => draft.change(Int(number) % draft.origins.size, change)
+    :tempo(nudge) => draft.change_tempo(nudge)
+  }
 }
 
 pub fn link_of(draft: Draft) -> Text { links.write(tunes.pegs_for(draft.score.strikes())) }
