@@ -40,21 +40,27 @@ pub fn Draft.new(title: Str, score: Score, numbers: [Int]) -> Draft {
   Draft { number, title, first: score, written: score.strikes(), tempo: as_written, score, origins }
 }
 
-// Puts a saved draft together again. Gives none if the origins don't fit its two scores.
+// Puts a saved draft together again. Gives none if it can't be played at its tempo, or if the
+// origins don't fit its two copies.
 pub fn Draft.restore(
   number: Int,
   title: Str,
   first: Score,
-  score: Score,
+  strikes: [Strike],
+  tempo: Tempo,
   origins: [Size],
 ) -> Draft? {
-  if origins.size != score.strikes().size { return none }
+  proved require are_in_order(strikes)
+
+  if origins.size != strikes.size { return none }
   if origins.any(origin => origin >= first.strikes().size) { return none }
   for i in 1..origins.size {
     if origins[i - 1] >= origins[i] { return none }
   }
 
-  Draft { number, title, first, written: score.strikes(), tempo: as_written, score, origins }
+  written = counted_from_first(strikes)
+  score = Score.of(as_played(written, tempo)) catch _ { return none }
+  Draft { number, title, first, written, tempo, score, origins }
 }
 
 pub fn Draft.name(self) -> Text { "Draft {@number}: {@title}" }

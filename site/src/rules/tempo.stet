@@ -1,10 +1,16 @@
 // A draft's tempo, and the times at which it has the written strikes played.
+import ./overtones { longest_ring }
 import ./tower { Strike, Time }
 
+const fastest = 150
+
 // A percentage of the written speed.
-pub type Tempo = Int where 50 <= it <= 150 and it % 10 == 0
+pub type Tempo = Int where 50 <= it <= fastest and it % 10 == 0
 
 pub const as_written: Tempo = 100
+
+// A written gap of this many milliseconds is too long to play at any tempo.
+pub const written_gap_limit = longest_ring * fastest / 100
 
 pub table Nudge | label: Str | step: Int {
   slower        | "Slower"   | -10
