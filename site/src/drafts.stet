@@ -7,6 +7,7 @@ import widgets/toasts
 import ./rules/draft { Change, Draft }
 import ./rules/saving
 import ./rules/score { Refusal, Score }
+import ./rules/tempo { Nudge }
 
 // Each draft is stored by itself, so that neither damage nor another tab's save can cost the rest.
 const key_prefix = "draft/"
@@ -71,10 +72,16 @@ pub fn change_picked(change: Change) {
 }
 
 pub fn change_strike(index: Size, change: Change) {
+  change_open(draft => draft.change(index, change))
+}
+
+pub fn change_tempo(nudge: Nudge) { change_open(draft => draft.change_tempo(nudge)) }
+
+fn change_open(make_change: fn(edit Draft) fails Refusal) {
   id = @open_id else return
   edit kept = @all.first_where(listed => listed.id == id) else return
   edit history = @histories.get_or_insert(id, History<Draft>.new(max_steps: 1 << 56))
-  history.change(edit kept.draft, draft => draft.change(index, change)) catch why {
+  history.change(edit kept.draft, make_change) catch why {
     @refusal = why
     return
   }

@@ -16,8 +16,11 @@
 .controls { display: flex; flex-wrap: wrap; gap: 0.5rem 1rem; align-items: center; justify-content: space-between; }
 
 /* These keep their sizes, so that nothing moves from under a finger that's pressing again. */
-.gap { display: grid; grid-template-columns: auto minmax(0, 8.2rem) auto; gap: 0.4rem; align-items: center; text-align: center; }
+.gap, .tempo { display: grid; grid-template-columns: auto minmax(0, 8.2rem) auto; gap: 0.4rem; align-items: center; text-align: center; }
 .refusal { min-height: 1lh; color: var(--faint); font-size: 0.92rem; }
+
+/* At the foot of the screen, a refused tempo's reason needs room, or it would cover the buttons. */
+.tempo { justify-content: start; scroll-margin-bottom: 5rem; }
 
 /* On a phone, the reason would otherwise be below the screen when a bell is refused. */
 .refusal.given { position: sticky; bottom: 0; background: var(--panel); box-shadow: 0 0 0 0.25rem var(--panel); }

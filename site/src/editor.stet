@@ -1,10 +1,11 @@
-// The controls that pick one of the open draft's strikes, and change it.
+// The controls that set the open draft's tempo, and that pick one of its strikes and change it.
 import icons { Icon }
 import widgets/list_keys
 import ./drafts
 import ./rules/bells { Bell, bell_count, is_sharp, note_name }
 import ./rules/draft { Draft, gap_step }
 import ./rules/score { gap_before }
+import ./rules/tempo { Nudge, Tempo, nudged }
 import ./rules/tower { Force }
 import ./words
 
@@ -13,7 +14,13 @@ pub view Editor(draft: Draft) {
   live strike = draft.score.strikes()[@index]
   live gap = gap_before(draft.score.strikes(), @index)
 
-  <div class="editor" role="group" aria-label="Change a strike" tabindex="-1">
+  // At a quick tempo, a written gap of 1 ms may be played as none.
+  live written_gap = gap_before(draft.written, @index)
+  live step = words.at_tempo(gap_step, draft.tempo)
+  live narrowing = if 0 < @written_gap < gap_step { "to nothing" } else { "by {@step}" }
+
+  <div class="editor" role="group" aria-label="Change this draft" tabindex="-1">
+    <TempoPicker current={draft.tempo}/>
     <StrikePicker draft={draft} index={@index}/>
     <BellPicker current={@strike.bell}/>
     <div class="controls">
@@ -31,8 +38,8 @@ pub view Editor(draft: Draft) {
       <div class="gap">
         <button
           aria-label="Narrow the gap"
-          title="Narrow the gap before this strike by {gap_step} ms"
-          disabled={@gap == 0}
+          title="Narrow the gap before this strike {@narrowing}"
+          disabled={@written_gap == 0}
           on.click={drafts.change_picked(:narrow)}
         >
           "Narrow"
@@ -42,7 +49,7 @@ pub view Editor(draft: Draft) {
         </span>
         <button
           aria-label="Widen the gap"
-          title="Widen the gap before this strike by {gap_step} ms"
+          title="Widen the gap before this strike by {@step}"
           disabled={@index == 0}
           on.click={drafts.change_picked(:widen)}
         >
@@ -62,6 +69,23 @@ pub view Editor(draft: Draft) {
       if drafts.refusal is some(why) { {words.refusal(why)} }
     </p>
   </div>
+}
+
+view TempoPicker(current: Tempo) {
+  <div class="tempo" id="tempo" role="group" aria-label="This draft's tempo">
+    <NudgeButton current={current} nudge={:slower}/>
+    <span role="status">"Tempo {current}%"</span>
+    <NudgeButton current={current} nudge={:faster}/>
+  </div>
+}
+
+view NudgeButton(current: Tempo, nudge: Nudge) {
+  fn press() {
+    drafts.change_tempo(nudge)
+    if drafts.refusal is not none { Window.scroll_into_view("tempo") }
+  }
+
+  <button disabled={nudged(current, nudge) is none} on.click={press()}>{nudge.label}</button>
 }
 
 view StrikePicker(draft: Draft, index: Size) {

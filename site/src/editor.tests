@@ -1,5 +1,7 @@
 import test_tabs { BrowserTab, css, wait }
-import ./helpers { arpeggio, in_draft, open_draft, pick, picked, summary, worst }
+import ./helpers {
+  arpeggio, go_to, in_draft, link_from, open_draft, pick, picked, summary, tempo_of, worst,
+}
 
 with test_tabs
 
@@ -60,6 +62,48 @@ test "a refusal says why until the next change, and is no step" {
   expect picked(tab) == "2. E4 at 0.3 s, Medium" and tab.is_disabled("Undo") and refusal(tab) == ""
 }
 
+test "a tempo that couldn't be played is refused with the reason, and is no step" {
+  tab = open_draft("0.0.1-720.0.1-9000.4.1", length: 10s)
+  _ = worst(tab)
+  tab.click("Faster")
+  expect refusal(tab)
+    == "That change is refused: C4's clapper needs 720 ms to return, and wouldn't be back."
+  expect tempo_of(tab) == "Tempo 100%" and tab.is_disabled("Undo")
+  go_to(tab, 70)
+  expect refusal(tab) == ""
+  tab.click("Slower")
+  expect refusal(tab)
+    == "That change is refused: a gap would be 15.0 s, and each has to be under 14 s."
+  expect tempo_of(tab) == "Tempo 70%" and link_from(tab) == "0.0.1-1029.0.1-12857.4.1"
+  tab.click("Undo")
+  expect tempo_of(tab) == "Tempo 80%"
+}
+
+test "Widen and Narrow say how far they move the strikes as played" {
+  tab = open_draft("0.0.1-500.4.1-90.7.1")
+  pick(tab, 2)
+  for (percent, step) in [(100, "100 ms"), (80, "125 ms"), (70, "about 143 ms"), (50, "200 ms")] {
+    go_to(tab, percent)
+    expect tab.attribute("Widen the gap", "title") == "Widen the gap before this strike by {step}"
+    expect tab.attribute("Narrow the gap", "title") == "Narrow the gap before this strike by {step}"
+  }
+
+  pick(tab, 3)
+  expect in_draft(tab, ".gap .hint") == ["Gap before: 180 ms"]
+  expect tab.attribute("Narrow the gap", "title") == "Narrow the gap before this strike to nothing"
+}
+
+test "a written gap that's played as none can still be narrowed" {
+  tab = open_draft("0.0.1-1.4.1-1.7.1")
+  go_to(tab, 150)
+  pick(tab, 3)
+  expect in_draft(tab, ".gap .hint") == ["Gap before: 0 ms"]
+  tab.click("Narrow the gap")
+  expect tab.is_disabled("Narrow the gap")
+  go_to(tab, 100)
+  expect link_from(tab) == "0.0.1-1.4.1-0.7.1"
+}
+
 test "each draft has its own history, which goes when it's deleted" {
   tab = open_draft(arpeggio)
   _ = worst(tab)
@@ -99,7 +143,7 @@ test "changing a draft leaves the review, the tints and the air as they are" {
   expect tab.count(css(".baton[data-tint=clear]")) < 25
   for button in [
     "Change to Soft", "Change to C6", "Next strike", "Widen the gap", "Narrow the gap",
-    "Remove this strike", "Undo", "Delete this draft", "Delete",
+    "Slower", "Faster", "Remove this strike", "Undo", "Delete this draft", "Delete",
   ] {
     tab.click(button)
     expect parts.map(part => tab.texts(css(part))) == before
@@ -116,4 +160,18 @@ test "on a phone, the reason for a refusal is on the screen" {
   expect refusal(tab).contains("720 ms")
   reason = tab.bounding_box(css(".refusal"))
   expect reason.y >= 0.0 and reason.y + reason.height <= 500.5
+}
+
+test "on a phone, the tempo's buttons stay under a finger, and its refusal is on the screen" {
+  tab = open_draft("0.0.1-720.0.1")
+  tab.resize(320, 500)
+  go_to(tab, 90)
+  before = tab.bounding_boxes(css(".tempo button"))
+  expect before.all(box => box.height == tab.bounding_box("Widen the gap").height)
+  go_to(tab, 100)
+  expect tab.bounding_boxes(css(".tempo button")) == before
+  tab.click("Faster")
+  expect refusal(tab).contains("720 ms") and not tab.overflows_horizontally(css("html"))
+  (reason, button) = (tab.bounding_box(css(".refusal")), tab.bounding_box("Faster"))
+  expect reason.y >= button.y + button.height and reason.y + reason.height <= 500.5
 }

@@ -41,6 +41,15 @@ pub fn in_draft(tab: BrowserTab, selector: Str) -> List<Text> {
 
 pub fn worst(tab: BrowserTab) -> Text { in_draft(tab, ".worst").join("") }
 
+pub fn tempo_of(tab: BrowserTab) -> Text { in_draft(tab, ".tempo [role=status]").join("") }
+
+// Presses Slower or Faster until the open draft shows this tempo.
+pub fn go_to(tab: BrowserTab, percent: Int) {
+  from = tempo_of(tab).replace("Tempo ", "").replace("%", "").to_int() else panic("no tempo shows")
+  for _ in 0..(percent - from).abs() / 10 { tab.click(if percent < from { "Slower" } else { "Faster" }) }
+  expect tempo_of(tab) == "Tempo {percent}%"
+}
+
 // The strikes in the link that a panel copies, as in "0.0.1-500.4.2".
 pub fn link_from(tab: BrowserTab, panel: Str = "#drafts") -> Text {
   tab.click(css("{panel} button", text: "Copy a link"))

@@ -3,6 +3,7 @@ import ./rules/bells { note_name, return_time }
 import ./rules/clashes { Clash, Warning }
 import ./rules/overtones { Overtone, longest_ring }
 import ./rules/score { Refusal }
+import ./rules/tempo { Tempo, played_time }
 import ./rules/tower { Strike, Time }
 
 // As in "the tierce of C4".
@@ -25,6 +26,13 @@ pub fn warning(named: Warning) -> Text {
 }
 
 pub fn seconds(milliseconds: Int) -> Text { "{(F64(milliseconds) / 1000.0).to_fixed(1)} s" }
+
+// How long a written stretch of time takes to play. If that isn't a whole number of milliseconds,
+// it depends on how the times at its ends are rounded.
+pub fn at_tempo(written: Time, tempo: Tempo) -> Text {
+  played = played_time(written, tempo)
+  if played * tempo == written * 100 { "{played} ms" } else { "about {played} ms" }
+}
 
 // `from` is when the take began. A bell may still be ringing from before then.
 pub fn strike(named: Strike, from: Time) -> Text {
