@@ -36,9 +36,20 @@ def test_bells_are_struck_and_changes_are_made_while_a_forecast_is_slow_to_come(
 
 def test_no_change_starts_a_tone():
     labels = ["Soften", "Change to Hard", "Change to C6", "Next strike", "Widen", "Narrow", "Remove", "Undo"]
+    labels += ["Slower", "Faster"]
     steps = [step for label in labels for step in [("click", label), FORECAST_COMES]]
     first, *_, last = play(CHORD, steps)
     assert last["strike"] == "2. E4 at 0.0 s, Soft" and last["tones"] == first["tones"] > 0, last
+
+
+def test_a_full_draft_goes_to_half_speed_while_its_forecast_is_slow_to_come():
+    steps = [("hold",)] + [("click", "Slower")] * 5 + [("click", "Soften"), ("release",), FORECAST_COMES]
+    first, *_, last = play(FULL_TAKE, steps)
+    was, now = map(int, last["worst"].removeprefix("Worst mud ").split(" → "))
+    assert first["worst"] == f"Worst mud {was} → {was}" and now < was, (first, last)
+
+    # The offer was for the old tempo, so it wasn't taken.
+    assert (last["tempo"], last["marks"], last["tones"]) == ("Tempo 50%", 0, first["tones"]), last
 
 
 def test_a_browser_with_no_storage_and_no_worker_can_still_rework_a_take():

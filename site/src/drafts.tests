@@ -1,6 +1,7 @@
 import test_tabs { BrowserTab, css }
 import ./helpers {
-  arpeggio, delete_open, in_draft, link_from, names, open_draft, open_page, reload, worst,
+  arpeggio, delete_open, go_to, in_draft, link_from, names, open_draft, open_page, reload, tempo_of,
+  worst,
 }
 
 with test_tabs
@@ -25,6 +26,34 @@ test "changes, undoing and deleting all outlast a reload, and the history doesn'
   expect worst(tab) == before and before.starts_with("Worst mud 46 →") and notices(tab) == ""
   expect names(tab) == ["Draft 1: A friend's take"] and link_from(tab) == "0.3.1-500.7.1-500.11.0"
   expect in_draft(tab, ".altered").size == 1 and tab.is_disabled("Undo")
+}
+
+test "a draft that was saved before there were tempos opens at 100%" {
+  tab = open_page()
+  tab.store(
+    :local,
+    "draft/old",
+    `{"number":1,"title":"X","first":"0.0.2-500.4.1-500.7.1-500.11.0","now":"0.0.0-500.4.1-500.7.1-500.11.0","origins":[0,1,2,3]}`,
+  )
+  reload(tab)
+  expect tempo_of(tab) == "Tempo 100%" and worst(tab) == "Worst mud 46 → 35" and notices(tab) == ""
+  go_to(tab, 80)
+  expect worst(tab) == "Worst mud 46 → 29"
+
+  // The marked C4 stays at the start, and the picked E4 is 625 ms into 4875.
+  tab.click("Next strike")
+  expect tab.attribute(css(".altered"), "cx") == "0%"
+  expect tab.attribute(css(".picked"), "x") == "12.82%"
+}
+
+test "two tabs share a draft's tempo, and Undo doesn't take back the other's" {
+  one = open_draft(arpeggio)
+  other = open_page()
+  go_to(one, 90)
+  go_to(other, 80)
+  expect tempo_of(one) == "Tempo 80%" and one.is_disabled("Undo")
+  other.click("Undo")
+  expect tempo_of(one) == "Tempo 90%" and worst(one) == "Worst mud 46 → 45"
 }
 
 test "when the browser won't store a draft, the page says so, works on and tries again" {

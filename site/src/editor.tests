@@ -79,6 +79,16 @@ test "a tempo that couldn't be played is refused with the reason, and is no step
   expect tempo_of(tab) == "Tempo 80%"
 }
 
+test "the batons' keys still play once the focused Slower has gone off" {
+  tab = open_draft(arpeggio)
+  _ = worst(tab)
+  tab.focus("Slower")
+  for _ in 0..6 { tab.press("enter") }
+  expect tempo_of(tab) == "Tempo 50%"
+  tab.press("i")
+  expect summary(tab) == "1 strike in 0.0 s"
+}
+
 test "Widen and Narrow say how far they move the strikes as played" {
   tab = open_draft("0.0.1-500.4.1-90.7.1")
   pick(tab, 2)

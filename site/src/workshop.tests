@@ -1,7 +1,7 @@
 import test_tabs { BrowserTab, css, open_blank_tab, wait }
 import ./helpers {
   arpeggio, delete_open, in_draft, link_from, names, picked, reload, open_draft, open_page, pick,
-  summary, worst,
+  go_to, summary, tempo_of, worst,
 }
 
 with test_tabs
@@ -220,6 +220,107 @@ test "three offers clear Greensleeves' muddiest moment" {
   expect worst(tab) == "Worst mud 190 → 143" and in_draft(tab, ".heading strong")[0] == "At 5.6 s"
 }
 
+test "the arpeggio is forecast, advised on and shared at 80%" {
+  tab = open_draft(arpeggio)
+  expect tempo_of(tab) == "Tempo 100%"
+  pick(tab, 2)
+  for _ in 0..2 { tab.click("Slower") }
+  expect tempo_of(tab) == "Tempo 80%" and worst(tab) == "Worst mud 46 → 43"
+  expect in_draft(tab, ".moment .heading, .tally") == ["1 At 1.9 s mud 43", "9 clashes"]
+  expect offers(tab) == [
+    "Soften C4 at 0.0 s would leave mud 29",
+    "Soften E4 at 0.6 s would leave mud 39",
+    "Soften G4 at 1.3 s would leave mud 40",
+  ]
+  expect picked(tab) == "2. E4 at 0.6 s, Medium"
+  expect in_draft(tab, ".gap .hint") == ["Gap before: 625 ms"]
+  expect in_draft(tab, ".altered").is_empty()
+  expect link_from(tab) == "0.0.2-625.4.1-625.7.1-625.11.0"
+  expect link_from(tab, panel: "#review") == arpeggio
+}
+
+test "the arpeggio goes to each end of the tempo's range, and comes back as it was" {
+  tab = open_draft(arpeggio)
+  go_to(tab, 50)
+  expect tab.is_disabled("Slower") and not tab.is_disabled("Faster")
+  expect worst(tab) == "Worst mud 46 → 31"
+  expect in_draft(tab, ".moment .heading") == ["1 At 3.0 s mud 31", "2 At 1.0 s mud 21"]
+  go_to(tab, 150)
+  expect tab.is_disabled("Faster") and not tab.is_disabled("Slower")
+  expect worst(tab) == "Worst mud 46 → 54"
+  expect tab.attribute(css(".first-mud"), "d") == tab.attribute(css("#review .mud"), "d")
+  expect link_from(tab) == "0.0.2-333.4.1-334.7.1-333.11.0"
+  go_to(tab, 100)
+  expect link_from(tab) == arpeggio
+}
+
+test "each change of tempo is one step for Undo, among the others" {
+  tab = open_draft(arpeggio)
+  go_to(tab, 90)
+  expect offers(tab)[0].starts_with("Soften C4")
+  take_best_offer(tab)
+  tab.click("Slower")
+  expect worst(tab) == "Worst mud 46 → 29"
+  for (figure, percent) in [(32, 90), (45, 90), (46, 100)] {
+    tab.click("Undo")
+    expect worst(tab) == "Worst mud 46 → {figure}" and tempo_of(tab) == "Tempo {percent}%"
+  }
+
+  expect tab.is_disabled("Undo")
+}
+
+test "a gap that's widened at 80% is 100 ms wider as written" {
+  tab = open_draft(arpeggio)
+  go_to(tab, 80)
+  pick(tab, 3)
+  tab.click("Widen the gap")
+  expect link_from(tab) == "0.0.2-625.4.1-750.7.1-625.11.0"
+  go_to(tab, 100)
+  expect picked(tab) == "3. G4 at 1.1 s, Medium"
+  expect link_from(tab) == "0.0.2-500.4.1-600.7.1-500.11.0"
+}
+
+test "at another tempo a chord stays together, and half a millisecond is rounded up" {
+  tab = open_draft("0.0.1-0.4.1-250.7.1-250.12.1")
+  go_to(tab, 80)
+  expect link_from(tab) == "0.0.1-0.4.1-313.7.1-312.12.1"
+}
+
+test "a draft is played at the tempo that it had, and each draft keeps its own" {
+  set_time_limit(120s)
+  tab = open_draft(arpeggio)
+  go_to(tab, 80)
+  wait(14s)
+  tab.click("Play this draft")
+  wait(700ms)
+  tab.click("Slower")
+  wait(2s)
+  expect tab.texts(css("#review .moment .heading")) == ["1 At 1.9 s mud 43"]
+  expect link_from(tab, panel: "#review") == "0.0.2-625.4.1-625.7.1-625.11.0"
+  tab.click("Rework this take")
+  expect tempo_of(tab) == "Tempo 100%" and worst(tab) == "Worst mud 43 → 43"
+
+  reload(tab)
+  expect open_name(tab) == "Draft 2: Draft 1: A friend's take" and tempo_of(tab) == "Tempo 100%"
+  tab.type("Draft", "Draft 1: A friend's take")
+  expect tempo_of(tab) == "Tempo 70%"
+  go_to(tab, 100)
+  expect link_from(tab) == arpeggio
+}
+
+test "Greensleeves is clearer at 70%" {
+  set_time_limit(180s)
+  tab = open_page()
+  tab.click("Greensleeves")
+  wait(19s)
+  tab.click("Rework this take")
+  go_to(tab, 70)
+  expect worst(tab) == "Worst mud 190 → 129"
+  expect in_draft(tab, ".premise")[0].starts_with("51 strikes in 26.4 s,")
+  expect in_draft(tab, ".heading strong")[0] == "At 24.6 s"
+  expect offers(tab)[0] == "Soften D5 at 24.0 s would leave mud 108"
+}
+
 test "every strike of a full draft can be picked on a phone, where the page still fits" {
   set_time_limit(180s)
   pegs =
@@ -242,6 +343,8 @@ test "every strike of a full draft can be picked on a phone, where the page stil
   expect picked(tab) == "240. B5 at 7.8 s, Soft" and tab.is_disabled("Next strike")
   tab.tap("Previous strike")
   expect picked(tab) == "239. B♭5 at 7.8 s, Hard"
+  tab.tap("Slower")
+  expect picked(tab) == "239. B♭5 at 8.7 s, Hard"
 
   // The review then has the long name too.
   tab.tap("Play this draft")

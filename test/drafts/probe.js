@@ -47,9 +47,9 @@ async function play({ steps }) {
   for (const [kind, detail] of steps) {
     await actions[kind](detail);
     await pause(30);
-    const [worst, notice, strike] = [".worst", ".notice", "[aria-label=Strike] :checked"]
+    const [worst, notice, strike, tempo] = [".worst", ".notice", "[aria-label=Strike] :checked", ".tempo span"]
       .map(selector => all(selector)[0]?.textContent ?? null);
-    looks.push({ worst, notice, strike, asked, redraws, tones });
+    looks.push({ worst, notice, strike, tempo, marks: all(".altered").length, asked, redraws, tones });
   }
   return { looks };
 }
