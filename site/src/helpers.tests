@@ -46,7 +46,10 @@ pub fn tempo_of(tab: BrowserTab) -> Text { in_draft(tab, ".tempo [role=status]")
 // Presses Slower or Faster until the open draft shows this tempo.
 pub fn go_to(tab: BrowserTab, percent: Int) {
   from = tempo_of(tab).replace("Tempo ", "").replace("%", "").to_int() else panic("no tempo shows")
-  for _ in 0..(percent - from).abs() / 10 { tab.click(if percent < from { "Slower" } else { "Faster" }) }
+  for _ in 0..(percent - from).abs() / 10 {
+    tab.click(if percent < from { "Slower" } else { "Faster" })
+  }
+
   expect tempo_of(tab) == "Tempo {percent}%"
 }
 

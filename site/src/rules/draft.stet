@@ -2,7 +2,8 @@
 // always be played.
 import ./bells { Bell }
 import ./score { Refusal, Score, are_in_order, explains, gap_before, is_playable }
-import ./tempo { Nudge, Tempo, as_played, as_written, nudged }
+import ./takes { most_strikes }
+import ./tempo { Nudge, Tempo, are_played_at, as_played, as_written, nudged, written_gap_limit }
 import ./tower { Force, Strike }
 
 // A written gap is widened or narrowed by this many milliseconds.
@@ -23,8 +24,10 @@ pub type Draft {
   pub readonly origins: List<Size>,
 }
   claim @origins.size == @score.strikes().size
-  claim @score.strikes() == as_played(@written, @tempo)
+  claim are_played_at(@score.strikes(), @written, @tempo)
   claim are_in_order(@written) and @written[0].at == 0
+  // So no draft is taken for a damaged one because of a long written gap.
+  claim every i in 1..@written.size { @written[i].at - @written[i - 1].at < written_gap_limit }
   claim every origin in @origins { origin < @first.strikes().size }
   claim every i in 1..@origins.size { @origins[i - 1] < @origins[i] }
 
@@ -50,7 +53,10 @@ pub fn Draft.restore(
   tempo: Tempo,
   origins: [Size],
 ) -> Draft? {
-  proved require are_in_order(strikes)
+  proved require are_in_order(strikes) and strikes.size <= most_strikes
+  claim if result is some(draft) {
+    draft.tempo == tempo and draft.written == counted_from_first(strikes)
+  }
 
   if origins.size != strikes.size { return none }
   if origins.any(origin => origin >= first.strikes().size) { return none }
@@ -105,19 +111,67 @@ pub fn Draft.change(edit self, index: Size, change: Change) fails Refusal {
   }
 
   written = counted_from_first(changed(@written, index, change))
-  @score = Score.of(as_played(written, @tempo))
+  playing = as_played(written, @tempo)
+  prove every i in 0..playing.size {
+    if change is :touch(_) {
+      playing[i].at == @score.strikes()[i].at and playing[i].bell == @score.strikes()[i].bell
+    }
+  }
+
+  prove is_playable(@score.strikes())
+  @score = Score.of(playing)
   @written = written
   if change == :remove { _ = @origins.remove(index) }
 }
 
 // Does nothing at the end of the tempo's range.
 pub fn Draft.change_tempo(edit self, nudge: Nudge) fails Refusal {
+  spec was = old self
+  spec wanted = was.tempo + if nudge == :slower { -10 } else { 10 }
+  claim if Tempo.of(wanted) is some(tempo) {
+    played = as_played(was.written, tempo)
+    succeeds == is_playable(played)
+      and if fails refusal {
+        explains(refusal, played) and identical(self, was)
+      } else {
+        @tempo == tempo
+      }
+  } else {
+    succeeds and identical(self, was)
+  }
+
+  claim @written == was.written and @origins == was.origins
+  claim @number == was.number and @title == was.title and @first == was.first
+
+  // What's heard keeps every strike's bell and touch, in the same order.
+  claim @score.strikes().map(strike => (strike.bell, strike.force))
+    == was.score.strikes().map(strike => (strike.bell, strike.force))
+
   tempo = nudged(@tempo, nudge) else return
   @score = Score.of(as_played(@written, tempo))
   @tempo = tempo
 }
 
+// The way back from another tempo is never refused, and leaves the draft exactly as it was.
+pub proof fn going_back_restores(draft: Draft, there: Nudge, back: Nudge) {
+  claim if back != there and after(draft, there) is some(moved) and moved.tempo != draft.tempo {
+    if after(moved, back) returns restored { restored == draft }
+  }
+
+  prove is_playable(draft.score.strikes())
+  prove if as_played(draft.written, draft.tempo) returns played { played == draft.score.strikes() }
+}
+
+// Gives none for a refusal.
+fn after(draft: Draft, nudge: Nudge) -> Draft? {
+  var moved = draft
+  moved.change_tempo(nudge) catch _ { return none }
+  moved
+}
+
 fn counted_from_first(strikes: [Strike]) -> List<Strike> {
+  claim result == strikes.map(strike => Strike { ..strike, at: strike.at - strikes[0].at })
+
   strikes.map(strike => Strike { ..strike, at: strike.at - strikes[0].at })
 }
 
