@@ -94,10 +94,11 @@ The rules are in site/src/rules/, which has no state or views. carillon.stet and
 | The review marks the muddiest moments and the bells responsible. | There are up to three moments, at strikes of the take, at least 1.5 s apart and muddiest first. A muddy strike only goes unmarked if it's within 1.5 s of a moment that's at least as muddy, or if three moments are at least as muddy. Up to three different bells are blamed, largest share first. A bell with a share is only left out if three others have at least as much. The strikes chosen for hearing a moment again go back to the first in any of its clashes, so none of theirs is left out. | How harsh a clash is, and that the mud adds those up. That no instant between strikes is muddier than the first moment. That the page reviews the take that you picked, for where you stand. That a moment's strikes are played again in order, and make the same clashes. |
 | Each strike that's played belongs to one take. | A take is a stretch of 1 to 240 of the tower's strikes, with no gap of 14 s, and no two overlap. A strike joins the latest take unless that has been ended, is full or has died away, and otherwise begins one. Only a replay that nobody has joined goes into no take. A take that has ended never changes. A take counts as under way just while the next strike would join it. | That the drum ends a take, that the button ends only the one that's shown and under way, and that a take's link reads back the same. |
 | The drum's small delays never add up. | After any note but the first that's at most a second late, the next gap is counted from when it was due. After the first note, or one that's over a second late, it's counted from when the note sounded. That never brings the rest forward, or leaves the drum more than a second behind. | That the drum adds up the gaps, waits for each note's time and its clapper, and plays every note in order. That the review has each strike at the time when it sounded. |
-| Every draft can be played just as written. | A draft has 1 to 240 strikes in order, with the first at 0, no gap of 14 s, and no bell before its clapper is back. That holds for one that's read from storage too. | That from silence it makes one take, with exactly the moments and clashes that were forecast. That the drum plays it as it was when it began. |
-| A change does just what was asked, or is refused. | Each kind of change gives exactly the strikes that the rules above describe, and leaves the first copy alone. It's refused just when those couldn't be played, with a reason that's true of them, and then nothing changes. A new draft's number is one above the highest that it's given. A draft is only deleted after a yes. | That the controls change the picked strike. Undo, the marks, and the words of a refusal. That a draft is a copy of the reviewed take. Saving, and noticing damage. |
-| Changing a draft never sounds a bell, or alters a take, a tint or the air. | No control that picks or changes a strike, undoes a change or takes an offer can strike a bell, end a take, move the listener, or choose the touch or the reviewed take. | That deleting a draft does none of those. |
-| The forecast and its advice are right for the draft. | Its moments are the review's for the draft's own tower. Each "Worst mud" is the highest figure at any strike of that copy. There are up to three offers, lowest first and then in the draft's order, and each lowers the figure. A strike in one of the moment's clashes that would lower it is only left out for three better ones. | That an offer's figure is what softening that strike leaves, and that softening a strike in none of the clashes can't help. The outlines. That the page shows the forecast for the open draft and your place. |
+| Every draft can be played just as written, at its tempo. | As it's played, a draft has 1 to 240 strikes in order, with the first at 0, no gap of 14 s, and no bell before its clapper is back. That holds for one that's read from storage too. | That from silence it makes one take, with exactly the moments and clashes that were forecast. That the drum plays it as it was when it began. |
+| A change does just what was asked, or is refused. | Each kind of change to a strike gives exactly the written strikes that the rules above describe, and leaves the tempo and the first copy alone. It's refused just when those couldn't be played at the draft's tempo, with a reason that's true of them, and then nothing changes. A new draft's number is one above the highest that it's given. A draft is only deleted after a yes. | That the controls change the picked strike. Undo, the marks, and the words of a refusal. That a draft is a copy of the reviewed take. Saving, and noticing damage. |
+| A tempo changes only when the strikes are played. | A new draft is at 100%. Each strike is played with its written bell and touch, in order, at its written time × 100 ÷ the tempo, to the nearest millisecond with halves up. A press moves the tempo by 10, within 50% to 150%, and leaves the written strikes and the first copy alone. It's refused just when the draft couldn't be played at the new tempo, with a true reason, and then nothing changes. After a press that moves the tempo, the opposite one is never refused, and leaves the draft exactly as it was. | Going several steps and back. That the buttons change only the open draft, and keep the pick. That the times shown, the tooltips, the drum and links go by the times as played. That the tempo is saved, and that older drafts open at 100%. |
+| Changing a draft never sounds a bell, or alters a take, a tint or the air. | No control that picks or changes a strike, changes the tempo, undoes a change or takes an offer can strike a bell, end a take, move the listener, or choose the touch or the reviewed take. | That deleting a draft does none of those. |
+| The forecast and its advice are right for the draft. | Its moments are the review's for the draft's own tower, which has the times as played. Each "Worst mud" is the highest figure at any strike of that copy. There are up to three offers, lowest first and then in the draft's order, and each lowers the figure. A strike in one of the moment's clashes that would lower it is only left out for three better ones. | That an offer's figure is what softening that strike leaves, and that softening a strike in none of the clashes can't help. The outlines. That the page shows the forecast for the open draft and your place. |
 
 The claims about which code may call what rely on Stet's experimental model of a page, and they stop at the browser's Web Audio. package.stet keeps that to sound.stet and synth.stet, and gives the rest of the page five ways in. No claim can name one of the browser's own calls, so what those two files do with a tone is only tested.
 
@@ -107,7 +108,7 @@ The tests compare the review, the takes, a draft's changes and the advice with s
 - test/square.py compares each overtone of every bell with the chart, to 0.4 dB, from 50 places. It measures each bell's left and right placing from six. Those two leave out the echoes, the limiter and the shimmer. The fountain is measured by thirds of an octave from C3 to C6, at 48 kHz, and one tone of the clank is measured too.
 - test/pauses.py holds back and pauses the sound in several ways, and compares what's heard afterward with the same playing unpaused. That leaves out the limiter, which takes about 0.1 s to let go if it was holding down a huge chord. The pauses are simulated, and haven't been tried on a real phone.
 
-test/drafts.py checks that playing neither works out nor redraws a draft of 240 strikes, that bells still sound while a forecast is slow to come, and that drafts work in a browser with no storage and no worker. Without a worker, the forecast is made on the page's own thread, so a change to a long draft can hold the drum up briefly.
+test/drafts.py checks that playing neither works out nor redraws a draft of 240 strikes, that bells still sound and the tempo can be changed while a forecast is slow to come, and that drafts work in a browser with no storage and no worker. Without a worker, the forecast is made on the page's own thread, so a change to a long draft can hold the drum up briefly.
 
 test/sharing.py asks for links while the clipboard copies, refuses or is missing, and compares what's shown with a plain model.
 

@@ -13,7 +13,7 @@ pub type Change = touch(Force) | bell(Bell) | widen | narrow | remove
 
 // `first` is the draft as it was first copied. Each strike that's left in `written` is known by its
 // origin, which is its position in `first`. `score` has those strikes as they're played at `tempo`.
-// Only that has to be playable, since the written times are never heard at any other tempo.
+// Only the score has to be playable, so the written times may not be at 100%.
 pub type Draft {
   pub readonly number: Int,
   pub readonly title: Text,
@@ -112,6 +112,8 @@ pub fn Draft.change(edit self, index: Size, change: Change) fails Refusal {
 
   written = counted_from_first(changed(@written, index, change))
   playing = as_played(written, @tempo)
+
+  // A change of touch keeps the bells and times that could already be played.
   prove every i in 0..playing.size {
     if change is :touch(_) {
       playing[i].at == @score.strikes()[i].at and playing[i].bell == @score.strikes()[i].bell
@@ -154,16 +156,19 @@ pub fn Draft.change_tempo(edit self, nudge: Nudge) fails Refusal {
 
 // The way back from another tempo is never refused, and leaves the draft exactly as it was.
 pub proof fn going_back_restores(draft: Draft, there: Nudge, back: Nudge) {
-  claim if back != there and after(draft, there) is some(moved) and moved.tempo != draft.tempo {
-    if after(moved, back) returns restored { restored == draft }
+  claim if back != there
+      and after_nudge(draft, there) is some(moved)
+      and moved.tempo != draft.tempo {
+    if after_nudge(moved, back) returns restored { restored == draft }
   }
 
+  // The written times are kept, so the old tempo gives the old score again.
   prove is_playable(draft.score.strikes())
   prove if as_played(draft.written, draft.tempo) returns played { played == draft.score.strikes() }
 }
 
 // Gives none for a refusal.
-fn after(draft: Draft, nudge: Nudge) -> Draft? {
+fn after_nudge(draft: Draft, nudge: Nudge) -> Draft? {
   var moved = draft
   moved.change_tempo(nudge) catch _ { return none }
   moved
