@@ -19,6 +19,10 @@ pub table Subject | noun: Str {
 var uncopied: (Subject, Text)? = none
 
 fn read_link(text: Text?) -> Tune? {
+  claim if result is some(tune) {
+    every peg in tune.pegs { 0 <= peg.gap < 14_000 }
+  }
+
   Tune { title: "A friend's take", pegs: try links.parse(try text) }
 }
 
