@@ -84,23 +84,38 @@ These rules hold for tunes, for links, for drafts, and for takes and moments tha
 
 The rules are in site/src/rules/, which has no state or views. carillon.stet and drafts.stet hold the state, sound.stet and synth.stet make the sound, and most of the other files each draw one part of the page.
 
+These gaps apply to all of the rules below:
+
+- **The controls and the display are only tested.** That covers whether a key, baton or button acts on the right bell, take or draft, and whether the page shows the right words, figures and pictures for where you stand.
+- **The model of the sound is mostly only tested.** The proofs take as given each clapper's time, each overtone's level as it fades, what each place takes from the sound, the noise from F♯5 up, and how clashes add up to mud.
+- **What you hear is only tested.** The proofs stop where the page asks the browser for a tone. Those about what a control can't do also rely on Stet's experimental model of a page.
+- **Saving is only tested.** Nothing proves that a draft is stored, comes back the same, or is safe from another tab. REVIEWS.md has a case in which it isn't.
+
+### Playing
+
 | Rule | Proved | Only tested |
 |-|-|-|
-| A bell can't strike again until its clapper returns. | The tower never holds two strikes of a bell that are closer than its clapper's return, and accepts every other strike that comes in time order. A heavier clapper is slower. The page asks once for the sound of each strike that the tower accepts, and for no other. Nothing else starts a voice, strikes one again or makes a clank. | How long each clapper takes. That keys, pulls and the drum strike the right bell at the right time. That strikes don't pile up while a phone holds the sound back. |
-| Releasing a key never cuts off its ring. | A strike only adds to the tower's record, ending a take leaves it as it is, and no handler starts it again. Every overtone that can still be heard from that record is tracked, or else the same overtone of a louder strike of that bell is. Only the square's controls and the volume slider reach the code that turns a ringing bell down, apart from catching up after a pause. That keeps each voice's strike, and asks for its level at the time just read from the page's clock. A voice that's given a later strike of its bell follows whichever of the two is louder. | That a bell goes on shining once its key is let go. That it goes on sounding once a key or a baton is let go, the drum stops or a take ends, until it's lost in the murmur. That after a pause it's as loud as the chart shows, and no quieter. |
-| Warnings use only overtones that are still audible where the listener is. | Each warning is about an overtone of a real strike that's above the noise at its own pitch, at that place and time. That noise is the same from F♯5 up, and falls by 0.6 dB a semitone below it, as far as the murmur. No tracked overtone that the stroke would clash with is left out, and a baton is clear exactly when it has no warnings. If the stroke is made then, each warning comes true at least as loudly, and the stroke is in no clash that it wasn't warned of. That holds for a bell that's already ringing too. | How much each place takes from the sound, and how noisy it is from F♯5 up. That the sound has those levels. Which of the three tints a baton gets, and that the page draws it for the listener's present place. |
-| Each overtone fades at its own rate, and faster for each lighter bell. | No two overtones of a bell fade at the same rate. Each fades faster than that of any heavier bell, and C6's 2.5 times as fast as C4's. | The figures in the table above, which are checked exactly for every bell, overtone and touch. |
-| Every reported clash names two strikes that really occurred. | Each clash, in the air or in the review, is between strikes of two different bells that are in the tower's record, had happened by then and can both be heard. No such pair of tracked overtones is left out. A strike only gets into the record if the page then asks for its sound. A draft's strikes are in an imagined tower of their own, and only the drafts' panel can call on the drafts. | That no clash is counted twice, and the words and figures that are shown. |
-| The review marks the muddiest moments and the bells responsible. | There are up to three moments, at strikes of the take, at least 1.5 s apart and muddiest first. A muddy strike only goes unmarked if it's within 1.5 s of a moment that's at least as muddy, or if three moments are at least as muddy. Up to three different bells are blamed, largest share first. A bell with a share is only left out if three others have at least as much. The strikes chosen for hearing a moment again go back to the first in any of its clashes, so none of theirs is left out. | How harsh a clash is, and that the mud adds those up. That no instant between strikes is muddier than the first moment. That the page reviews the take that you picked, for where you stand. That a moment's strikes are played again in order, and make the same clashes. |
-| Each strike that's played belongs to one take. | A take is a stretch of 1 to 240 of the tower's strikes, with no gap of 14 s, and no two overlap. A strike joins the latest take unless that has been ended, is full or has died away, and otherwise begins one. Only a replay that nobody has joined goes into no take. A take that has ended never changes. A take counts as under way just while the next strike would join it. | That the drum ends a take, that the button ends only the one that's shown and under way, and that a take's link reads back the same. |
-| The drum's small delays never add up. | After any note but the first that's at most a second late, the next gap is counted from when it was due. After the first note, or one that's over a second late, it's counted from when the note sounded. That never brings the rest forward, or leaves the drum more than a second behind. | That the drum adds up the gaps, waits for each note's time and its clapper, and plays every note in order. That the review has each strike at the time when it sounded. |
-| Every draft can be played just as written, at its tempo. | As it's played, a draft has 1 to 240 strikes in order, with the first at 0, no gap of 14 s, and no bell before its clapper is back. That holds for one that's read from storage too. | That from silence it makes one take, with exactly the moments and clashes that were forecast. That the drum plays it as it was when it began. |
-| A change does just what was asked, or is refused. | Each kind of change to a strike gives exactly the written strikes that the rules above describe, and leaves the tempo and the first copy alone. It's refused just when those couldn't be played at the draft's tempo, with a reason that's true of them, and then nothing changes. A new draft's number is one above the highest that it's given. A draft is only deleted after a yes. | That the controls change the picked strike. Undo, the marks, and the words of a refusal. That a draft is a copy of the reviewed take. Saving, and noticing damage. |
-| A tempo changes only when the strikes are played. | A new draft is at 100%. Each strike is played with its written bell and touch, in order, at its written time × 100 ÷ the tempo, to the nearest millisecond with halves up. A press moves the tempo by 10, within 50% to 150%, and leaves the written strikes and the first copy alone. It's refused just when the draft couldn't be played at the new tempo, with a true reason, and then nothing changes. After a press that moves the tempo, the opposite one is never refused, and leaves the draft exactly as it was. | Going several steps and back. That the buttons change only the open draft, and keep the pick. That the times shown, the tooltips, the drum and links go by the times as played. That the tempo is saved, and that older drafts open at 100%. |
-| Changing a draft never sounds a bell, or alters a take, a tint or the air. | No control that picks or changes a strike, changes the tempo, undoes a change or takes an offer can strike a bell, end a take, move the listener, or choose the touch or the reviewed take. | That deleting a draft does none of those. |
-| The forecast and its advice are right for the draft. | Its moments are the review's for the draft's own tower, which has the times as played. Each "Worst mud" is the highest figure at any strike of that copy. There are up to three offers, lowest first and then in the draft's order, and each lowers the figure. A strike in one of the moment's clashes that would lower it is only left out for three better ones. | That an offer's figure is what softening that strike leaves, and that softening a strike in none of the clashes can't help. The outlines. That the page shows the forecast for the open draft and your place. |
+| A bell can't strike again until its clapper returns. | A stroke is lost if its clapper isn't back. Otherwise it strikes, provided that the clock hasn't gone backward. A heavier clapper is slower. The page asks for one sound for each strike, and has no other way to sound a bell. | That strikes don't pile up while a phone holds the sound back. |
+| Releasing a key never cuts off its ring. | No strike is ever forgotten, even when a take ends. Every overtone that can still be heard is tracked, from its bell's loudest strike. A softer stroke doesn't quiet a louder ring. Only walking, the volume slider and catching up after a pause can use the code that turns a ring down. | That a bell goes on shining and sounding after you let go, the drum stops or a take ends. That after a pause it's as loud as the chart shows. |
+| Warnings use only overtones that you can still hear. | Each warning is about a real strike's overtone that's above the noise at its pitch, where you stand. Below F♯5 that noise falls by 0.6 dB a semitone, as far as the murmur. A baton is clear just when it has no warnings. If you strike it then with the chosen touch, every warning comes true at least as loudly, and the stroke is in no other clash. | Whether a tinted baton is yellow, orange or red. |
+| Each overtone fades at its own rate, and faster for each lighter bell. | A bell's overtones are all given different rates. A lighter bell's are faster, and C6's are 2.5 times C4's. An overtone never grows louder by itself. | That the levels really fall at those rates. The figures in "How a bell fades" are checked exactly for every bell, overtone and touch. |
+| Every reported clash names two strikes that really occurred. | Each clash, in the air or in the review, is between real strikes of two different bells, whose overtones are a semitone apart and can both be heard. No such pair of tracked overtones is left out. A draft's strikes only count once they're played. | That no clash is counted twice. |
+| The review marks the muddiest moments and the bells responsible. | There are up to three moments, muddiest first, each at a strike and at least 1.5 s apart. A muddy strike goes unmarked only if a moment that's at least as muddy is within 1.5 s, or three moments are at least as muddy. The bells with the largest shares are blamed, up to three, largest first. "Hear this moment" includes every strike in the moment's clashes. | That no instant between strikes is muddier than the first moment. That hearing a moment again makes the same clashes. |
+| Each strike belongs to one take, unless it's in a replay that nobody has joined. | A take has 1 to 240 strikes in a row, with no gap of 14 s, and no two overlap. A strike joins the latest take, or begins a new one if that has been ended, is full or has died away. A take that has ended never changes. | That the drum ends a take, and that a take's link reads back the same. |
+| The drum's small delays never add up. | If a note is at most a second late, the next is timed from when it was due. After the first note, or one that's over a second late, the next is timed from when it sounded. | That the drum follows that timing, waits for each clapper and plays every note in order. That the review has each strike at the time when it sounded. |
 
-The claims about which code may call what rely on Stet's experimental model of a page, and they stop at the browser's Web Audio. package.stet keeps that to sound.stet and synth.stet, and gives the rest of the page five ways in. No claim can name one of the browser's own calls, so what those two files do with a tone is only tested.
+### Drafts
+
+| Rule | Proved | Only tested |
+|-|-|-|
+| Every draft can be played just as written, at its tempo. | As it's played, a draft has 1 to 240 strikes in order, with no gap of 14 s and no bell before its clapper is back. That holds for a reopened draft too. | That from silence it makes one take, with just the moments and clashes that were forecast. That the drum plays it as it was when it began. |
+| A change does just what was asked, or is refused. | A change to a strike does exactly what "Reworking a take" says, and leaves the tempo and the first copy alone. It's refused just when the result couldn't be played at the draft's tempo. The reason is then true, and nothing changes. | Undo, and which strikes are marked. |
+| A draft is a numbered copy of a take, and deleting it has to be confirmed. | Given your drafts' numbers, a new draft takes one above the highest. "Delete this draft" deletes nothing without a yes. | That the copy matches the take. That nothing else loses a draft. "Discard what's damaged" doesn't ask first. |
+| A tempo changes the strikes' timing, and nothing else. | A new draft is at 100%, and a press moves it by 10, within 50% to 150%. Each strike keeps its bell, touch and order, and is played at its written time × 100 ÷ the tempo, to the nearest millisecond with halves up. The written times and the first copy don't change. A press is refused, as any change is, just when the result couldn't be played. After one press, the opposite one always restores the draft exactly. | Going several steps and back. That the pick and the other drafts stay as they are. That the drum and links go by the times as played. That older drafts open at 100%. |
+| Changing a draft never sounds a bell, or alters a take, a tint or the air. | Picking or changing a strike, changing the tempo, Undo and taking an offer can't strike a bell, end a take, move you, or choose the batons' touch or the reviewed take. | That deleting a draft does none of those. |
+| The forecast and its advice are right for the draft. | Its moments are those that the review would find in the draft as played, from silence. Each "Worst mud" is the highest figure at any strike of that copy. Among the strikes in the moment's clashes, the offers are those with the lowest figures, up to three, lowest first and with ties in the draft's order. Each offer's figure is below the moment's. | That an offer's figure is what softening that strike really leaves, and so that it helps. That softening a strike in none of the clashes can't help. The outlines. |
+
+### The tests
 
 The tests compare the review, the takes, a draft's changes and the advice with slow, plain models on generated playing, and read the page's figures and drawings back. Three scripts record the built page in Chromium. The sound was checked by their measurements, and not by ear.
 
