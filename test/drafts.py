@@ -7,7 +7,7 @@ FULL_TAKE = "-".join(f"{200 if i and i % 6 == 0 else 0}.{i % 24}.2" for i in ran
 
 DRUM_STOPS = ("until", ".sent [aria-pressed=false]")
 FORECAST_COMES = ("until", ".forecast[aria-busy=false]")
-REWORK = [("click", "A friend's take"), DRUM_STOPS, ("click", "Rework this take"), FORECAST_COMES]
+REWORK = [("click", "A friend's take"), ("hear",), DRUM_STOPS, ("click", "Rework this take"), FORECAST_COMES]
 
 
 def play(take, steps, options=""):

@@ -21,6 +21,18 @@ window.Worker = class extends Worker {
   }
 };
 
+// A take has each strike at the time when it really sounded, so a busy machine would spread a chord
+// out, and change its mud and its offers. Here the clock stands still until the page next waits.
+const readClock = performance.now.bind(performance);
+let now = null;
+performance.now = () => {
+  if (now == null) {
+    now = readClock();
+    setTimeout(() => { now = null; });
+  }
+  return now;
+};
+
 let redraws = 0, tones = 0;
 const startTone = OscillatorNode.prototype.start;
 OscillatorNode.prototype.start = function (...args) {
@@ -32,6 +44,7 @@ const actions = {
   click: label => all("button").find(button => (button.ariaLabel ?? button.textContent).startsWith(label)).click(),
   key: code => all(".page")[0].dispatchEvent(new KeyboardEvent("keydown", { code, bubbles: true })),
   async until(selector) { while (all(selector).length == 0) await pause(20); },
+  async hear() { while (tones == 0) await pause(20); },
   hold() { held = []; },
   release() {
     for (const send of held) send();
