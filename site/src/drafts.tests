@@ -1,4 +1,4 @@
-import test_tabs { BrowserTab, css }
+import test_tabs { BrowserTab, css, wait }
 import ./helpers {
   arpeggio, delete_open, go_to, in_draft, link_from, names, open_draft, open_page, reload, tempo_of,
   worst,
@@ -134,4 +134,70 @@ test "two tabs share the drafts, and neither undoes the other's work" {
   delete_open(other)
   one.click("Delete")
   expect names(one) == ["Draft 2: Your playing"] and link_from(one) == "0.2.1"
+}
+
+fn open_numbered(tab: BrowserTab, number: Int) {
+  tab.type("Draft", "Draft {number}: A friend's take")
+}
+
+// Each draft, as in "Draft 2, Tempo 90%: 0.0.1".
+fn contents(tab: BrowserTab) -> List<Text> {
+  names(tab).map(name => {
+    tab.type("Draft", name)
+    "{name.cut(':').0}, {tempo_of(tab)}: {link_from(tab)}"
+  })
+}
+
+fn kept_versions(tab: BrowserTab) -> List<Text> {
+  tab.screen()
+    .lines()
+    .filter(line => line.contains("kept its version"))
+    .map(line => Text(line.trim()))
+}
+
+// Two tabs have three drafts of the arpeggio. The first tab couldn't save its change to Draft 3.
+fn open_with_unsaved_change() -> (BrowserTab, BrowserTab) {
+  one = open_draft(arpeggio)
+  for _ in 0..2 { one.click("Rework this take") }
+  other = open_page()
+  one.set_storage_full(true)
+  press(one, "Change to C6")
+  expect notices(one).contains("won't store")
+  (one, other)
+}
+
+test "an unsaved change becomes a new draft when another tab changes the same one" {
+  set_time_limit(120s)
+  (one, other) = open_with_unsaved_change()
+  one.set_storage_full(false)
+  for button in ["Change to Soft", "Slower", "Slower"] { press(other, button) }
+  open_numbered(one, 2)
+  press(one, "Faster")
+
+  expected: List<Text> = [
+    "Draft 1, Tempo 100%: {arpeggio}",
+    "Draft 2, Tempo 110%: 0.0.2-455.4.1-454.7.1-455.11.0",
+    "Draft 3, Tempo 80%: 0.0.0-625.4.1-625.7.1-625.11.0",
+    "Draft 4, Tempo 100%: 0.24.2-500.4.1-500.7.1-500.11.0",
+  ]
+  expect contents(one) == expected and contents(other) == expected and notices(one) == ""
+
+  // The tab may be out of sight when it says this.
+  wait(1m)
+  expect kept_versions(one) == [
+    "Another tab changed or deleted Draft 3 before your change was saved, so this tab kept its version as Draft 4.",
+  ]
+  expect kept_versions(other).is_empty()
+  reload(one)
+  expect contents(one) == expected
+}
+
+test "an unsaved change is saved at the next change if no other tab has touched its draft" {
+  (one, _) = open_with_unsaved_change()
+  one.set_storage_full(false)
+  open_numbered(one, 2)
+  press(one, "Faster")
+  expect names(one).size == 3 and notices(one) == "" and kept_versions(one).is_empty()
+  reload(one)
+  expect contents(one)[2] == "Draft 3, Tempo 100%: 0.24.2-500.4.1-500.7.1-500.11.0"
 }
