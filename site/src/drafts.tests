@@ -1,8 +1,9 @@
-import test_tabs { BrowserTab, css, wait }
+import test_tabs { BrowserTab, css, open_blank_tab, wait }
 import ./helpers {
-  arpeggio, delete_open, go_to, in_draft, link_from, names, open_draft, open_page, reload, tempo_of,
-  worst,
+  arpeggio, delete_open, go_to, in_draft, link_from, names, open_draft, open_page, picked, reload,
+  tempo_of, worst,
 }
+import ./rules/bells { note_name }
 
 with test_tabs
 
@@ -200,4 +201,124 @@ test "an unsaved change is saved at the next change if no other tab has touched 
   expect names(one).size == 3 and notices(one) == "" and kept_versions(one).is_empty()
   reload(one)
   expect contents(one)[2] == "Draft 3, Tempo 100%: 0.24.2-500.4.1-500.7.1-500.11.0"
+}
+
+// `at` chooses among the drafts that there are. A tab that's frozen or busy doesn't hear another's
+// write at once.
+type Step =
+  | change_here(at: u8)
+  | delete_here(at: u8)
+  | change_there(at: u8, is_heard: Bool)
+  | delete_there(at: u8, is_heard: Bool)
+  | set_full(Bool)
+
+type Steps = List<Step> where it.size <= 12
+
+// This is a plain model of one tab and the browser. Each has a bell for each draft's number.
+// `missed` has the drafts that the other tab has written since this one last heard from it.
+data Plain {
+  shown: Map<Int, Int>,
+  stored: Map<Int, Int>,
+  unsaved: List<Int> = [],
+  missed: List<Int> = [],
+  is_full: Bool = true,
+  versions_kept: Int = 0,
+}
+
+fn Plain.hear(edit self) {
+  (mine, missed) = (copy @shown, replace(edit @missed, []))
+  disputed = @unsaved.filter(number => missed.has(number)).sorted()
+  @unsaved.retain(number => not missed.has(number))
+  for number in missed {
+    if @stored.get(number) is some(bell) {
+      @shown[number] = bell
+    } else {
+      _ = @shown.swap_remove(number)
+    }
+  }
+
+  for number in disputed {
+    bell = mine.get(number) else continue
+    next = (@shown.keys().max() else 0) + 1
+    @shown[next] = bell
+    @versions_kept += 1
+    if @is_full { @unsaved.push(next) } else { @stored[next] = bell }
+  }
+}
+
+fn Plain.save(edit self, changed: Int) {
+  if not @unsaved.has(changed) { @unsaved.push(changed) }
+  if @unsaved.any(number => @missed.has(number)) { @hear() }
+  for number in replace(edit @unsaved, []) {
+    match @shown.get(number) {
+      none => _ = @stored.swap_remove(number)
+      some(bell) => if @is_full { @unsaved.push(number) } else { @stored[number] = bell }
+    }
+  }
+}
+
+fn one_strike(number: Int, bell: Int) -> Text {
+  "\{\"number\":{number},\"title\":\"X\",\"first\":\"0.0.1\",\"now\":\"0.{bell}.1\",\"origins\":[0],\"tempo\":100}"
+}
+
+fn key_of(tab: BrowserTab, number: Int, bell: Int) -> Text {
+  tab.stored_keys(:local).first_where(key => tab.stored(:local, key) == one_strike(number, bell))
+    else panic("that draft isn't stored")
+}
+
+fn choose(drafts: Map<Int, Int>, at: u8) -> Int? {
+  if drafts.size == 0 { none } else { drafts.keys().sorted()[Int(at) % drafts.size] }
+}
+
+test "neither tab's work is lost, however they take turns and the storage fills" (steps: Steps) {
+  set_time_limit(180s)
+  tab = open_blank_tab()
+  for number in 1..=2 { tab.store(:local, "draft/{number}", one_strike(number, 0)) }
+  tab.visit("/")
+  tab.set_storage_full(true)
+  drafts = Map<Int, Int>.of([1, 2], number => (number, 0))
+  var plain = Plain { shown: drafts, stored: drafts }
+  for i, step in steps {
+    // Each change has a bell of its own, so no version can be taken for another.
+    bell = i + 1
+    match step {
+      :change_here(at) | :delete_here(at) => {
+        number = choose(plain.shown, at) else continue
+        tab.type("Draft", "Draft {number}: X")
+        if step is :change_here(_) {
+          press(tab, "Change to {note_name(bell)}")
+          plain.shown[number] = bell
+        } else {
+          delete_open(tab)
+          _ = plain.shown.swap_remove(number)
+        }
+
+        plain.save(number)
+      }
+      :change_there(at, is_heard) | :delete_there(at, is_heard) => {
+        number = choose(plain.stored, at) else continue
+        key = key_of(tab, number, plain.stored.swap_remove(number) else panic("it was chosen"))
+        if step is :change_there(_, _) { plain.stored[number] = bell }
+        text = plain.stored.get(number).map(now => one_strike(number, now))
+        tab.store(:local, key, text, is_heard: is_heard)
+        plain.missed.push(number)
+        if is_heard { plain.hear() }
+      }
+      :set_full(is_full) => {
+        tab.set_storage_full(is_full)
+        plain.is_full = is_full
+      }
+    }
+
+    stored = tab.stored_keys(:local).filter_map(key => tab.stored(:local, key))
+    expect stored.sorted() == plain.stored.map((number, now) => one_strike(number, now)).sorted()
+    expect kept_versions(tab).size == plain.versions_kept
+    expect notices(tab).contains("won't store") == not plain.unsaved.is_empty()
+  }
+
+  expect names(tab).size == plain.shown.size
+  for number, bell in plain.shown {
+    tab.type("Draft", "Draft {number}: X")
+    expect picked(tab) == "1. {note_name(bell)} at 0.0 s, Medium"
+  }
 }
