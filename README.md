@@ -29,6 +29,7 @@ Play a tower of 25 undamped bells, and see which lingering overtones your next n
 - The advice offers up to three strikes, each of which would lower the chosen moment's figure if it alone were Soft. The lowest figure comes first, and ties are in the draft's order. Taking an offer is an ordinary change, and leaves the same strike picked.
 - "Play this draft" has the drum play it as it is then, as a real take with the draft's name. Its "Copy a link" works as a take's does.
 - Drafts, with their tempos and first copies, are kept in this browser, and the highest-numbered is open after a reload. One that was saved before there were tempos opens at 100%. If the browser won't store one, the page says so, keeps it until the page is closed, and tries again at each change. A damaged draft gets a notice, and is left as it is until you discard it. The others still open, and other tabs share them all.
+- If another tab has changed or deleted a draft whose change here is unsaved, the other tab's work stands. As soon as this tab learns of that, its version becomes a new draft, numbered as usual, with its tempo and first copy and no history. It's open if that version was, and a notice says so until it's dismissed. If there's still no room, it's kept as any unsaved draft is. No draft is added if both tabs made the same change, or if this one's was undone.
 
 These must always hold:
 
@@ -36,6 +37,7 @@ These must always hold:
 - Going to another tempo and straight back leaves the draft exactly as it was.
 - A draft's tempo never changes a strike's bell, touch or order, nor any other draft, tune or take.
 - Changing a draft never sounds a bell, and never alters a take, a tint or what's in the air.
+- A change that couldn't be saved never replaces what another tab has saved since.
 - The review and the air report only clashes between strikes that really occurred.
 - An open draft doesn't make the batons or the drum lag.
 
@@ -89,7 +91,7 @@ These gaps apply to all of the rules below:
 - **The controls and the display are only tested.** That covers whether a key, baton or button acts on the right bell, take or draft, and whether the page shows the right words, figures and pictures for where you stand.
 - **The model of the sound is mostly only tested.** The proofs take as given each clapper's time, each overtone's level as it fades, what each place takes from the sound, the noise from F♯5 up, and how clashes add up to mud.
 - **What you hear is only tested.** The proofs stop where the page asks the browser for a tone. Those about what a control can't do also rely on Stet's experimental model of a page.
-- **Saving is only tested.** Nothing proves that a draft is stored, comes back the same, or is safe from another tab. REVIEWS.md has a case in which it isn't.
+- **Saving is mostly only tested.** Nothing proves that a draft is stored, or comes back the same. A browser has no lock on its storage, so if two tabs save one draft within a few milliseconds, one change may be lost.
 
 ### Playing
 
@@ -111,13 +113,14 @@ These gaps apply to all of the rules below:
 | Every draft can be played just as written, at its tempo. | As it's played, a draft has 1 to 240 strikes in order, with no gap of 14 s and no bell before its clapper is back. That holds for a reopened draft too. | That from silence it makes one take, with just the moments and clashes that were forecast. That the drum plays it as it was when it began. |
 | A change does just what was asked, or is refused. | A change to a strike does exactly what "Reworking a take" says, and leaves the tempo and the first copy alone. It's refused just when the result couldn't be played at the draft's tempo. The reason is then true, and nothing changes. | Undo, and which strikes are marked. |
 | A draft is a numbered copy of a take, and deleting it has to be confirmed. | Given your drafts' numbers, a new draft takes one above the highest. "Delete this draft" deletes nothing without a yes. | That the copy matches the take. That nothing else loses a draft. "Discard what's damaged" doesn't ask first. |
+| An unsaved change never replaces another tab's saved work. | The page only writes or erases a draft once a check has found that no other tab has changed it. Renumbering a draft gives it the number above the highest, and changes nothing else. | That the check is right, and that the unsaved version is kept and announced. |
 | A tempo changes the strikes' timing, and nothing else. | A new draft is at 100%, and a press moves it by 10, within 50% to 150%. Each strike keeps its bell, touch and order, and is played at its written time × 100 ÷ the tempo, to the nearest millisecond with halves up. The written times and the first copy don't change. A press is refused, as any change is, just when the result couldn't be played. After one press, the opposite one always restores the draft exactly. | Going several steps and back. That the pick and the other drafts stay as they are. That the drum and links go by the times as played. That older drafts open at 100%. |
 | Changing a draft never sounds a bell, or alters a take, a tint or the air. | Picking or changing a strike, changing the tempo, Undo and taking an offer can't strike a bell, end a take, move you, or choose the batons' touch or the reviewed take. | That deleting a draft does none of those. |
 | The forecast and its advice are right for the draft. | Its moments are those that the review would find in the draft as played, from silence. Each "Worst mud" is the highest figure at any strike of that copy. Among the strikes in the moment's clashes, the offers are those with the lowest figures, up to three, lowest first and with ties in the draft's order. Each offer's figure is below the moment's. | That an offer's figure is what softening that strike really leaves, and so that it helps. That softening a strike in none of the clashes can't help. The outlines. |
 
 ### The tests
 
-The tests compare the review, the takes, a draft's changes and the advice with slow, plain models on generated playing, and read the page's figures and drawings back. Three scripts record the built page in Chromium. The sound was checked by their measurements, and not by ear.
+The tests compare the review, the takes, a draft's changes, the advice and two tabs' saving with slow, plain models on generated playing, and read the page's figures and drawings back. Three scripts record the built page in Chromium. The sound was checked by their measurements, and not by ear.
 
 - test/sound.py measures the minor third, the fading and the volume. It checks that batons, the drum and takes leave a ring just as it is under a key that's never let go.
 - test/square.py compares each overtone of every bell with the chart, to 0.4 dB, from 50 places. It measures each bell's left and right placing from six. Those two leave out the echoes, the limiter and the shimmer. The fountain is measured by thirds of an octave from C3 to C6, at 48 kHz, and one tone of the clank is measured too.

@@ -48,6 +48,9 @@ claim never uses sound.set_volume except [Volume]
 
 claim before drafts.delete(_) { dialog.confirm returned true }
 
+// Only this writes a draft, and it first checks that no other tab has changed it.
+claim never uses Storage.set except [drafts.store]
+
 view Page() {
   // No handler can start the tower's record again, which would forget what's ringing.
   claim never uses Tower.new except [carillon.takes, Score.of]

@@ -35,6 +35,9 @@ pub var refusal: Refusal? = none
 pub var unsaved = List<Text>()
 pub var damaged = List<Text>()
 
+// The text that the browser had for each draft when this tab last read or wrote it.
+var last_seen = Map<Text, Text>()
+
 live other_tabs = storage.watch(key_prefix, on.outside_change: load())
 
 task load_at_start { load() }
@@ -108,6 +111,9 @@ fn save(id: Str) {
   @unsaved.insert(0, id)
   @unsaved = @unsaved.filter(other => not store(other))
 
+  // This tab may not have heard yet of what another has done.
+  if @unsaved.any(other => is_changed_elsewhere(other)) { load() }
+
   // The panel's lasting notice may be off the screen.
   if was_saved and not @unsaved.is_empty() {
     toasts.show("That couldn't be saved in this browser.")
@@ -116,18 +122,44 @@ fn save(id: Str) {
 
 // Returns whether the browser now has the draft as it is here, or has lost it if it's gone.
 fn store(id: Str) -> Bool {
+  claim before Storage.set { last is_changed_elsewhere(id) returned false }
+
+  if is_changed_elsewhere(id) { return false }
   (key, text) = (key_prefix + id, draft_with(id).map(draft => saving.write(draft)))
-  Storage.get(:local, key) == text or Storage.set(:local, key, text)
+  if Storage.get(:local, key) != text and not Storage.set(:local, key, text) { return false }
+  if text is some(written) { @last_seen[id] = written } else { _ = @last_seen.swap_remove(id) }
+  true
 }
 
-// What couldn't be saved is newer than what the browser has, so it's kept.
+// Two texts may hold the same draft, since one in an older form is rewritten when it's next saved.
+fn is_changed_elsewhere(id: Str) -> Bool {
+  Storage.get(:local, key_prefix + id) != @last_seen.get(id)
+    and stored_draft(id) != last_seen_draft(id)
+}
+
+fn stored_draft(id: Str) -> Draft? { saving.parse(try Storage.get(:local, key_prefix + id)) }
+
+fn last_seen_draft(id: Str) -> Draft? { saving.parse(try @last_seen.get(id)) }
+
+// Another tab's work stands. What couldn't be saved here is kept too, as a new draft if the two
+// disagree.
 fn load() {
+  overtaken = @unsaved.filter(id => is_changed_elsewhere(id))
+  disputed = @all.filter(
+    kept => overtaken.has(kept.id)
+      and kept.draft != last_seen_draft(kept.id)
+      and kept.draft != stored_draft(kept.id)
+  )
+  @unsaved.retain(id => not overtaken.has(id))
+
   var found = @all.filter(kept => @unsaved.has(kept.id))
   @damaged = []
+  @last_seen.retain((id, _) => @unsaved.has(id))
   for key in Storage.keys(:local) {
     id = key.strip_prefix(key_prefix) else continue
     if @unsaved.has(id) { continue }
     text = Storage.get(:local, key) else continue
+    @last_seen[id] = text
     if saving.parse(text) is some(draft) {
       found.push(Kept { id, draft })
     } else {
@@ -141,7 +173,23 @@ fn load() {
   }
 
   @all = found.sorted_by(kept => kept.draft.number)
+  for kept in disputed { keep_as_new(kept) }
   if @open is none { switch_to(@all.last()?.id) }
+}
+
+// The new draft starts a history of its own, and is open if this version was.
+fn keep_as_new(version: Kept) {
+  id = page.uuid()
+  draft = version.draft.renumbered(@all.map(kept => kept.draft.number))
+  @all.push(Kept { id, draft })
+  if @open_id == version.id { @open_id = id }
+  if not store(id) { @unsaved.push(id) }
+
+  // This stays until it's dismissed, since the person is likely to be in the other tab.
+  toasts.show(
+    "Another tab changed or deleted Draft {version.draft.number} before your change was saved, so this tab kept its version as Draft {draft.number}.",
+    duration: 0s,
+  )
 }
 
 pub fn discard_damaged() {

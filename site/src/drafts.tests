@@ -150,10 +150,8 @@ fn contents(tab: BrowserTab) -> List<Text> {
 }
 
 fn kept_versions(tab: BrowserTab) -> List<Text> {
-  tab.screen()
-    .lines()
-    .filter(line => line.contains("kept its version"))
-    .map(line => Text(line.trim()))
+  said = tab.screen().lines().filter(line => line.contains("kept its version"))
+  said.map(line => line.replace(" [Dismiss: ×]", ""))
 }
 
 // Two tabs have three drafts of the arpeggio. The first tab couldn't save its change to Draft 3.
@@ -201,6 +199,84 @@ test "an unsaved change is saved at the next change if no other tab has touched 
   expect names(one).size == 3 and notices(one) == "" and kept_versions(one).is_empty()
   reload(one)
   expect contents(one)[2] == "Draft 3, Tempo 100%: 0.24.2-500.4.1-500.7.1-500.11.0"
+}
+
+test "an unsaved version keeps its tempo and first copy, and waits for room like any other" {
+  set_time_limit(120s)
+  (one, other) = open_with_unsaved_change()
+  press(one, "Slower")
+  press(one, "Next strike")
+  before = (worst(one), picked(one), link_from(one))
+  delete_open(other)
+
+  // Draft 3 has gone, so that's one above the highest.
+  expect names(one).size == 3 and names(other).size == 2 and notices(one).contains("won't store")
+  expect kept_versions(one).size == 1 and kept_versions(one)[0].ends_with("as Draft 3.")
+  expect (worst(one), picked(one), link_from(one)) == before and one.is_disabled("Undo")
+
+  one.set_storage_full(false)
+  open_numbered(one, 1)
+  press(one, "Faster")
+  expect notices(one) == "" and kept_versions(one).size == 1
+  reload(one)
+  expect tempo_of(one) == "Tempo 90%" and in_draft(one, ".altered").size == 1
+  expect (worst(one), link_from(one)) == (before.0, before.2) and names(one).size == 3
+}
+
+test "no draft is added when two tabs make the same change, or this one's was undone" {
+  set_time_limit(120s)
+  (one, other) = open_with_unsaved_change()
+  (is_undone, button) = each((false, "Change to C6"), (true, "Slower"))
+  if is_undone { press(one, "Undo") }
+  one.set_storage_full(false)
+  press(other, button)
+  expect names(one).size == 3 and notices(one) == "" and kept_versions(one).is_empty()
+  expect link_from(one) == link_from(other) and link_from(one) != arpeggio
+}
+
+test "an older draft that's only written in today's form hasn't been changed, in either tab" {
+  older = one_strike(1, 0).replace(`,"tempo":100`, "")
+  (here, there, expected) = each(("D4", 0, "D4"), ("C4", 4, "E4"))
+  tab = open_blank_tab()
+  tab.store(:local, "draft/1", older)
+  tab.visit("/")
+  tab.set_storage_full(true)
+  press(tab, "Change to {here}")
+  tab.store(:local, "draft/1", one_strike(1, there))
+  expect names(tab) == ["Draft 1: X"] and picked(tab) == "1. {expected} at 0.0 s, Medium"
+}
+
+test "an unsaved change isn't written over a draft that has since been damaged" {
+  tab = open_blank_tab()
+  tab.store(:local, "draft/1", one_strike(1, 0))
+  tab.visit("/")
+  tab.set_storage_full(true)
+  press(tab, "Change to D4")
+  tab.set_storage_full(false)
+  tab.store(:local, "draft/1", "cut")
+  press(tab, "Change to Soft")
+  expect tab.stored(:local, "draft/1") == "cut" and picked(tab) == "1. D4 at 0.0 s, Soft"
+  expect notices(tab) == "1 saved draft is damaged, and can't be opened."
+}
+
+test "a tab that hasn't heard of another's work doesn't write over it" {
+  tab = open_blank_tab()
+  tab.store(:local, "draft/1", one_strike(1, 0))
+  tab.visit("/")
+  theirs = each(none, some(one_strike(1, 4)))
+  tab.store(:local, "draft/1", theirs, is_heard: false)
+  press(tab, "Change to D4")
+  expect tab.stored(:local, "draft/1") == theirs and picked(tab) == "1. D4 at 0.0 s, Medium"
+  expect kept_versions(tab).size == 1 and notices(tab) == ""
+}
+
+test "discarding what's damaged spares a draft that another tab has mended" {
+  tab = open_blank_tab()
+  tab.store(:local, "draft/1", "cut")
+  tab.visit("/")
+  tab.store(:local, "draft/1", one_strike(1, 0), is_heard: false)
+  tab.click("Discard what's damaged")
+  expect tab.stored(:local, "draft/1") == one_strike(1, 0) and names(tab) == ["Draft 1: X"]
 }
 
 // `at` chooses among the drafts that there are. A tab that's frozen or busy doesn't hear another's

@@ -35,13 +35,27 @@ pub type Draft {
 pub fn Draft.new(title: Str, score: Score, numbers: [Int]) -> Draft {
   claim result.title == title and result.first == score and result.score == score
   claim result.tempo == 100 and result.written == score.strikes()
-  claim every number in numbers { result.number > number }
-  claim if numbers.is_empty() { result.number == 1 } else { numbers.has(result.number - 1) }
+  claim is_next_number(result.number, numbers)
 
   origins = List<Size>.filled_by(score.strikes().size, i => i)
-  number = (numbers.max() else 0) + 1
+  number = next_number(numbers)
   Draft { number, title, first: score, written: score.strikes(), tempo: as_written, score, origins }
 }
+
+// The same draft, as a new one to go with those that have these numbers.
+pub fn Draft.renumbered(self, numbers: [Int]) -> Draft {
+  claim result == Draft { ..self, number: result.number }
+  claim is_next_number(result.number, numbers)
+
+  Draft { ..self, number: next_number(numbers) }
+}
+
+spec fn is_next_number(next: Int, numbers: [Int]) -> Bool {
+  (every number in numbers { next > number })
+    and if numbers.is_empty() { next == 1 } else { numbers.has(next - 1) }
+}
+
+fn next_number(numbers: [Int]) -> Int { (numbers.max() else 0) + 1 }
 
 // Puts a saved draft together again. Gives none if it can't be played at its tempo, or if the
 // origins don't fit its two copies.
