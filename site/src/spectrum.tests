@@ -1,5 +1,5 @@
 import random
-import test_tabs { BrowserTab, css, wait }
+import test_tabs { BrowserTab, css, open_blank_tab, wait }
 import ./helpers { open_page }
 import ./layout
 import ./rules/square { Spot }
@@ -136,6 +136,28 @@ test "tabbing to a baton explains it too" {
   tab = open_page()
   tab.focus("D4")
   expect shown_caption(tab) == "D4 is clear of everything that you can hear."
+}
+
+test "a finger points at a baton only while it's down" {
+  set_time_limit(120s)
+  tab = open_blank_tab()
+  tab.add_touch_screen()
+  tab.visit("/")
+  tab.set_frame_rate(4)
+  for (touch, note, pause) in [("Hard", "C4", 1s), ("Soft", "C4", 500ms), ("Medium", "E4", 500ms)] {
+    tab.tap(touch)
+    tab.tap(note)
+    wait(pause)
+  }
+
+  expect shown_caption(tab)
+    == "The worst clash: the tierce of C4, struck 2.0 s ago, beats against the prime of E4, struck 0.5 s ago, 19 times a second."
+  expect tab.count(css(".ghost-bar")) == 0
+  wait(18s)
+  expect shown_caption(tab) == "All is quiet."
+  tab.finger_down("E4", 20.0, 50.0)
+  expect shown_caption(tab) == "E4 is clear of everything that you can hear."
+  expect tab.count(css(".ghost-bar")) == 7
 }
 
 test "a clash that the fountain drowns isn't reported there" {
