@@ -160,6 +160,66 @@ test "a finger points at a baton only while it's down" {
   expect tab.count(css(".ghost-bar")) == 7
 }
 
+test "the baton that's explained is the latest that a mouse, a finger or Tab is still on" {
+  set_time_limit(180s)
+  tab = open_page()
+  tab.set_frame_rate(1)
+  tab.focus("Volume")
+
+  // This is a plain model. It has what's on a baton and that baton's note, with the latest last.
+  var dice = random.new(each(1, 2)), on_batons = List<(Text, Text)>()
+  for _ in 0..60 {
+    note = note_name(dice.below(3))
+    finger = 1 + dice.below(2)
+    fingers = on_batons.filter(((what, _)) => what.starts_with("finger"))
+    match dice.below(8) {
+      0 | 1 => {
+        if not on_batons.has(("mouse", note)) { move_to(edit on_batons, "mouse", note) }
+        tab.hover(note)
+        if dice.below(2) == 0 {
+          tab.click(note)
+          move_to(edit on_batons, "keyboard", none)
+        }
+      }
+      2 => {
+        tab.hover(css("h1"))
+        move_to(edit on_batons, "mouse", none)
+      }
+      3 => {
+        tab.press(if dice.below(2) == 0 { "tab" } else { "shift+tab" })
+        move_to(edit on_batons, "keyboard", tab.texts(css(".baton:focus .note")).first())
+      }
+      4 if fingers.is_empty() => {
+        tab.tap(note)
+        move_to(edit on_batons, "keyboard", none)
+      }
+      4 => {
+        tab.cancel_touch()
+        on_batons.retain(held => not fingers.has(held))
+      }
+      _ if fingers.any(((what, _)) => what == "finger {finger}") => {
+        tab.finger_up(finger: finger)
+        move_to(edit on_batons, "finger {finger}", none)
+      }
+      else => {
+        tab.finger_down(note, 20.0, 50.0, finger: finger)
+        move_to(edit on_batons, "keyboard", none)
+        move_to(edit on_batons, "finger {finger}", note)
+      }
+    }
+
+    (first_word, _) = shown_caption(tab).cut(' ')
+    explained = if first_word is "All" | "Nothing" | "The" { none } else { some(Text(first_word)) }
+    expect explained == on_batons.last()?.1
+    expect tab.count(css(".ghost-bar")) == if on_batons.is_empty() { 0 } else { 7 }
+  }
+}
+
+fn move_to(edit on_batons: List<(Text, Text)>, moved: Str, note: Text?) {
+  on_batons.retain(((what, _)) => what != moved)
+  if note is some(name) { on_batons.push((moved, name)) }
+}
+
 test "a clash that the fountain drowns isn't reported there" {
   tab = open_page()
   tab.press("z")
