@@ -74,6 +74,7 @@ These rules hold for tunes, for links, for drafts, and for takes and moments tha
 - A phone allows no sound until a finger has lifted, and may pause it later, as for a call. Bells go on fading meanwhile. Within 0.2 s of the sound's return, by a touch or by itself, each overtone is where the chart has it, even if it was struck during the pause. A pause never takes a ring below the chart.
 - If bells were ringing in a pause of over 0.2 s, the square's echoes are left out for 1.6 s after it, since they'd be those of the old sound. A stall that the browser doesn't report is made up once it comes to 0.2 s, if the page is showing.
 - A press that slides up or sideways off its baton is still a tap, and strikes when it's let go.
+- A baton is explained while a mouse is over it, a finger is down on it, or it has the focus that the keyboard brought there. The latest of those counts, and with none the words and the chart describe the air. Once any baton is pressed, the focus explains nothing until the next Tab.
 - Keys go by position, and keep their US labels. So on a German keyboard, the baton marked Z is played by Y.
 - Tints are for the chosen touch, though a pull may strike harder. So a quick pull can be harsher than its tint, and by the fountain or in the arcade it can make a very faint clash from a clear baton.
 - A tint warns of a strike that hasn't happened, so it names only the one that has. A reported *clash*, in the air or in the review, names two. The one in the air gives each strike's age to a tenth of a second, and its panel keeps one height whatever it says.

@@ -6,14 +6,27 @@ import ./rules/clashes { Tint }
 import ./rules/pull { Pull }
 import ./rules/tower { Force }
 
-// The baton that has the pointer or the focus, whose warnings are explained.
-pub var pointed_at: Bell? = none
+type Source = pointer(id: Int) | focus
 
-fn look_away_from(bell: Bell) {
-  if @pointed_at == bell { @pointed_at = none }
+// What's on a baton now, with the latest to arrive last.
+var pointing = List<(Source, Bell)>()
+
+// The baton whose warnings are explained.
+pub live pointed_at = @pointing.last()?.1
+
+// A press gives its baton the focus too, and a finger's does so after it has lifted. So the focus
+// points at nothing from a press until the next Tab.
+var does_focus_point = true
+
+fn point_at(bell: Bell, source: Source) {
+  look_away(source)
+  @pointing.push((source, bell))
 }
 
+fn look_away(source: Source) { @pointing.retain(((other, _)) => other != source) }
+
 pub fn play_key(event: KeyEvent) {
+  if event.key == "Tab" { @does_focus_point = true }
   if event.repeat or event.ctrl or event.alt or event.meta { return }
   bell = layout.bell_for_key(event.code) else return
 
@@ -36,6 +49,8 @@ view Baton(bell: Bell) {
   live drop = max(@swing, @hand?.fraction() else 0.0)
 
   fn grab(event: PointerEvent) {
+    @does_focus_point = false
+    look_away(:focus)
     if event.button == 0 { @hand = Pull(event.id, event.client_y) }
   }
 
@@ -63,10 +78,10 @@ view Baton(bell: Bell) {
     aria-description={@tint.label}
     style.--column={layout.first_column(bell) + 1}
     style.--drop={@drop}
-    on.pointerenter={@pointed_at = bell}
-    on.pointerleave={look_away_from(bell)}
-    on.focus={if @hand is none { @pointed_at = bell }}
-    on.blur={look_away_from(bell)}
+    on.pointerenter={point_at(bell, :pointer(event.id))}
+    on.pointerleave={look_away(:pointer(event.id))}
+    on.focus={if @does_focus_point { point_at(bell, :focus) }}
+    on.blur={look_away(:focus)}
     on.pointerdown={grab(event)}
     on.pointermove={follow(event)}
     on.pointerup={let_go(event)}
