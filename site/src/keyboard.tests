@@ -1,5 +1,5 @@
 import test_tabs { BrowserTab, css, wait }
-import ./helpers { open_page }
+import ./helpers { link_from, open_page }
 
 with test_tabs
 
@@ -91,6 +91,74 @@ test "a press that slides off its baton is still a tap" {
   expect returning(tab).is_empty()
   tab.pointer_up()
   expect returning(tab) == ["G4"]
+}
+
+type Hand = mouse | finger
+
+// Presses a point of E4, and goes through points that are this far right of it and below it.
+fn press_along(tab: BrowserTab, hand: Hand, from: (F64, F64), path: [(Int, Int)]) {
+  if hand == :mouse {
+    tab.point_at("E4", from.0, from.1)
+    tab.pointer_down()
+  } else {
+    tab.finger_down("E4", from.0, from.1)
+  }
+
+  for (right, down) in path {
+    (x, y) = (from.0 + F64(right), from.1 + F64(down))
+    if hand == :mouse { tab.point_at("E4", x, y) } else { tab.finger_move("E4", x, y) }
+  }
+}
+
+fn release(tab: BrowserTab, hand: Hand) {
+  if hand == :mouse { tab.pointer_up() } else { tab.finger_up() }
+}
+
+fn middle_of_e4(tab: BrowserTab) -> (F64, F64) {
+  box = tab.bounding_box("E4")
+  (box.width / 2.0, box.height / 2.0)
+}
+
+test "a press that wavers strikes once with the chosen touch, when it's let go" {
+  set_time_limit(120s)
+  hand = each(Hand.mouse, Hand.finger)
+  tab = open_page()
+  tab.click("Hard")
+  paths: List<List<(Int, Int)>> = [[(0, -80), (0, -70)], [(80, 10)], [(0, -15), (0, 0)], [(0, 9)]]
+  for path in paths {
+    press_along(tab, hand, middle_of_e4(tab), path)
+    expect returning(tab).is_empty()
+    release(tab, hand)
+    expect returning(tab) == ["E4"]
+    wait(1s)
+  }
+
+  expect link_from(tab, panel: "#review") == "0.4.2-1000.4.2-1000.4.2-1000.4.2"
+}
+
+test "half a pull is silent, and a full one that slides off is no tap as well" {
+  set_time_limit(120s)
+  hand = each(Hand.mouse, Hand.finger)
+  tab = open_page()
+  halves: List<List<(Int, Int)>> = [[(0, 25)], [(0, 25), (0, 0)], [(0, 10)]]
+  for path in halves {
+    press_along(tab, hand, middle_of_e4(tab), path)
+    release(tab, hand)
+    expect returning(tab).is_empty()
+  }
+
+  press_along(tab, hand, middle_of_e4(tab), [(0, 45), (80, 45)])
+  expect returning(tab) == ["E4"]
+  wait(1s)
+  release(tab, hand)
+  expect returning(tab).is_empty()
+}
+
+test "a press that has slid off is silent if the browser cancels it" {
+  tab = open_page()
+  press_along(tab, :finger, middle_of_e4(tab), [(80, 0)])
+  tab.cancel_touch()
+  expect returning(tab).is_empty()
 }
 
 test "a slow pull is a soft stroke, whichever touch is chosen" {
