@@ -1,3 +1,4 @@
+import random
 import test_tabs { BrowserTab, css, wait }
 import ./helpers { link_from, open_page }
 
@@ -159,6 +160,52 @@ test "a press that has slid off is silent if the browser cancels it" {
   press_along(tab, :finger, middle_of_e4(tab), [(80, 0)])
   tab.cancel_touch()
   expect returning(tab).is_empty()
+}
+
+// A baton reaches the bottom once the hand is 40 px below the highest that it has been.
+fn reaches_bottom(path: [(Int, Int)]) -> Bool {
+  var highest = 0
+  for (_, down) in path {
+    if down - highest >= 40 { return true }
+    highest = min(highest, down)
+  }
+
+  false
+}
+
+test "any press is a full pull, a tap or half a pull, and strikes as that does" {
+  set_time_limit(180s)
+  hand = each(Hand.mouse, Hand.finger)
+  tab = open_page()
+  width = tab.bounding_box("E4").width
+  var dice = random.new(3), kinds = Set<(Bool, Bool, Bool)>()
+  for _ in 0..40 {
+    from = (F64(13 + 10 * dice.below(4)), F64(13 + 10 * dice.below(6)))
+    (rights, downs) = ([0, 0, 0, 0, 0, -10, 10, -50, 60], [-80, -20, -15, 0, 0, 9, 10, 10, 20, 40])
+    path = List.filled_by(
+      1 + dice.below(3),
+      _ => (rights[dice.below(rights.size)], downs[dice.below(downs.size)]),
+    )
+    is_pulled = reaches_bottom(path)
+    has_sunk = path.any(((_, down)) => down >= 10)
+    has_left = path.any(((right, down)) => {
+      from.1 + F64(down) < 0.0 or not (0.0 <= from.0 + F64(right) <= width)
+    })
+
+    kinds.add((is_pulled, has_sunk, has_left))
+
+    press_along(tab, hand, from, path)
+    expect returning(tab) == if is_pulled { ["E4"] } else { [] }
+    if is_pulled { wait(1s) }
+    release(tab, hand)
+    is_tap = not is_pulled and (has_left or not has_sunk)
+    expect returning(tab) == if is_tap { ["E4"] } else { [] }
+    if is_tap { wait(1s) }
+    if hand == :finger { expect tab.count(css(".ghost-bar")) == 0 }
+  }
+
+  // Every kind of press came up, apart perhaps from a pull that neither sank nor left.
+  expect kinds.size >= 7
 }
 
 test "a slow pull is a soft stroke, whichever touch is chosen" {
