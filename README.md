@@ -73,7 +73,7 @@ These rules hold for tunes, for links, for drafts, and for takes and moments tha
 - A clapper takes from 720 ms down to 120 ms to return, counted from the strike, whether or not its key is held. A stroke that comes too soon is lost. The drum waits for the clapper instead.
 - A phone allows no sound until a finger has lifted, and may pause it later, as for a call. Bells go on fading meanwhile. Within 0.2 s of the sound's return, by a touch or by itself, each overtone is where the chart has it, even if it was struck during the pause. A pause never takes a ring below the chart.
 - If bells were ringing in a pause of over 0.2 s, the square's echoes are left out for 1.6 s after it, since they'd be those of the old sound. A stall that the browser doesn't report is made up once it comes to 0.2 s, if the page is showing.
-- A press that slides up or sideways off its baton is still a tap, and strikes when it's let go.
+- A full pull strikes when the hand is 40 px below the highest that it has been, and is never also a tap. Any other press is a tap if it ever goes above or beside its baton, or if it never sinks 10 px below where it began. A tap strikes once, when it's let go, however the hand has wavered. What's left is half a pull, which is silent, as is a press that the browser cancels. This goes for a mouse and a finger.
 - A baton is explained while a mouse is over it, a finger is down on it, or it has the focus that the keyboard brought there. The latest of those counts, and with none the words and the chart describe the air. Once any baton is pressed, the focus explains nothing until the next Tab.
 - Keys go by position, and keep their US labels. So on a German keyboard, the baton marked Z is played by Y.
 - Tints are for the chosen touch, though a pull may strike harder. So a quick pull can be harsher than its tint, and by the fountain or in the arcade it can make a very faint clash from a clear baton.
@@ -99,6 +99,7 @@ These gaps apply to all of the rules below:
 | Rule | Proved | Only tested |
 |-|-|-|
 | A bell can't strike again until its clapper returns. | A stroke is lost if its clapper isn't back. Otherwise it strikes, provided that the clock hasn't gone backward. A heavier clapper is slower. The page asks for one sound for each strike, and has no other way to sound a bell. | That strikes don't pile up while a phone holds the sound back. |
+| A tap strikes once, however the hand wavers. | A press that has struck as a full pull is never a tap. Any other is a tap once it has slid off its baton, whatever it does next. | Where a baton's edges are, and the 10 px and the 40 px. That letting go of a tap strikes, and that half a pull doesn't. |
 | Releasing a key never cuts off its ring. | No strike is ever forgotten, even when a take ends. Every overtone that can still be heard is tracked, from its bell's loudest strike. A softer stroke doesn't quiet a louder ring. Only walking, the volume slider and catching up after a pause can use the code that turns a ring down. | That a bell goes on shining and sounding after you let go, the drum stops or a take ends. That after a pause it's as loud as the chart shows. |
 | Warnings use only overtones that you can still hear. | Each warning is about a real strike's overtone that's above the noise at its pitch, where you stand. Below F♯5 that noise falls by 0.6 dB a semitone, as far as the murmur. A baton is clear just when it has no warnings. If you strike it then with the chosen touch, every warning comes true at least as loudly, and the stroke is in no other clash. | Whether a tinted baton is yellow, orange or red. |
 | Each overtone fades at its own rate, and faster for each lighter bell. | A bell's overtones are all given different rates. A lighter bell's are faster, and C6's are 2.5 times C4's. An overtone never grows louder by itself. | That the levels really fall at those rates. The figures in "How a bell fades" are checked exactly for every bell, overtone and touch. |

@@ -56,7 +56,8 @@ view Baton(bell: Bell) {
 
   fn follow(event: PointerEvent) {
     if edit @hand is some(held) and held.pointer == event.id {
-      force = held.follow(event.client_y, event.time_stamp) else return
+      is_off = event.y < 0.0 or event.x < 0.0 or event.x > event.width
+      force = held.follow(event.client_y, event.time_stamp, is_off) else return
       carillon.strike(bell, force)
     }
   }

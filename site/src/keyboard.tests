@@ -177,6 +177,7 @@ test "any press is a full pull, a tap or half a pull, and strikes as that does" 
   set_time_limit(180s)
   hand = each(Hand.mouse, Hand.finger)
   tab = open_page()
+  tab.set_frame_rate(1)
   width = tab.bounding_box("E4").width
   var dice = random.new(3), kinds = Set<(Bool, Bool, Bool)>()
   for _ in 0..40 {

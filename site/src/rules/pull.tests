@@ -2,7 +2,7 @@
 fn strokes(path: [(F64, F64)]) -> List<Force> {
   var pull = Pull(1, 0.0), made = List<Force>()
   for (y, time) in path {
-    if pull.follow(y, time) is some(force) { made.push(force) }
+    if pull.follow(y, time, false) is some(force) { made.push(force) }
   }
 
   made
