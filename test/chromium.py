@@ -8,6 +8,7 @@ import subprocess
 import tempfile
 import threading
 from concurrent.futures import ThreadPoolExecutor
+from contextlib import contextmanager
 from http.server import SimpleHTTPRequestHandler, ThreadingHTTPServer
 from pathlib import Path
 
@@ -64,6 +65,47 @@ def run(probe, job, address="/"):
             server.shutdown()
     assert "error" not in result, result
     return result
+
+
+@contextmanager
+def debugged(probe):
+    """Opens a tab, for what a probe can't do by itself. Gives the page's address, and a function
+    that sends the tab a command of the DevTools protocol and returns the result."""
+    server = serve(probe, None, None)
+    with tempfile.TemporaryDirectory(ignore_cleanup_errors=True) as profile:
+        # Chromium takes commands on file 3, and replies on file 4.
+        browser = subprocess.Popen(
+            ["sh", "-c", 'exec "$@" 3<&0 4>&1 </dev/null >/dev/null', "sh",
+             CHROMIUM, "--headless", "--no-sandbox", f"--user-data-dir={profile}",
+             "--disable-background-networking", "--hide-scrollbars", "--remote-debugging-pipe"],
+            stdin=subprocess.PIPE, stdout=subprocess.PIPE, stderr=subprocess.DEVNULL, start_new_session=True)
+        watchdog = threading.Timer(300, os.killpg, [browser.pid, signal.SIGKILL])
+        watchdog.start()
+        session, unread = {}, b""
+
+        def send(method, **params):
+            nonlocal unread
+            browser.stdin.write(json.dumps({"id": 1, "method": method, "params": params, **session}).encode() + b"\0")
+            browser.stdin.flush()
+            while True:
+                while b"\0" not in unread:
+                    more = browser.stdout.read1(1 << 20)
+                    assert more, f"Chromium didn't answer {method}"
+                    unread += more
+                text, _, unread = unread.partition(b"\0")
+                if "id" in (reply := json.loads(text)):
+                    assert "error" not in reply, reply
+                    return reply["result"]
+
+        try:
+            tab = send("Target.createTarget", url="about:blank")
+            session = send("Target.attachToTarget", **tab, flatten=True)
+            yield f"http://127.0.0.1:{server.server_port}/", send
+        finally:
+            watchdog.cancel()
+            os.killpg(browser.pid, signal.SIGKILL)
+            browser.wait()
+            server.shutdown()
 
 
 def run_tests(names, at_once=1):

@@ -1,0 +1,73 @@
+// Runs in the built page. It plays on a clock that stands still, and reads pictures of the page.
+const pause = time => new Promise(done => setTimeout(done, time));
+const all = selector => [...document.querySelectorAll(selector)];
+const click = label => all("button").find(button => (button.ariaLabel ?? button.textContent).startsWith(label)).click();
+const until = async selector => { while (all(selector).length == 0) await pause(20); };
+
+let now = 0;
+performance.now = () => now;
+
+// Leaves the arpeggio at 1.5 s, with a changed draft of it, and with F4 pointed at.
+async function playArpeggio() {
+  await until(".baton");
+  for (const [i, [touch, note]] of [["Hard", "C4"], ["Medium", "E4"], ["Medium", "G4"], ["Soft", "B4"]].entries()) {
+    now = 500 * i;
+    click(touch);
+    click(note);
+  }
+  await until(".moment");
+  click("Rework this take");
+  await until(".editor");
+  click("Change to Medium");
+  await pause(50);
+  await until(".forecast[aria-busy=false]");
+  all("[aria-label=F4]")[0].dispatchEvent(new PointerEvent("pointerenter"));
+  await until(".ghost-bar");
+  await settle();
+}
+
+// Waits until the page has been drawn, and its colors and sizes have stopped changing.
+async function settle() {
+  for (let i = 0; i < 2; i++) await new Promise(requestAnimationFrame);
+  for (const transition of document.getAnimations()) transition.finish();
+}
+
+const sheet = new CSSStyleSheet();
+function hide(selector) {
+  sheet.replaceSync(selector ? `${selector} { opacity: 0 !important; transition: none !important; }` : "");
+  document.adoptedStyleSheets = [sheet];
+}
+
+// A box of whole pixels, which reaches `margin` beyond the rectangle.
+function boxOf(rectangle, margin) {
+  const [x, y] = [Math.round(rectangle.left) - margin, Math.round(rectangle.top) - margin];
+  return [x, y, Math.round(rectangle.right) + margin - x, Math.round(rectangle.bottom) + margin - y];
+}
+
+const markBoxes = selector => all(selector.replace("::before", "")).map(mark => boxOf(mark.getBoundingClientRect(), 1));
+
+// Each line of text that shows in these elements, apart from those of controls that are off.
+function textBoxes(selector) {
+  const found = [];
+  for (const root of all(selector)) {
+    const walker = document.createTreeWalker(root, NodeFilter.SHOW_TEXT);
+    while (walker.nextNode()) {
+      const node = walker.currentNode, range = new Range();
+      if (!node.data.trim() || node.parentElement.closest(":disabled, [aria-disabled=true], .sr-only")) continue;
+      range.selectNode(node);
+      for (const line of range.getClientRects()) found.push([node.data, boxOf(line, 0)]);
+    }
+  }
+  return found;
+}
+
+// The pixels in each of these boxes of a picture, a row at a time, as 0xRRGGBB.
+async function pixels(png, boxes) {
+  const picture = await createImageBitmap(new Blob([Uint8Array.from(atob(png), letter => letter.charCodeAt(0))]));
+  const canvas = new OffscreenCanvas(picture.width, picture.height).getContext("2d", { willReadFrequently: true });
+  canvas.drawImage(picture, 0, 0);
+  return boxes.map(box => {
+    const { data } = canvas.getImageData(...box);
+    return Array.from({ length: data.length / 4 }, (_, i) => data[4 * i] << 16 | data[4 * i + 1] << 8 | data[4 * i + 2]);
+  });
+}
