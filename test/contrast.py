@@ -122,5 +122,19 @@ def test_the_kinds_of_bar_look_different_and_match_the_key():
                 assert is_one_solid != is_other_solid or contrast(one, other) >= VISIBLE, (scheme, looks)
 
 
+def test_forced_colors_hide_no_text_and_no_drawing_anywhere():
+    with arpeggio(1280) as page:
+        page.call("slowDraft")
+        page.force_colors(None)
+        kinds = [(name, mark) for name, mark in page.call("markKinds") if page.marks(mark)[0].contrast >= VISIBLE]
+        assert len(kinds) >= 15, kinds
+        hidden = []
+        for scheme in ["light", "dark"]:
+            page.force_colors(scheme)
+            hidden += [(scheme, text) for text, found in page.texts("body") if found < READABLE]
+            hidden += [(scheme, name) for name, mark in kinds if page.marks(mark)[0].contrast < VISIBLE]
+        assert not hidden, sorted(set(hidden))
+
+
 if __name__ == "__main__":
     chromium.run_tests(globals(), at_once=2)

@@ -44,16 +44,20 @@ function boxOf(rectangle, margin) {
   return [x, y, Math.round(rectangle.right) + margin - x, Math.round(rectangle.bottom) + margin - y];
 }
 
+// Controls that are off may be faint. The belfry and the map are pictures with backgrounds of their
+// own, which forced colors leave as they are.
+const isExempt = element => element.closest(":disabled, [aria-disabled=true], .sr-only, .belfry > svg, [role=application]");
+
 const markBoxes = selector => all(selector.replace("::before", "")).map(mark => boxOf(mark.getBoundingClientRect(), 1));
 
-// Each line of text that shows in these elements, apart from those of controls that are off.
+// Each line of text that shows in these elements.
 function textBoxes(selector) {
   const found = [];
   for (const root of all(selector)) {
     const walker = document.createTreeWalker(root, NodeFilter.SHOW_TEXT);
     while (walker.nextNode()) {
       const node = walker.currentNode, range = new Range();
-      if (!node.data.trim() || node.parentElement.closest(":disabled, [aria-disabled=true], .sr-only")) continue;
+      if (!node.data.trim() || isExempt(node.parentElement)) continue;
       range.selectNode(node);
       for (const line of range.getClientRects()) found.push([node.data, boxOf(line, 0)]);
     }
@@ -70,4 +74,28 @@ async function pixels(png, boxes) {
     const { data } = canvas.getImageData(...box);
     return Array.from({ length: data.length / 4 }, (_, i) => data[4 * i] << 16 | data[4 * i + 1] << 8 | data[4 * i + 2]);
   });
+}
+
+// A selector for each kind of element that's drawn and has nothing in it.
+function markKinds() {
+  const nameOf = element => [element.localName, ...element.classList].join(".");
+  const isMark = element => [...element.childNodes].every(node => node.nodeName == "title" || !node.textContent.trim() && !node.tagName);
+  const isDrawn = element => { const box = element.getBoundingClientRect(); return box.width + box.height > 0; };
+  const marks = all("main *").filter(element => isMark(element) && isDrawn(element) && !isExempt(element));
+  const kinds = new Map(marks.map(mark => {
+    const state = mark.closest("[aria-pressed]")?.ariaPressed ?? "";
+    return [`${nameOf(mark.parentElement)} > ${nameOf(mark)} ${state}`, mark];
+  }));
+  return [...kinds].map(([name, mark], i) => {
+    mark.dataset.kind = i;
+    return [name, `[data-kind="${i}"]`];
+  });
+}
+
+// At half speed the draft has a second moment, which isn't chosen.
+async function slowDraft() {
+  for (let i = 0; i < 5; i++) click("Slower");
+  await until("#drafts .moment[aria-pressed=false]");
+  await pause(50);
+  await until(".forecast[aria-busy=false]");
 }
