@@ -75,6 +75,7 @@ These rules hold for tunes, for links, for drafts, and for takes and moments tha
 - If bells were ringing in a pause of over 0.2 s, the square's echoes are left out for 1.6 s after it, since they'd be those of the old sound. A stall that the browser doesn't report is made up once it comes to 0.2 s, if the page is showing.
 - A full pull strikes when the hand is 40 px below the highest that it has been, and is never also a tap. Any other press is a tap if it ever goes above or beside its baton, or if it never sinks 10 px below where it began. A tap strikes once, when it's let go, however the hand has wavered. What's left is half a pull, which is silent, as is a press that the browser cancels. This goes for a mouse and a finger.
 - A baton is explained while a mouse is over it, a finger is down on it, or it has the focus that the keyboard brought there. The latest of those counts, and with none the words and the chart describe the air. Once any baton is pressed, the focus explains nothing until the next Tab.
+- With forced colors, as in high-contrast mode, the chart has minor thirds in teal, other overtones in the text's color, beating in red stripes and a baton's bars dashed, and its key shows all four. The chosen moment has a thick edge. Batons show their clashes by their marks.
 - Keys go by position, and keep their US labels. So on a German keyboard, the baton marked Z is played by Y.
 - Tints are for the chosen touch, though a pull may strike harder. So a quick pull can be harsher than its tint, and by the fountain or in the arcade it can make a very faint clash from a clear baton.
 - A tint warns of a strike that hasn't happened, so it names only the one that has. A reported *clash*, in the air or in the review, names two. The one in the air gives each strike's age to a tenth of a second, and its panel keeps one height whatever it says.
@@ -129,6 +130,8 @@ The tests compare the review, the takes, a draft's changes, the advice and two t
 - test/pauses.py holds back and pauses the sound in several ways, and compares what's heard afterward with the same playing unpaused. That leaves out the limiter, which takes about 0.1 s to let go if it was holding down a huge chord. The pauses are simulated, and haven't been tried on a real phone.
 
 test/drafts.py checks that playing neither works out nor redraws a draft of 240 strikes, that bells still sound and the tempo can be changed while a forecast is slow to come, and that drafts work in a browser with no storage and no worker. Without a worker, the forecast is made on the page's own thread, so a change to a long draft can hold the drum up briefly.
+
+test/contrast.py takes pictures of the built page with forced colors, light and dark. It measures the contrast of every text and every kind of drawing, with a take and a draft on show, and compares the chart's bars with each other and with its key. The colors are Chromium's simulated ones, and no real high-contrast theme was tried.
 
 test/sharing.py asks for links while the clipboard copies, refuses or is missing, and compares what's shown with a plain model.
 

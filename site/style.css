@@ -18,6 +18,12 @@
   --harsh: #f0384f;
 }
 
+/* With forced colors the page may be light or dark. This teal, like --harsh, stands out from both
+   black and white. */
+@media (forced-colors: active) {
+  :root { --tierce: #008f86; }
+}
+
 :root, body { background: var(--night); color-scheme: dark; }
 
 dialog { background: var(--panel); }

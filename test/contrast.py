@@ -83,7 +83,7 @@ class Page:
 def arpeggio(width):
     with chromium.debugged("contrast") as (address, send):
         page = Page(send)
-        send("Emulation.setDeviceMetricsOverride", width=width, height=5000, deviceScaleFactor=1, mobile=False)
+        send("Emulation.setDeviceMetricsOverride", width=width, height=7000, deviceScaleFactor=1, mobile=False)
         send("Page.navigate", url=address)
         while send("Runtime.evaluate", expression="typeof playArpeggio")["result"].get("value") != "function":
             time.sleep(0.05)
@@ -128,10 +128,13 @@ def test_forced_colors_hide_no_text_and_no_drawing_anywhere():
         page.force_colors(None)
         kinds = [(name, mark) for name, mark in page.call("markKinds") if page.marks(mark)[0].contrast >= VISIBLE]
         assert len(kinds) >= 15, kinds
+
+        # The map keeps its own colors, where one label is fainter, and may move by part of a pixel.
+        needed = {text: min(0.9 * found, READABLE) for text, found in page.texts("[role=application]")}
         hidden = []
         for scheme in ["light", "dark"]:
             page.force_colors(scheme)
-            hidden += [(scheme, text) for text, found in page.texts("body") if found < READABLE]
+            hidden += [(scheme, text) for text, found in page.texts("body") if found < needed.get(text, READABLE)]
             hidden += [(scheme, name) for name, mark in kinds if page.marks(mark)[0].contrast < VISIBLE]
         assert not hidden, sorted(set(hidden))
 

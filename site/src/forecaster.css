@@ -32,3 +32,9 @@ h4 { font-size: 1rem; font-weight: 600; }
 @media (max-width: 640px) {
   .forecast { padding-inline: 0; border-width: 1px 0; border-radius: 0; }
 }
+
+/* The timeline keeps these colors, so its key has to. */
+@media (forced-colors: active) {
+  .now, .ring { forced-color-adjust: none; }
+  .now { border-color: #a9683f; }
+}

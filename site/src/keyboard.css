@@ -125,6 +125,10 @@
   text-align: center;
 }
 
+@media (forced-colors: active) {
+  .swatch { outline: 1px solid; }
+}
+
 @media (hover: none) {
   .key { display: none; }
 }

@@ -35,3 +35,18 @@
 .culprit .hint { text-align: end; white-space: nowrap; }
 .share { height: 6px; border-radius: 3px; background: var(--rule); }
 .share span { display: block; height: 100%; border-radius: 3px; background: var(--rough); }
+
+/* The look fills a pressed button with its own two colors, of which this card would keep only the
+   text's. A thick edge marks the chosen one instead. */
+@media (forced-colors: active) {
+  .moment[aria-pressed="true"] {
+    padding: calc(0.7rem - 3px) calc(0.8rem - 3px);
+    border: 4px solid Highlight;
+    background: Canvas;
+    color: CanvasText;
+    forced-color-adjust: auto;
+  }
+
+  .share { outline: 1px solid; }
+  .share span { background: CanvasText; }
+}

@@ -63,3 +63,18 @@
   .ghost-bar span { display: none; }
   .key, .counts { width: 100%; text-align: start; }
 }
+
+.key .preview { display: none; }
+
+/* Forced colors would erase these backgrounds. The key then has the stripes and the dashes too. */
+@media (forced-colors: active) {
+  .bar, .beating, .key span::before { --bronze: CanvasText; forced-color-adjust: none; }
+  .key span::before { width: 8px; }
+  .key .preview { display: inline; }
+  .key .preview::before { border: 1px dashed CanvasText; border-bottom: 0; background: none; }
+
+  .beating, .key .clash::before {
+    background: repeating-linear-gradient(0deg, var(--harsh) 0 4px, #0000 4px 6px);
+    box-shadow: none;
+  }
+}

@@ -72,6 +72,7 @@ pub view Spectrum() {
         <span class="tierce">"minor thirds"</span>
         <span class="other">"other overtones"</span>
         <span class="clash">"beating"</span>
+        <span class="preview">"what a baton would add"</span>
       </p>
       <p class="hint counts">
         <span>

@@ -19,3 +19,10 @@ text { font-size: 0.7rem; }
 .marker text { fill: #fff; font-weight: 700; text-anchor: middle; }
 .marker.chosen line { stroke: var(--harsh); stroke-dasharray: none; }
 .marker.chosen circle { fill: #cf2139; }
+
+/* Forced colors change the background behind this picture, but not its own colors. */
+@media (forced-colors: active) {
+  .timeline { --ink: CanvasText; --dim-ink: CanvasText; }
+  .mud { stroke: #a9683f; }
+  .picked, .strike, .strike.blamed { stroke: CanvasText; }
+}

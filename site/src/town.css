@@ -17,6 +17,10 @@ figcaption.hint { display: flex; justify-content: space-between; margin-top: 0.1
 .balance { display: flex; gap: 2px; align-items: end; height: 38px; }
 .balance div { flex: 1; border-radius: 2px 2px 0 0; background: var(--bronze); transition: height 0.15s; }
 
+@media (forced-colors: active) {
+  .balance div { background: CanvasText; }
+}
+
 /* On a tablet the panel is wide, so the map goes beside the rest. */
 @media (640px < width <= 1000px) {
   section.panel { grid-template-columns: 300px 1fr; column-gap: 1.5rem; }

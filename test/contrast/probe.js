@@ -28,6 +28,7 @@ async function playArpeggio() {
 
 // Waits until the page has been drawn, and its colors and sizes have stopped changing.
 async function settle() {
+  scrollTo({ top: 0, behavior: "instant" });
   for (let i = 0; i < 2; i++) await new Promise(requestAnimationFrame);
   for (const transition of document.getAnimations()) transition.finish();
 }
@@ -44,9 +45,8 @@ function boxOf(rectangle, margin) {
   return [x, y, Math.round(rectangle.right) + margin - x, Math.round(rectangle.bottom) + margin - y];
 }
 
-// Controls that are off may be faint. The belfry and the map are pictures with backgrounds of their
-// own, which forced colors leave as they are.
-const isExempt = element => element.closest(":disabled, [aria-disabled=true], .sr-only, .belfry > svg, [role=application]");
+// Controls that are off may be faint.
+const isExempt = element => element.closest(":disabled, [aria-disabled=true], .sr-only");
 
 const markBoxes = selector => all(selector.replace("::before", "")).map(mark => boxOf(mark.getBoundingClientRect(), 1));
 
