@@ -1,6 +1,7 @@
 import test_tabs { BrowserTab, css, wait }
 import ./helpers {
-  arpeggio, go_to, in_draft, link_from, open_draft, pick, picked, summary, tempo_of, worst,
+  arpeggio, go_to, in_draft, link_from, open_draft, open_page, pick, picked, summary, tempo_of,
+  worst,
 }
 
 with test_tabs
@@ -77,6 +78,55 @@ test "a tempo that couldn't be played is refused with the reason, and is no step
   expect tempo_of(tab) == "Tempo 70%" and link_from(tab) == "0.0.1-1029.0.1-12857.4.1"
   tab.click("Undo")
   expect tempo_of(tab) == "Tempo 80%"
+}
+
+test "a refused tempo names the strikes in Greensleeves that are too close" {
+  set_time_limit(180s)
+  tab = open_page()
+  tab.click("Greensleeves")
+  wait(19s)
+  tab.click("Rework this take")
+  go_to(tab, 110)
+  tab.click("Faster")
+  expect refusal(tab)
+    == "That change is refused: strikes 18 and 19 would be 358 ms apart, and D5's clapper needs 370 ms to return."
+  expect tempo_of(tab) == "Tempo 110%" and picked(tab).starts_with("1. ")
+  pick(tab, 19)
+  tab.click("Widen the gap")
+  go_to(tab, 120)
+}
+
+test "of several pairs that are too close, the first is named" {
+  tab = open_draft("0.0.1-800.0.1-800.0.1")
+  go_to(tab, 110)
+  tab.click("Faster")
+  expect refusal(tab)
+    == "That change is refused: strikes 1 and 2 would be 667 ms apart, and C4's clapper needs 720 ms to return."
+}
+
+test "a refused removal names its strikes as the list still has them" {
+  set_time_limit(120s)
+  tab = open_draft("0.4.1-500.0.1-8000.7.1-7000.11.1", length: 16s)
+  pick(tab, 3)
+  tab.click("Remove this strike")
+  expect refusal(tab)
+    == "That change is refused: strikes 2 and 4 would be 15.0 s apart, and each gap has to be under 14 s."
+  expect strikes(tab).size == 4 and picked(tab) == "3. G4 at 8.5 s, Medium"
+}
+
+test "a refusal goes when another tab changes its draft, since its numbers may no longer fit" {
+  tab = open_draft("0.4.1-100.0.1-720.0.1")
+  tab.click("Rework this take")
+  other = open_page()
+  _ = worst(tab)
+  tab.click("Faster")
+  other.type("Draft", "Draft 1: A friend's take")
+  go_to(other, 90)
+  expect refusal(tab).contains("720 ms")
+  other.type("Draft", "Draft 2: A friend's take")
+  _ = worst(other)
+  other.click("Remove this strike")
+  expect strikes(tab).size == 2 and refusal(tab) == ""
 }
 
 test "the batons' keys still play once the focused Slower has gone off" {
