@@ -1,3 +1,5 @@
+import ../words
+import ./bells { note_name }
 import ./helpers { Attempts, Press, arpeggio, draft_of, go_to, link_of, play, press }
 import ./links
 import ./tunes { Peg }
@@ -162,7 +164,33 @@ fn Plain.link(self) -> Text? {
   links.write(played)
 }
 
-test "changes match a plain model" (presses: List<Press>) {
+// Why a press is refused, from trying every pair of the strikes that it would leave.
+fn Plain.reason_against(self, pressed: Press) -> Text {
+  var numbers = List<Int>.filled_by(@pegs.size, i => i + 1)
+  if pressed is :strike(number, :remove) { _ = numbers.remove(Int(number) % @pegs.size) }
+  Plain { pegs, tempo } = @after(pressed)
+  times = List<Int>.filled_by(
+    pegs.size,
+    i => (200 * pegs[..i + 1].sum(peg => Int(peg.gap)) + tempo) / (2 * tempo),
+  )
+  for later, peg in pegs {
+    for earlier in 0..later {
+      (apart, needed) = (times[later] - times[earlier], 720 - 25 * peg.bell)
+      named = "strikes {numbers[earlier]} and {numbers[later]} would be"
+      if earlier == later - 1 and apart >= 14_000 {
+        return "{named} {(F64(apart) / 1000.0).to_fixed(1)} s apart, and each gap has to be under 14 s"
+      }
+
+      if pegs[earlier].bell == peg.bell and apart < needed {
+        return "{named} {apart} ms apart, and {note_name(peg.bell)}'s clapper needs {needed} ms to return"
+      }
+    }
+  }
+
+  "no strike would be left"
+}
+
+test "changes and their refusals match a plain model" (presses: List<Press>) {
   // The first is near every limit at 100%, and the others are at 50% and 150%.
   (link, tempo) = each(
     ("0.0.2-40.1.1-0.24.0-150.24.1-560.0.1-7000.1.2-6950.2.0-13850.0.1-100.1.1", 100),
@@ -173,7 +201,9 @@ test "changes match a plain model" (presses: List<Press>) {
   go_to(edit draft, tempo)
   for pressed in presses {
     if plain.after(pressed).link() is none {
-      expect press(edit draft, pressed) fails _
+      var said = "It wasn't refused."
+      _ = press(edit draft, pressed) catch why { said = words.refusal(why) }
+      expect said == "That change is refused: {plain.reason_against(pressed)}."
     } else {
       press(edit draft, pressed)
       plain = plain.after(pressed)
