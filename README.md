@@ -24,6 +24,7 @@ Play a tower of 25 undamped bells, and see which lingering overtones your next n
 - A draft's tempo starts at 100%. "Slower" and "Faster" move it by 10, from 50% to 150%, and each is off at its end. A press is an ordinary change, which marks no strike and leaves the same one picked.
 - A strike is played at its written time × 100 ÷ the tempo, to the nearest millisecond, with halves rounded up. The tempo never alters the written times. The forecast, the advice, the times and gaps that are shown, playing and links all go by the times as played. So at 80% Widen and Narrow move the later strikes by 125 ms, and their tooltips say so, with "about" at a tempo where that isn't a whole number.
 - A change, of a strike or of the tempo, is refused with the reason if a bell would strike before its clapper is back, if a gap would be 14 s or more, or if no strike would be left. That goes by the times as played, and not by those at 100%. So a slowed draft can be given a quick repeat that then keeps it from going back to 100%, and likewise a long gap in a quickened one. Neither a refusal nor a change that alters nothing is a step for Undo. Each draft has its own history, which lasts until a reload, or until another tab changes that draft.
+- A refusal for a clapper or a gap names its two strikes, by their numbers in the list as it stands, and says how far apart they would be played. If several pairs are at fault, it names the one whose later strike comes first. The same strike stays picked. A refusal goes if another tab changes that draft.
 - The forecast is the review that the draft would get where you stand now, in a tower that was silent before it. "Worst mud 46 → 35" judges the first copy and the present draft in that way, with 0 for no clash. The first copy is always at 100%. Their outlines share both scales, and each counts from its own first strike. A strike is marked while its touch or bell differs from the first copy's.
 - The forecast is worked out in the background, so the last one stays on show for a moment after a change, a walk or a switch. An offer can't be taken until the forecast is of the present draft.
 - The advice offers up to three strikes, each of which would lower the chosen moment's figure if it alone were Soft. The lowest figure comes first, and ties are in the draft's order. Taking an offer is an ordinary change, and leaves the same strike picked.
@@ -38,6 +39,7 @@ These must always hold:
 - A draft's tempo never changes a strike's bell, touch or order, nor any other draft, tune or take.
 - Changing a draft never sounds a bell, and never alters a take, a tint or what's in the air.
 - A change that couldn't be saved never replaces what another tab has saved since.
+- The two strikes that a refusal names really would break the rule that it gives.
 - The review and the air report only clashes between strikes that really occurred.
 - An open draft doesn't make the batons or the drum lag.
 
@@ -114,7 +116,7 @@ These gaps apply to all of the rules below:
 | Rule | Proved | Only tested |
 |-|-|-|
 | Every draft can be played just as written, at its tempo. | As it's played, a draft has 1 to 240 strikes in order, with no gap of 14 s and no bell before its clapper is back. That holds for a reopened draft too. | That from silence it makes one take, with just the moments and clashes that were forecast. That the drum plays it as it was when it began. |
-| A change does just what was asked, or is refused. | A change to a strike does exactly what "Reworking a take" says, and leaves the tempo and the first copy alone. It's refused just when the result couldn't be played at the draft's tempo. The reason is then true, and nothing changes. | Undo, and which strikes are marked. |
+| A change does just what was asked, or is refused. | A change to a strike does exactly what "Reworking a take" says, and leaves the tempo and the first copy alone. It's refused just when the result couldn't be played at the draft's tempo. Nothing changes then. The two strikes that it names, by their places before the change, would be that far apart and would break that rule, and no pair at fault ends sooner. | The refusal's words, Undo, and which strikes are marked. |
 | A draft is a numbered copy of a take, and deleting it has to be confirmed. | Given your drafts' numbers, a new draft takes one above the highest. "Delete this draft" deletes nothing without a yes. | That the copy matches the take. That nothing else loses a draft. "Discard what's damaged" doesn't ask first. |
 | An unsaved change never replaces another tab's saved work. | The page only writes or erases a draft once a check has found that no other tab has changed it. Renumbering a draft gives it the number above the highest, and changes nothing else. | That the check is right, and that the unsaved version is kept and announced. |
 | A tempo changes the strikes' timing, and nothing else. | A new draft is at 100%, and a press moves it by 10, within 50% to 150%. Each strike keeps its bell, touch and order, and is played at its written time × 100 ÷ the tempo, to the nearest millisecond with halves up. The written times and the first copy don't change. A press is refused, as any change is, just when the result couldn't be played. After one press, the opposite one always restores the draft exactly. | Going several steps and back. That the pick and the other drafts stay as they are. That the drum and links go by the times as played. That older drafts open at 100%. |

@@ -167,9 +167,11 @@ fn load() {
     }
   }
 
-  // Undo would erase what another tab has done.
+  // Undo would erase what another tab has done, and a refusal may name strikes that it has changed.
   for kept in @all {
-    if not found.has(kept) { _ = @histories.swap_remove(kept.id) }
+    if found.has(kept) { continue }
+    _ = @histories.swap_remove(kept.id)
+    if kept.id == @open_id { @refusal = none }
   }
 
   @all = found.sorted_by(kept => kept.draft.number)

@@ -54,9 +54,10 @@ test "a refusal says why until the next change, and is no step" {
   tab = open_draft("0.0.1-300.4.1-520.0.1")
   pick(tab, 2)
   tab.click("Narrow the gap")
-  tab.click(each("Narrow the gap", "Change to C4"))
+  (button, later, apart) = each(("Narrow the gap", 3, 620), ("Change to C4", 2, 200))
+  tab.click(button)
   expect refusal(tab)
-    == "That change is refused: C4's clapper needs 720 ms to return, and wouldn't be back."
+    == "That change is refused: strikes 1 and {later} would be {apart} ms apart, and C4's clapper needs 720 ms to return."
   expect picked(tab) == "2. E4 at 0.2 s, Medium"
     and in_draft(tab, ".gap .hint") == ["Gap before: 200 ms"]
   tab.click("Undo")
@@ -68,13 +69,13 @@ test "a tempo that couldn't be played is refused with the reason, and is no step
   _ = worst(tab)
   tab.click("Faster")
   expect refusal(tab)
-    == "That change is refused: C4's clapper needs 720 ms to return, and wouldn't be back."
+    == "That change is refused: strikes 1 and 2 would be 655 ms apart, and C4's clapper needs 720 ms to return."
   expect tempo_of(tab) == "Tempo 100%" and tab.is_disabled("Undo")
   go_to(tab, 70)
   expect refusal(tab) == ""
   tab.click("Slower")
   expect refusal(tab)
-    == "That change is refused: a gap would be 15.0 s, and each has to be under 14 s."
+    == "That change is refused: strikes 2 and 3 would be 15.0 s apart, and each gap has to be under 14 s."
   expect tempo_of(tab) == "Tempo 70%" and link_from(tab) == "0.0.1-1029.0.1-12857.4.1"
   tab.click("Undo")
   expect tempo_of(tab) == "Tempo 80%"

@@ -2,7 +2,7 @@
 import ./rules/bells { note_name, return_time }
 import ./rules/clashes { Clash, Warning }
 import ./rules/overtones { Overtone, longest_ring }
-import ./rules/score { Refusal }
+import ./rules/score { Pair, Refusal }
 import ./rules/tempo { Tempo, played_time }
 import ./rules/tower { Strike, Time }
 
@@ -47,11 +47,14 @@ pub fn strike(named: Strike, from: Time) -> Text {
 pub fn refusal(why: Refusal) -> Text {
   reason = match why {
     :no_strikes => "no strike would be left"
-    :long_gap(gap) =>
-      "a gap would be {seconds(gap)}, and each has to be under {longest_ring / 1000} s"
-    :clapper(bell) =>
-      "{note_name(bell)}'s clapper needs {return_time(bell)} ms to return, and wouldn't be back"
+    :long_gap(pair) =>
+      "{strikes_in(pair)} would be {seconds(pair.apart)} apart, and each gap has to be under {longest_ring / 1000} s"
+    :clapper(bell, pair) =>
+      "{strikes_in(pair)} would be {pair.apart} ms apart, and {note_name(bell)}'s clapper needs {return_time(bell)} ms to return"
   }
 
   "That change is refused: {reason}."
 }
+
+// They're numbered as in a draft's list, from 1.
+fn strikes_in(pair: Pair) -> Text { "strikes {pair.earlier + 1} and {pair.later + 1}" }

@@ -109,8 +109,9 @@ pub fn Draft.change(edit self, index: Size, change: Change) fails Refusal {
   spec was = old self
   spec wanted = counted_from_first(changed(was.written, index, change))
   spec played = as_played(wanted, was.tempo)
+  spec removed = if change == :remove { some(index) } else { none }
   claim succeeds == is_playable(played)
-  claim if fails refusal { explains(refusal, played) and identical(self, was) }
+  claim if fails refusal { explains(refusal, played, removed) and identical(self, was) }
   claim if succeeds { @written == wanted and @score.strikes() == played }
 
   // An offer to soften a strike can always be taken.
@@ -135,7 +136,10 @@ pub fn Draft.change(edit self, index: Size, change: Change) fails Refusal {
   }
 
   prove is_playable(@score.strikes())
-  @score = Score.of(playing)
+  @score = Score.of(playing) catch why {
+    fail if change == :remove { why.before_removing(index) } else { why }
+  }
+
   @written = written
   if change == :remove { _ = @origins.remove(index) }
 }
@@ -148,7 +152,7 @@ pub fn Draft.change_tempo(edit self, nudge: Nudge) fails Refusal {
     played = as_played(was.written, tempo)
     succeeds == is_playable(played)
       and if fails refusal {
-        explains(refusal, played) and identical(self, was)
+        explains(refusal, played, none) and identical(self, was)
       } else {
         @tempo == tempo
       }

@@ -4,8 +4,28 @@ import ./overtones { longest_ring }
 import ./takes { most_strikes }
 import ./tower { Strike, Time, Tower }
 
-// Why some strikes can't be played. A gap is in milliseconds.
-pub type Refusal = no_strikes | long_gap(gap: Int) | clapper(bell: Bell)
+// The positions of two strikes, and how many milliseconds `apart` they would be played.
+pub data Pair { earlier: Size, later: Size, apart: Int }
+
+// Why some strikes can't be played.
+pub type Refusal = no_strikes | long_gap(pair: Pair) | clapper(bell: Bell, pair: Pair)
+
+// The same refusal, with its positions in a list that still has the strike at `removed`.
+pub fn Refusal.before_removing(self, removed: Size) -> Refusal {
+  match self {
+    :no_strikes => :no_strikes
+    :long_gap(pair) => :long_gap(pair.before_removing(removed))
+    :clapper(bell, pair) => :clapper(bell, pair.before_removing(removed))
+  }
+}
+
+fn Pair.before_removing(self, removed: Size) -> Pair {
+  Pair {
+    earlier: if @earlier < removed { @earlier } else { @earlier + 1 },
+    later: if @later < removed { @later } else { @later + 1 },
+    apart: @apart,
+  }
+}
 
 pub spec fn are_in_order(strikes: [Strike]) -> Bool {
   every later in 0..strikes.size {
@@ -29,14 +49,22 @@ pub spec fn is_playable(strikes: [Strike]) -> Bool {
     and every bell: Bell { not comes_too_soon(bell, strikes) }
 }
 
-// The refusal gives a reason that's true of these strikes.
-pub spec fn explains(refusal: Refusal, strikes: [Strike]) -> Bool {
-  match refusal {
-    :no_strikes => strikes.is_empty()
-    :long_gap(gap) => gap >= 14_000
-      and any i in 1..strikes.size { strikes[i].at - strikes[i - 1].at == gap }
-    :clapper(bell) => comes_too_soon(bell, strikes)
-  }
+// The two strikes that the refusal names break the rule that it gives, and no pair that ends sooner
+// breaks either. Its positions count the strike that was `removed` to leave these, if one was.
+pub spec fn explains(refusal: Refusal, strikes: [Strike], removed: Size?) -> Bool {
+  (:long_gap(pair) | :clapper(_, pair)) = refusal else return strikes.is_empty()
+  earlier = pair.earlier - if removed is some(gone) and gone < pair.earlier { 1 } else { 0 }
+  later = pair.later - if removed is some(gone) and gone < pair.later { 1 } else { 0 }
+  removed != pair.earlier
+    and removed != pair.later
+    and 0 <= earlier < later < strikes.size
+    and pair.apart == strikes[later].at - strikes[earlier].at
+    and is_playable(strikes[..later])
+    and if refusal is :clapper(bell, _) {
+      strikes[earlier].bell == bell and strikes[later].bell == bell and pair.apart < return_time(bell)
+    } else {
+      later == earlier + 1 and pair.apart >= 14_000
+    }
 }
 
 // `tower` is an imagined one, which was silent until the score began. It keeps the clappers' rule
@@ -51,7 +79,7 @@ pub type Score { pub readonly tower: Tower }
 pub fn Score.of(strikes: [Strike]) -> Score fails Refusal {
   proved require are_in_order(strikes) and strikes.size <= most_strikes
   claim succeeds == is_playable(strikes)
-  claim if fails refusal { explains(refusal, strikes) }
+  claim if fails refusal { explains(refusal, strikes, none) }
   claim if succeeds {
     result.tower.strikes
       == strikes.map(strike => Strike { ..strike, at: strike.at - strikes[0].at })
@@ -61,13 +89,19 @@ pub fn Score.of(strikes: [Strike]) -> Score fails Refusal {
   var tower = Tower()
   for i, strike in strikes {
     gap = gap_before(strikes, i)
-    if gap >= longest_ring { fail Refusal.long_gap(gap) }
+    if gap >= longest_ring { fail Refusal.long_gap(pair_of(strikes, i - 1, i)) }
     if not tower.strike(Strike { ..strike, at: strike.at - first.at }) {
-      fail Refusal.clapper(strike.bell)
+      earlier = strikes[..i].find_last_where(other => other.bell == strike.bell)
+        else panic("a bell that hadn't struck was refused")
+      fail Refusal.clapper(strike.bell, pair_of(strikes, earlier, i))
     }
   }
 
   Score { tower }
+}
+
+fn pair_of(strikes: [Strike], earlier: Size, later: Size) -> Pair {
+  Pair { earlier, later, apart: strikes[later].at - strikes[earlier].at }
 }
 
 pub fn Score.strikes(self) -> read List<Strike> { @tower.strikes }
