@@ -20,7 +20,7 @@
 .refusal { min-height: 1lh; color: var(--faint); font-size: 0.92rem; }
 
 /* At the foot of the screen, a refused tempo's reason needs room, or it would cover the buttons. */
-.tempo { justify-content: start; scroll-margin-bottom: 5rem; }
+.tempo { justify-content: start; scroll-margin-bottom: 6.5rem; }
 
 /* On a phone, the reason would otherwise be below the screen when a bell is refused. */
 .refusal.given { position: sticky; bottom: 0; background: var(--panel); box-shadow: 0 0 0 0.25rem var(--panel); }

@@ -47,10 +47,8 @@ pub fn strike(named: Strike, from: Time) -> Text {
 pub fn refusal(why: Refusal) -> Text {
   reason = match why {
     :no_strikes => "no strike would be left"
-    :long_gap(pair) =>
-      "{strikes_in(pair)} would be {seconds(pair.apart)} apart, and each gap has to be under {longest_ring / 1000} s"
-    :clapper(bell, pair) =>
-      "{strikes_in(pair)} would be {pair.apart} ms apart, and {note_name(bell)}'s clapper needs {return_time(bell)} ms to return"
+    :long_gap(pair) => "{strikes_in(pair)} would be {seconds(pair.apart)} apart, and each gap has to be under {longest_ring / 1000} s"
+    :clapper(bell, pair) => "{strikes_in(pair)} would be {pair.apart} ms apart, and {note_name(bell)}'s clapper needs {return_time(bell)} ms to return"
   }
 
   "That change is refused: {reason}."

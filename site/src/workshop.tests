@@ -187,7 +187,11 @@ test "strikes are removed down to the last, and no gap reaches 14 s" {
   pick(tab, 2)
   tab.click("Remove this strike")
   expect link_from(tab) == "0.0.2-13900.7.1"
-  expect is_refused(tab, "Widen the gap", "strikes 1 and 2 would be 14.0 s apart, and each gap has to be under 14 s")
+  expect is_refused(
+    tab,
+    "Widen the gap",
+    "strikes 1 and 2 would be 14.0 s apart, and each gap has to be under 14 s",
+  )
   pick(tab, 1)
   tab.click("Remove this strike")
   expect link_from(tab) == "0.7.1"

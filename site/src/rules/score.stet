@@ -61,7 +61,9 @@ pub spec fn explains(refusal: Refusal, strikes: [Strike], removed: Size?) -> Boo
     and pair.apart == strikes[later].at - strikes[earlier].at
     and is_playable(strikes[..later])
     and if refusal is :clapper(bell, _) {
-      strikes[earlier].bell == bell and strikes[later].bell == bell and pair.apart < return_time(bell)
+      strikes[earlier].bell == bell
+        and strikes[later].bell == bell
+        and pair.apart < return_time(bell)
     } else {
       later == earlier + 1 and pair.apart >= 14_000
     }
