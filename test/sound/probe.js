@@ -69,8 +69,13 @@ const send = (selector, event) => document.querySelector(selector).dispatchEvent
 const actions = {
   click: label => all("button").find(button => button.textContent == label).click(),
   key: (type, code) => send(".page", new KeyboardEvent(type, { code, bubbles: true })),
-  baton: (note, type, clientY) =>
-    send(`[aria-label="${note}"]`, new PointerEvent(type, { clientY, pointerId: 1, bubbles: true })),
+
+  // The pointer is `down` pixels below the middle of the baton.
+  baton(note, type, down) {
+    const baton = `[aria-label="${note}"]`, { x, y, width, height } = all(baton)[0].getBoundingClientRect();
+    const place = { clientX: x + width / 2, clientY: y + height / 2 + down };
+    send(baton, new PointerEvent(type, { ...place, pointerId: 1, bubbles: true }));
+  },
 
   volume(percent) {
     all(".volume input")[0].value = percent;
