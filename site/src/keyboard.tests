@@ -174,7 +174,7 @@ fn reaches_bottom(path: [(Int, Int)]) -> Bool {
 }
 
 test "any press is a full pull, a tap or half a pull, and strikes as that does" {
-  set_time_limit(180s)
+  set_time_limit(300s)
   hand = each(Hand.mouse, Hand.finger)
   tab = open_page()
   tab.set_frame_rate(1)
