@@ -7,6 +7,8 @@ Play a tower of 25 undamped bells, and see which lingering overtones your next n
     stet test --scripts      # runs the tests, many of which need Chromium
     stet release --scripts   # writes the site to site/dist
 
+The built page has to be served from the top of a site.
+
 ## Playing
 
 - **Pull a baton down** to strike its bell. A quicker pull strikes harder. You can also tap a baton, or use the keys Z to M and Q to I, with the sharps in the row above each. Those strike with the touch that you've chosen.
@@ -82,6 +84,8 @@ These rules hold for tunes, for links, for drafts, and for takes and moments tha
 - Tints are for the chosen touch, though a pull may strike harder. So a quick pull can be harsher than its tint, and by the fountain or in the arcade it can make a very faint clash from a clear baton.
 - A tint warns of a strike that hasn't happened, so it names only the one that has. A reported *clash*, in the air or in the review, names two. The one in the air gives each strike's age to a tenth of a second, and its panel keeps one height whatever it says.
 - A bell that's struck again still has one of each overtone, which belongs to the strike that left it loudest. So a baton may warn of a clash that its bell is already making, and that a softer stroke won't add to.
+- Overtones of two bells at one pitch can add or partly cancel, while the chart shows only the louder.
+- A link that's cut off at the end of a strike plays as a shorter take.
 - You face north, so the heavy bells sound to the left of the light ones, and closer together from further away. Once you've struck a bell, the fountain is heard within 18 m of it, which is where it drowns overtones.
 - The review is worked out for where you stand now, so you can compare places. Its moments are at the times of strikes, and at least 1.5 s apart. Each clash counts for both of its bells, so their shares add up to more than 100%. "Hear this moment" begins at the first strike in any of the moment's clashes.
 - A take ends after 14 s without a strike, after 240 strikes, when the drum starts or stops, or when you end it. Its bells ring on, and may be named in the next take. Takes don't outlast a reload, so keep one as a link or a draft.
