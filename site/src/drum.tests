@@ -1,5 +1,5 @@
 import test_tabs { BrowserTab, css, wait }
-import ./helpers { open_page, summary }
+import ./helpers { arpeggio, open_page, summary }
 import ./rules/bells { note_name }
 import ./rules/links
 
@@ -8,6 +8,11 @@ with test_tabs
 fn takes(tab: BrowserTab) -> Int { tab.count(css("[aria-label=Take] option")) }
 
 fn is_turning(tab: BrowserTab) -> Bool { tab.count(css(".tunes [aria-pressed=true]")) > 0 }
+
+// The drum's buttons that show as playing, in any panel.
+fn shown_playing(tab: BrowserTab) -> List<Text> {
+  tab.texts(css(":is(.tunes, .tools, .detail) [aria-pressed=true]"))
+}
 
 // The reviewed take's strikes, to the millisecond, as in "C4 0, D5 720".
 fn strikes(tab: BrowserTab) -> Text {
@@ -209,6 +214,23 @@ test "while one take is being heard again, another's button plays that one" {
   tab.type("Take", "Take 2: Your playing")
   tab.click("Hear this take")
   expect tab.texts(css(".returning .note")) == ["C4", "C6"]
+}
+
+test "a draft takes the drum over from a replay, and only the draft makes a take" {
+  tab = open_page("/?from=mail&take={arpeggio}&x=1")
+  tab.click("A friend's take")
+  wait(2s)
+  expect summary(tab) == "4 strikes in 1.5 s"
+  tab.click("Rework this take")
+  tab.click("Hear this take")
+  wait(700ms)
+  expect shown_playing(tab) == ["Hear this take"]
+  tab.click("Play this draft")
+  expect shown_playing(tab) == ["Play this draft"]
+  wait(2s)
+  expect shown_playing(tab).is_empty() and summary(tab) == "4 strikes in 1.5 s"
+  expect tab.texts(css("[aria-label=Take] option"))
+    == ["Take 1: A friend's take", "Take 2: Draft 1: A friend's take"]
 }
 
 // The review has a button for its take, and one for each of that take's moments.

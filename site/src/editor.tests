@@ -43,6 +43,15 @@ test "a strike stays picked when an earlier one comes back" {
   expect picked(tab) == "3. G4 at 1.0 s, Medium"
 }
 
+test "removing the last strike picks the one before it, until Undo brings it back" {
+  tab = open_draft(arpeggio)
+  pick(tab, 4)
+  tab.click("Remove this strike")
+  expect picked(tab) == "3. G4 at 1.0 s, Medium" and worst(tab) == "Worst mud 46 → 25"
+  tab.click("Undo")
+  expect picked(tab) == "4. B4 at 1.5 s, Soft"
+}
+
 test "a change that alters nothing is no step, and the first strike has no gap" {
   tab = open_draft(arpeggio)
   tab.click("Change to Hard")
@@ -62,6 +71,27 @@ test "a refusal says why until the next change, and is no step" {
     and in_draft(tab, ".gap .hint") == ["Gap before: 200 ms"]
   tab.click("Undo")
   expect picked(tab) == "2. E4 at 0.3 s, Medium" and tab.is_disabled("Undo") and refusal(tab) == ""
+}
+
+test "a refusal stays through a walk and a strike, and goes with another pick or draft" {
+  tab = open_draft(arpeggio)
+  tab.click("Rework this take")
+  reason =
+    "That change is refused: strikes 1 and 2 would be 500 ms apart, and C4's clapper needs 720 ms to return."
+  pick(tab, 2)
+  tab.click("Change to C4")
+  expect refusal(tab) == reason
+  tab.click("Arcade")
+  tab.press("i")
+  expect refusal(tab) == reason
+  tab.click("Next strike")
+  expect refusal(tab) == ""
+
+  pick(tab, 2)
+  tab.click("Change to C4")
+  expect refusal(tab) == reason
+  tab.type("Draft", "Draft 1: A friend's take")
+  expect refusal(tab) == "" and picked(tab) == "1. C4 at 0.0 s, Hard"
 }
 
 test "a tempo that couldn't be played is refused with the reason, and is no step" {
