@@ -12,6 +12,12 @@ limits site
 
   // A draft's tower is imagined, so it's kept from the review, the air and the tints.
   only site/src/workshop, site/src/editor, site/src/forecaster may use site/src/drafts.stet
+  only site/src/workshop, site/src/drafts may use site/src/shelf.stet
   only site/src/workshop, site/src/rules/ may use site/src/rules/score.Score.of
+
+  // The shelf alone decides when a draft is read, written or erased. Its changes go through
+  // drafts.stet, which has to follow the news that they bring.
+  only site/src/shelf may use site/src/draft_store.stet
+  only site/src/drafts may use site/src/shelf.stet except site/src/shelf.all, site/src/shelf.damaged, site/src/shelf.is_saved
 
 ui site/

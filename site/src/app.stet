@@ -4,6 +4,7 @@ import widgets/toasts
 import ./town { Town }
 import ./belfry { Belfry }
 import ./carillon
+import ./draft_store
 import ./drafts
 import ./drum { Drum }
 import ./guide { Guide }
@@ -12,6 +13,7 @@ import ./reviewer { Reviewer }
 import ./rules/score { Score }
 import ./rules/takes { Takes }
 import ./rules/tower { Tower }
+import ./shelf
 import ./sound
 import ./spectrum { Spectrum }
 import ./synth
@@ -47,9 +49,10 @@ claim never uses carillon.walk_to except [Town]
 claim never uses sound.set_volume except [Volume]
 
 claim before drafts.delete(_) { dialog.confirm returned true }
+claim never uses shelf.delete except [drafts.delete]
 
-// Only this writes a draft, and it first checks that no other tab has changed it.
-claim never uses Storage.set except [drafts.store]
+// Only this writes or erases a draft, and it first checks that no other tab has changed it.
+claim never uses Storage.set except [draft_store.set_text]
 
 view Page() {
   // No handler can start the tower's record again, which would forget what's ringing.

@@ -76,8 +76,7 @@ test "a refusal says why until the next change, and is no step" {
 test "a refusal stays through a walk and a strike, and goes with another pick or draft" {
   tab = open_draft(arpeggio)
   tab.click("Rework this take")
-  reason =
-    "That change is refused: strikes 1 and 2 would be 500 ms apart, and C4's clapper needs 720 ms to return."
+  reason = "That change is refused: strikes 1 and 2 would be 500 ms apart, and C4's clapper needs 720 ms to return."
   pick(tab, 2)
   tab.click("Change to C4")
   expect refusal(tab) == reason

@@ -2,12 +2,13 @@
 import icons { Icon }
 import widgets/dialog
 import ./carillon
-import ./drafts { Kept }
+import ./drafts
 import ./drum { PlayButton }
 import ./forecaster { Forecaster }
 import ./rules/score { Score }
 import ./rules/tunes { Tune }
 import ./sharing { ShareButton, UncopiedLink }
+import ./shelf { Kept }
 
 fn rework() {
   shown = carillon.reviewed else return
@@ -59,7 +60,7 @@ view DraftPicker(kept: Kept) {
 
   <div class="tools">
     <select aria-label="Draft" value={kept.id} on.change={drafts.switch_to(value)}>
-      for listed in drafts.all { <option value={listed.id}>{listed.draft.name()}</option> }
+      for listed in shelf.all { <option value={listed.id}>{listed.draft.name()}</option> }
     </select>
     <PlayButton class="small" label="Play this draft" piece={:draft(kept.id)} tune={@tune}/>
     <ShareButton subject={:a_draft} strikes={kept.draft.score.strikes()}/>
@@ -70,15 +71,15 @@ view DraftPicker(kept: Kept) {
 }
 
 view Notices() {
-  if not drafts.unsaved.is_empty() {
+  if not shelf.is_saved {
     <p class="notice" role="alert">
       "This browser won't store your latest changes to drafts. You can work on, but they'll be lost when the page is closed or reloaded, so copy a link to keep one."
     </p>
   }
-  if not drafts.damaged.is_empty() {
+  if not shelf.damaged.is_empty() {
     <div class="notice">
       <p role="alert">
-        "{drafts.damaged.size.with_noun("saved draft is", "saved drafts are")} damaged, and can't be opened."
+        "{shelf.damaged.size.with_noun("saved draft is", "saved drafts are")} damaged, and can't be opened."
       </p>
       <button class="small" on.click={drafts.discard_damaged()}>"Discard what's damaged"</button>
     </div>

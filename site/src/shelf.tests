@@ -274,7 +274,10 @@ test "discarding what's damaged spares every draft that another tab has mended" 
   tab = open_blank_tab()
   for number in 1..=3 { tab.store(:local, "draft/{number}", "cut") }
   tab.visit("/")
-  for number in 1..=2 { tab.store(:local, "draft/{number}", one_strike(number, 0), is_heard: false) }
+  for number in 1..=2 {
+    tab.store(:local, "draft/{number}", one_strike(number, 0), is_heard: false)
+  }
+
   tab.click("Discard what's damaged")
   expect tab.stored_keys(:local).sorted() == ["draft/1", "draft/2"]
   expect names(tab) == ["Draft 1: X", "Draft 2: X"] and notices(tab) == ""
