@@ -1,17 +1,14 @@
 // The forecast for the open draft, from where the listener is now.
 import worker
 import ./carillon
-import ./clash_table { ClashTable }
 import ./drafts
 import ./editor { Editor }
-import ./moments { Moments }
+import ./mud_report { MudReport }
 import ./rules/advice { Offer }
 import ./rules/draft { Draft }
 import ./rules/forecast { Forecast }
-import ./rules/review { MuddyMoment }
 import ./rules/takes { Takes }
 import ./rules/tower { Time }
-import ./timeline { Timeline }
 import ./words
 
 // This stays on show until the next is ready.
@@ -50,11 +47,6 @@ pub view Forecaster() {
 }
 
 view ForecastView(found: Forecast) {
-  var wanted_rank = 0
-
-  // The moment that was chosen may be gone after a change or a walk.
-  rank = if @wanted_rank < found.now.moments.size { @wanted_rank } else { 0 }
-  chosen: read MuddyMoment? = found.now.moments.get(rank)
   strikes = found.draft.score.strikes()
 
   <section class="forecast" aria-labelledby="forecast" aria-busy={@is_stale}>
@@ -67,37 +59,33 @@ view ForecastView(found: Forecast) {
     <p class="hint premise">
       "{strikes.size.with_noun("strike", "strikes")} in {words.seconds(found.draft.score.end())}, as this draft would sound from where you're standing now, in a silent tower."
     </p>
-    <Timeline
+    <MudReport
       label="The draft's strikes, and the mud that they would make"
       span={found.span}
       strikes={strikes}
       readings={found.now.outline}
-      first_readings={found.first.outline}
       moments={found.now.moments}
-      chosen={rank}
-      blamed={chosen.map(moment => review.strikes_to_blame(moment.clashes)) else []}
+      is_forecast={true}
+      first_readings={found.first.outline}
       altered={found.draft.altered()}
       picked={strikes[found.draft.index_near(drafts.picked)]}
-      on.choose={@wanted_rank = value}
       on.pick={drafts.pick(found.draft.origins[value])}
-    />
-    <ul class="key hint" aria-label="What the timeline's marks mean">
-      <li><span class="first"></span>"mud as first copied"</li>
-      <li><span class="now"></span>"mud as it is now"</li>
-      <li><span class="ring"></span>"another touch or bell"</li>
-      <li><span class="box"></span>"picked"</li>
-    </ul>
-    if drafts.open is some(kept) { <Editor draft={kept.draft}/> }
-    if found.now.moments.is_empty() { <p>"Not one clash would be heard from here."</p> }
-    <Moments listed={found.now.moments} from={0} chosen={rank} on.choose={@wanted_rank = value}/>
-    if chosen is some(moment) {
-      <Advice draft={found.draft} at={moment.at} offers={found.advice[rank]}/>
-      <header class="detail">
-        <h4>"What would clash at {words.seconds(moment.at)}"</h4>
-        <p class="hint tally">{moment.clashes.size.with_noun("clash", "clashes")}</p>
-      </header>
-      <ClashTable key={moment.at} listed={moment.clashes} from={0} is_forecast={true}/>
-    }
+    >
+      <ul class="key hint" aria-label="What the timeline's marks mean">
+        <li><span class="first"></span>"mud as first copied"</li>
+        <li><span class="now"></span>"mud as it is now"</li>
+        <li><span class="ring"></span>"another touch or bell"</li>
+        <li><span class="box"></span>"picked"</li>
+      </ul>
+      if drafts.open is some(kept) { <Editor draft={kept.draft}/> }
+      view above_table(moment, rank) {
+        <Advice draft={found.draft} at={moment.at} offers={found.advice[rank]}/>
+        <header class="detail">
+          <h4>"What would clash at {words.seconds(moment.at)}"</h4>
+          <p class="hint tally">{moment.clashes.size.with_noun("clash", "clashes")}</p>
+        </header>
+      }
+    </MudReport>
   </section>
 }
 

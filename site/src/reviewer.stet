@@ -1,13 +1,11 @@
 // The review of a take, as it would have sounded from where the listener is now.
 import ./carillon
-import ./clash_table { ClashTable }
 import ./drum { ReplayButton }
-import ./moments { Moments }
+import ./mud_report { MudReport }
 import ./rules/outline { Span }
 import ./rules/review
 import ./rules/takes { Take }
 import ./sharing { ShareButton, UncopiedLink }
-import ./timeline { Timeline }
 import ./words
 import ./workshop { ReworkButton }
 
@@ -48,8 +46,6 @@ view TakePicker(shown: Take) {
 }
 
 view TakeReview(shown: Take) {
-  var wanted_rank = 0
-
   // What's been struck since the take ended is no part of it.
   live tower = carillon.tower.after(shown.first + shown.size)
   live strikes = shown.strikes(@tower)
@@ -57,42 +53,25 @@ view TakeReview(shown: Take) {
   live span = Span.of(shown.from, shown.to)
   live readings = @span.outline(@tower, carillon.listener, @found.readings)
 
-  // The moment that was chosen may be gone once the listener has moved.
-  live rank = if @wanted_rank < @found.moments.size { @wanted_rank } else { 0 }
-  live chosen = @found.moments.get(@rank)
-  live blamed = @chosen.map(moment => review.strikes_to_blame(moment.clashes)) else []
-
   <p class="hint summary">
     "{@strikes.size.with_noun("strike", "strikes")} in {words.seconds(shown.to - shown.from)}, as heard from where you're standing now."
   </p>
-  <Timeline
+  <MudReport
     label="The take's strikes, and its mud over time"
     span={@span}
     strikes={@strikes}
     readings={@readings}
     moments={@found.moments}
-    chosen={@rank}
-    blamed={@blamed}
-    on.choose={@wanted_rank = value}
-  />
-  if @found.moments.is_empty() {
-    <p class="verdict">"Not one clash can be heard from here."</p>
-  }
-  <Moments
-    listed={@found.moments}
-    from={shown.from}
-    chosen={@rank}
-    on.choose={@wanted_rank = value}
-  />
-  if @chosen is some(moment) {
-    <header class="detail">
-      <h3>"What clashed at {words.seconds(moment.at - shown.from)}"</h3>
-      <ReplayButton
-        label="Hear this moment"
-        piece={:moment(shown.number, moment.at)}
-        strikes={review.lead_up(@tower, moment)}
-      />
-    </header>
-    <ClashTable key={moment.at} listed={moment.clashes} from={shown.from}/>
-  }
+  >
+    view above_table(moment, _) {
+      <header class="detail">
+        <h3>"What clashed at {words.seconds(moment.at - shown.from)}"</h3>
+        <ReplayButton
+          label="Hear this moment"
+          piece={:moment(shown.number, moment.at)}
+          strikes={review.lead_up(@tower, moment)}
+        />
+      </header>
+    }
+  </MudReport>
 }
