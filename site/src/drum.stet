@@ -12,17 +12,22 @@ pub type Piece =
   | whole_take(number: Int)
   | moment(number: Int, at: Time)
 
+// A replay makes no take of its own, so the review stays on the one that's being heard.
+pub type Performance = new_take(Tune) | replay(List<Strike>)
+
 var playing: Piece? = none
 
-fn play_tune(piece: Piece, tune: Tune) {
-  carillon.start_take(tune.title)
-  turn(piece, tune.pegs, is_replay: false)
-}
-
-// A replay makes no take of its own, so the review stays on the one that's being heard.
-pub fn replay(piece: Piece, strikes: [Strike]) {
-  carillon.end_take()
-  turn(piece, tunes.pegs_for(strikes), is_replay: true)
+fn start(piece: Piece, performance: Performance) {
+  match performance {
+    :new_take(tune) => {
+      carillon.start_take(tune.title)
+      turn(piece, tune.pegs, is_replay: false)
+    }
+    :replay(strikes) => {
+      carillon.end_take()
+      turn(piece, tunes.pegs_for(strikes), is_replay: true)
+    }
+  }
 }
 
 // The bells that the drum has struck ring on.
@@ -75,29 +80,16 @@ pub view Drum() {
 }
 
 view TuneButton(tune: Tune) {
-  <PlayButton label={tune.title} piece={:tune(tune.title)} tune={tune}/>
+  <PlayButton label={tune.title} piece={:tune(tune.title)} performance={:new_take(tune)}/>
 }
 
-pub view PlayButton(label: Str, piece: Piece, tune: Tune, ...button) {
+pub view PlayButton(label: Str, piece: Piece, performance: Performance, ...button) {
   live is_playing = @playing == piece
 
   <button
     aria-pressed={@is_playing}
-    on.click={if @is_playing { stop() } else { play_tune(piece, tune) }}
+    on.click={if @is_playing { stop() } else { start(piece, performance) }}
     ...
-  >
-    <Icon name={if @is_playing { icons.square } else { icons.play }}/>
-    {label}
-  </button>
-}
-
-pub view ReplayButton(label: Str, piece: Piece, strikes: List<Strike>) {
-  live is_playing = @playing == piece
-
-  <button
-    class="small"
-    aria-pressed={@is_playing}
-    on.click={if @is_playing { stop() } else { replay(piece, strikes) }}
   >
     <Icon name={if @is_playing { icons.square } else { icons.play }}/>
     {label}

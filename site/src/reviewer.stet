@@ -1,6 +1,6 @@
 // The review of a take, as it would have sounded from where the listener is now.
 import ./carillon
-import ./drum { ReplayButton }
+import ./drum { PlayButton }
 import ./mud_report { MudReport }
 import ./rules/outline { Span }
 import ./rules/review
@@ -36,7 +36,12 @@ view TakePicker(shown: Take) {
         <option value="{listed.number}">"Take {listed.number}: {listed.title}"</option>
       }
     </select>
-    <ReplayButton label="Hear this take" piece={:whole_take(shown.number)} strikes={@strikes}/>
+    <PlayButton
+      class="small"
+      label="Hear this take"
+      piece={:whole_take(shown.number)}
+      performance={:replay(@strikes)}
+    />
     <ShareButton subject={:a_take} strikes={@strikes}/>
     <ReworkButton/>
     <button class="small" disabled={not @is_under_way} on.click={drum.stop()}>
@@ -66,10 +71,11 @@ view TakeReview(shown: Take) {
     view above_table(moment, _) {
       <header class="detail">
         <h3>"What clashed at {words.seconds(moment.at - shown.from)}"</h3>
-        <ReplayButton
+        <PlayButton
+          class="small"
           label="Hear this moment"
           piece={:moment(shown.number, moment.at)}
-          strikes={review.lead_up(@tower, moment)}
+          performance={:replay(review.lead_up(@tower, moment))}
         />
       </header>
     }

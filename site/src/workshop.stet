@@ -62,7 +62,12 @@ view DraftPicker(kept: Kept) {
     <select aria-label="Draft" value={kept.id} on.change={drafts.switch_to(value)}>
       for listed in shelf.all { <option value={listed.id}>{listed.draft.name()}</option> }
     </select>
-    <PlayButton class="small" label="Play this draft" piece={:draft(kept.id)} tune={@tune}/>
+    <PlayButton
+      class="small"
+      label="Play this draft"
+      piece={:draft(kept.id)}
+      performance={:new_take(@tune)}
+    />
     <ShareButton subject={:a_draft} strikes={kept.draft.score.strikes()}/>
     <button class="small" on.click={ask_to_delete(kept)}>
       <Icon name={icons.trash}/>"Delete this draft"
