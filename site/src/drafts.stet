@@ -1,8 +1,8 @@
 // The editor's state: which draft is open, which of its strikes is picked, and how to undo each
 // draft's changes. The drafts themselves are in shelf.stet.
 import extra/undo { History }
-import ./rules/draft { Change, Draft }
-import ./rules/score { Refusal, Score }
+import ./rules/draft { Change, Draft, Refusal }
+import ./rules/score { Score }
 import ./rules/tempo { Nudge }
 import ./shelf { News }
 

@@ -1,8 +1,8 @@
 // How the page puts the rules' values into words.
 import ./rules/bells { note_name, return_time }
 import ./rules/clashes { Clash, Warning }
+import ./rules/draft { Refusal }
 import ./rules/overtones { Overtone, longest_ring }
-import ./rules/score { Pair, Refusal }
 import ./rules/tempo { Tempo, played_time }
 import ./rules/tower { Strike, Time }
 
@@ -45,14 +45,13 @@ pub fn strike(named: Strike, from: Time) -> Text {
 }
 
 pub fn refusal(why: Refusal) -> Text {
-  reason = match why {
+  // A draft's list numbers its strikes from 1.
+  numbers = why.places.map(place => "{place + 1}").join(" and ")
+  reason = match why.fault {
     :no_strikes => "no strike would be left"
-    :long_gap(pair) => "{strikes_in(pair)} would be {seconds(pair.apart)} apart, and each gap has to be under {longest_ring / 1000} s"
-    :clapper(bell, pair) => "{strikes_in(pair)} would be {pair.apart} ms apart, and {note_name(bell)}'s clapper needs {return_time(bell)} ms to return"
+    :long_gap(pair) => "strikes {numbers} would be {seconds(pair.apart)} apart, and each gap has to be under {longest_ring / 1000} s"
+    :clapper(bell, pair) => "strikes {numbers} would be {pair.apart} ms apart, and {note_name(bell)}'s clapper needs {return_time(bell)} ms to return"
   }
 
   "That change is refused: {reason}."
 }
-
-// They're numbered as in a draft's list, from 1.
-fn strikes_in(pair: Pair) -> Text { "strikes {pair.earlier + 1} and {pair.later + 1}" }

@@ -1,7 +1,7 @@
 // A draft is a copy of a take that can be changed strike by strike or given another tempo, and can
 // always be played.
 import ./bells { Bell }
-import ./score { Refusal, Score, are_in_order, explains, gap_before, is_playable }
+import ./score { Fault, Score, are_in_order, explains, gap_before, is_playable }
 import ./takes { most_strikes }
 import ./tempo { Nudge, Tempo, are_played_at, as_played, as_written, nudged, written_gap_limit }
 import ./tower { Force, Strike }
@@ -10,6 +10,10 @@ import ./tower { Force, Strike }
 pub const gap_step = 100
 
 pub type Change = touch(Force) | bell(Bell) | widen | narrow | remove
+
+// Why a change was refused. The fault is in the strikes that the change would have left, and
+// `places` says where its two strikes are in the draft as it stands.
+pub data Refusal { fault: Fault, places: List<Size> }
 
 // `first` is the draft as it was first copied. Each strike that's left in `written` is known by its
 // origin, which is its position in `first`. `score` has those strikes as they're played at `tempo`.
@@ -109,24 +113,34 @@ pub fn Draft.change(edit self, index: Size, change: Change) fails Refusal {
   spec was = old self
   spec wanted = counted_from_first(changed(was.written, index, change))
   spec played = as_played(wanted, was.tempo)
-  spec removed = if change == :remove { some(index) } else { none }
+  spec left = if change == :remove {
+    was.origins[..index] + was.origins[index + 1..]
+  } else {
+    was.origins
+  }
+
   claim succeeds == is_playable(played)
-  claim if fails refusal { explains(refusal, played, removed) and identical(self, was) }
-  claim if succeeds { @written == wanted and @score.strikes() == played }
+  claim if succeeds {
+    @written == wanted and @score.strikes() == played and @origins == left
+  }
+
+  claim if fails refusal { explains(refusal.fault, played) and identical(self, was) }
+
+  // The strikes at a refusal's places are the very ones that would be at fault.
+  claim if fails refusal {
+    refusal.places.map(place => @origins[place]) == refusal.fault.positions().map(i => left[i])
+  }
 
   // An offer to soften a strike can always be taken.
   claim if change is :touch(_) { succeeds }
 
   claim @number == was.number and @title == was.title and @first == was.first
   claim @tempo == was.tempo
-  claim if succeeds and change == :remove {
-    @origins == was.origins[..index] + was.origins[index + 1..]
-  } else {
-    @origins == was.origins
-  }
 
   written = counted_from_first(changed(@written, index, change))
   playing = as_played(written, @tempo)
+  var origins = @origins
+  if change == :remove { _ = origins.remove(index) }
 
   // A change of touch keeps the bells and times that could already be played.
   prove every i in 0..playing.size {
@@ -136,12 +150,12 @@ pub fn Draft.change(edit self, index: Size, change: Change) fails Refusal {
   }
 
   prove is_playable(@score.strikes())
-  @score = Score.of(playing) catch why {
-    fail if change == :remove { why.before_removing(index) } else { why }
+  @score = Score.of(playing) catch fault {
+    fail Refusal { fault, places: fault.positions().map(i => @index_near(origins[i])) }
   }
 
   @written = written
-  if change == :remove { _ = @origins.remove(index) }
+  @origins = origins
 }
 
 // Does nothing at the end of the tempo's range.
@@ -152,7 +166,9 @@ pub fn Draft.change_tempo(edit self, nudge: Nudge) fails Refusal {
     played = as_played(was.written, tempo)
     succeeds == is_playable(played)
       and if fails refusal {
-        explains(refusal, played, none) and identical(self, was)
+        explains(refusal.fault, played)
+          and refusal.places == refusal.fault.positions()
+          and identical(self, was)
       } else {
         @tempo == tempo
       }
@@ -168,7 +184,10 @@ pub fn Draft.change_tempo(edit self, nudge: Nudge) fails Refusal {
     == was.score.strikes().map(strike => (strike.bell, strike.force))
 
   tempo = nudged(@tempo, nudge) else return
-  @score = Score.of(as_played(@written, tempo))
+  @score = Score.of(as_played(@written, tempo)) catch fault {
+    fail Refusal { fault, places: fault.positions() }
+  }
+
   @tempo = tempo
 }
 

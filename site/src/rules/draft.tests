@@ -7,6 +7,9 @@ import ./tunes { Peg }
 
 fn pair(earlier: Size, later: Size, apart: Int) -> Pair { Pair { earlier, later, apart } }
 
+// Unless a strike is removed, a fault's positions are also its places in the draft.
+fn refused(fault: Fault) -> Refusal { Refusal { fault, places: fault.positions() } }
+
 test "a draft is numbered one above the highest" {
   score = draft_of(arpeggio).score
   expect Draft("Greensleeves", score, []).name() == "Draft 1: Greensleeves"
@@ -17,9 +20,9 @@ test "no change brings a bell back before its clapper" {
   var draft = draft_of("0.0.1-300.4.1-520.0.1")
   draft.change(1, :narrow)
   expect link_of(draft) == "0.0.1-200.4.1-520.0.1"
-  expect draft.change(each(1, 2), :narrow) fails Refusal.clapper(0, pair(0, 2, 620))
-  expect draft.change(1, :bell(0)) fails Refusal.clapper(0, pair(0, 1, 200))
-  expect draft.change(0, :bell(4)) fails Refusal.clapper(4, pair(0, 1, 200))
+  expect draft.change(each(1, 2), :narrow) fails refused(:clapper(0, pair(0, 2, 620)))
+  expect draft.change(1, :bell(0)) fails refused(:clapper(0, pair(0, 1, 200)))
+  expect draft.change(0, :bell(4)) fails refused(:clapper(4, pair(0, 1, 200)))
   expect link_of(draft) == "0.0.1-200.4.1-520.0.1"
 }
 
@@ -27,13 +30,16 @@ test "no change leaves a gap of 14 s, or no strike" {
   var draft = draft_of("0.0.2-7000.4.1-6900.7.1")
   draft.change(1, :remove)
   expect link_of(draft) == "0.0.2-13900.7.1"
-  expect draft.change(1, :widen) fails Refusal.long_gap(pair(0, 1, 14_000))
+  expect draft.change(1, :widen) fails refused(:long_gap(pair(0, 1, 14_000)))
   draft.change(0, :remove)
   expect link_of(draft) == "0.7.1"
-  expect draft.change(0, :remove) fails Refusal.no_strikes
+  expect draft.change(0, :remove) fails refused(:no_strikes)
 
   var slower = draft_of("0.0.2-7000.4.1-7000.7.1")
-  expect slower.change(1, :remove) fails Refusal.long_gap(pair(0, 2, 14_000))
+  expect slower.change(1, :remove) fails Refusal {
+    fault: :long_gap(pair(0, 1, 14_000)),
+    places: [0, 2],
+  }
 }
 
 test "narrowing stops at no gap, and the first strike has none to change" {
@@ -73,12 +79,12 @@ test "a tempo rounds each strike's time, and not each gap" {
 test "no tempo brings a bell back before its clapper, or leaves a gap of 14 s" {
   var quick = draft_of("0.0.1-792.0.1")
   quick.change_tempo(:faster)
-  expect quick.change_tempo(:faster) fails Refusal.clapper(0, pair(0, 1, 660))
+  expect quick.change_tempo(:faster) fails refused(:clapper(0, pair(0, 1, 660)))
   expect quick.tempo == 110 and link_of(quick) == "0.0.1-720.0.1"
 
   var slow = draft_of("0.0.1-11200.4.1")
   slow.change_tempo(:slower)
-  expect slow.change_tempo(:slower) fails Refusal.long_gap(pair(0, 1, 14_000))
+  expect slow.change_tempo(:slower) fails refused(:long_gap(pair(0, 1, 14_000)))
   expect slow.tempo == 90 and link_of(slow) == "0.0.1-12444.4.1"
 }
 
@@ -87,15 +93,15 @@ test "a change is judged as it's played, whether or not that could be done at 10
   go_to(edit slowed, 80)
   for _ in 0..2 { slowed.change(1, :narrow) }
   expect link_of(slowed) == "0.0.1-720.0.1"
-  expect slowed.change(1, :narrow) fails Refusal.clapper(0, pair(0, 1, 595))
-  expect slowed.change_tempo(:faster) fails Refusal.clapper(0, pair(0, 1, 640))
+  expect slowed.change(1, :narrow) fails refused(:clapper(0, pair(0, 1, 595)))
+  expect slowed.change_tempo(:faster) fails refused(:clapper(0, pair(0, 1, 640)))
 
   var quickened = draft_of("0.0.1-800.4.1-7000.7.1-7000.11.1")
   go_to(edit quickened, 120)
-  expect quickened.change(1, :bell(0)) fails Refusal.clapper(0, pair(0, 1, 667))
+  expect quickened.change(1, :bell(0)) fails refused(:clapper(0, pair(0, 1, 667)))
   quickened.change(2, :remove)
   expect link_of(quickened) == "0.0.1-667.4.1-11666.11.1"
-  expect go_to(edit quickened, 100) fails Refusal.long_gap(pair(1, 2, 14_000))
+  expect go_to(edit quickened, 100) fails refused(:long_gap(pair(1, 2, 14_000)))
 }
 
 test "a change is refused if rounding alone would bring a later bell back too soon" {
@@ -103,8 +109,11 @@ test "a change is refused if rounding alone would bring a later bell back too so
   var draft = draft_of("0.4.1-105.0.1-791.0.1")
   draft.change_tempo(:faster)
   expect link_of(draft) == "0.4.1-95.0.1-720.0.1"
-  expect draft.change(1, :widen) fails Refusal.clapper(0, pair(1, 2, 719))
-  expect draft.change(0, :remove) fails Refusal.clapper(0, pair(1, 2, 719))
+  expect draft.change(1, :widen) fails refused(:clapper(0, pair(1, 2, 719)))
+  expect draft.change(0, :remove) fails Refusal {
+    fault: :clapper(0, pair(0, 1, 719)),
+    places: [1, 2],
+  }
 }
 
 test "going to any other tempo and straight back leaves a draft as it was" (

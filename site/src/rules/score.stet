@@ -8,23 +8,18 @@ import ./tower { Strike, Time, Tower }
 pub data Pair { earlier: Size, later: Size, apart: Int }
 
 // Why some strikes can't be played.
-pub type Refusal = no_strikes | long_gap(pair: Pair) | clapper(bell: Bell, pair: Pair)
+pub type Fault = no_strikes | long_gap(pair: Pair) | clapper(bell: Bell, pair: Pair)
 
-// The same refusal, with its positions in a list that still has the strike at `removed`.
-pub fn Refusal.before_removing(self, removed: Size) -> Refusal {
-  match self {
-    :no_strikes => :no_strikes
-    :long_gap(pair) => :long_gap(pair.before_removing(removed))
-    :clapper(bell, pair) => :clapper(bell, pair.before_removing(removed))
+// The positions of the strikes that are at fault.
+pub fn Fault.positions(self) -> List<Size> {
+  claim if self is :long_gap(pair) | :clapper(_, pair) {
+    result == [pair.earlier, pair.later]
+  } else {
+    result.is_empty()
   }
-}
 
-fn Pair.before_removing(self, removed: Size) -> Pair {
-  Pair {
-    earlier: if @earlier < removed { @earlier } else { @earlier + 1 },
-    later: if @later < removed { @later } else { @later + 1 },
-    apart: @apart,
-  }
+  (:long_gap(pair) | :clapper(_, pair)) = self else return []
+  [pair.earlier, pair.later]
 }
 
 pub spec fn are_in_order(strikes: [Strike]) -> Bool {
@@ -49,23 +44,17 @@ pub spec fn is_playable(strikes: [Strike]) -> Bool {
     and every bell: Bell { not comes_too_soon(bell, strikes) }
 }
 
-// The two strikes that the refusal names break the rule that it gives, and no pair that ends sooner
-// breaks either. Its positions count the strike that was `removed` to leave these, if one was.
-pub spec fn explains(refusal: Refusal, strikes: [Strike], removed: Size?) -> Bool {
-  (:long_gap(pair) | :clapper(_, pair)) = refusal else return strikes.is_empty()
-  earlier = pair.earlier - if removed is some(gone) and gone < pair.earlier { 1 } else { 0 }
-  later = pair.later - if removed is some(gone) and gone < pair.later { 1 } else { 0 }
-  removed != pair.earlier
-    and removed != pair.later
-    and 0 <= earlier < later < strikes.size
-    and pair.apart == strikes[later].at - strikes[earlier].at
+// The fault's two strikes break the rule that it gives, and no pair that ends sooner breaks either.
+pub spec fn explains(fault: Fault, strikes: [Strike]) -> Bool {
+  (:long_gap(pair) | :clapper(_, pair)) = fault else return strikes.is_empty()
+  Pair { earlier, later, apart } = pair
+  earlier < later < strikes.size
+    and apart == strikes[later].at - strikes[earlier].at
     and is_playable(strikes[..later])
-    and if refusal is :clapper(bell, _) {
-      strikes[earlier].bell == bell
-        and strikes[later].bell == bell
-        and pair.apart < return_time(bell)
+    and if fault is :clapper(bell, _) {
+      strikes[earlier].bell == bell and strikes[later].bell == bell and apart < return_time(bell)
     } else {
-      later == earlier + 1 and pair.apart >= 14_000
+      later == earlier + 1 and apart >= 14_000
     }
 }
 
@@ -78,24 +67,24 @@ pub type Score { pub readonly tower: Tower }
   }
 
 // Counts the strikes' times from the first of them.
-pub fn Score.of(strikes: [Strike]) -> Score fails Refusal {
+pub fn Score.of(strikes: [Strike]) -> Score fails Fault {
   proved require are_in_order(strikes) and strikes.size <= most_strikes
   claim succeeds == is_playable(strikes)
-  claim if fails refusal { explains(refusal, strikes, none) }
+  claim if fails fault { explains(fault, strikes) }
   claim if succeeds {
     result.tower.strikes
       == strikes.map(strike => Strike { ..strike, at: strike.at - strikes[0].at })
   }
 
-  first = strikes.first() else fail Refusal.no_strikes
+  first = strikes.first() else fail Fault.no_strikes
   var tower = Tower()
   for i, strike in strikes {
     gap = gap_before(strikes, i)
-    if gap >= longest_ring { fail Refusal.long_gap(pair_of(strikes, i - 1, i)) }
+    if gap >= longest_ring { fail Fault.long_gap(pair_of(strikes, i - 1, i)) }
     if not tower.strike(Strike { ..strike, at: strike.at - first.at }) {
       earlier = strikes[..i].find_last_where(other => other.bell == strike.bell)
         else panic("a bell that hadn't struck was refused")
-      fail Refusal.clapper(strike.bell, pair_of(strikes, earlier, i))
+      fail Fault.clapper(strike.bell, pair_of(strikes, earlier, i))
     }
   }
 
