@@ -27,7 +27,9 @@ pub var touch = Force.medium
 pub var now: Time = 0
 
 pub live ringing = overtones.audible(@tower, @listener, @now)
-pub live forecast = clashes.forecast(@tower, @listener, @now, @touch)
+
+// Each baton's warnings, for a stroke with the chosen touch.
+pub live baton_warnings = clashes.baton_warnings(@tower, @listener, @now, @touch)
 
 live is_ringing = @tower.strikes.last() is some(last) and @now < last.at + longest_ring
 

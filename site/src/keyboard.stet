@@ -44,7 +44,7 @@ pub view Keyboard() {
 view Baton(bell: Bell) {
   var hand: Pull? = none
 
-  live tint = clashes.tint(carillon.forecast[bell])
+  live tint = clashes.tint(carillon.baton_warnings[bell])
   live swing = carillon.clapper_swing(bell)
   live drop = max(@swing, @hand?.fraction() else 0.0)
 

@@ -1,6 +1,6 @@
 // A card for each muddy moment, with the bells to blame.
 import ./rules/bells { note_name }
-import ./rules/clashes { mud, mud_score }
+import ./rules/clashes { mud, mud_figure }
 import ./rules/review { MuddyMoment }
 import ./rules/tower { Time }
 import ./words
@@ -27,7 +27,7 @@ view MomentCard(from: Time, moment: MuddyMoment, rank: Int, is_chosen: Bool, on.
     <span class="heading">
       <span class="rank">"{rank + 1}"</span>
       <strong>"At {words.seconds(moment.at - from)}"</strong>
-      <span class="hint">"mud {mud_score(@total)}"</span>
+      <span class="hint">"mud {mud_figure(@total)}"</span>
     </span>
     for culprit in review.culprits(moment.clashes) key culprit.bell {
       percent = (100 * culprit.mud).ceil_div(@total)

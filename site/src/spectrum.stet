@@ -28,7 +28,7 @@ fn overtones_of(bell: Bell) -> List<Overtone> {
 }
 
 fn describe_baton(bell: Bell) -> Text {
-  warnings = carillon.forecast[bell]
+  warnings = carillon.baton_warnings[bell]
   worst = warnings.max_by(warning => warning.harshness())
     else return "{note_name(bell)} is clear of everything that you can hear."
   "{note_name(bell)} would make a {clashes.tint(warnings).label}: {words.warning(worst)}."
@@ -76,7 +76,7 @@ pub view Spectrum() {
       </p>
       <p class="hint counts">
         <span>
-          "{carillon.ringing.size.with_noun("overtone", "overtones")} · {@clashing.size.with_noun("clash", "clashes")} · mud {clashes.mud_score(clashes.mud(@clashing))}"
+          "{carillon.ringing.size.with_noun("overtone", "overtones")} · {@clashing.size.with_noun("clash", "clashes")} · mud {clashes.mud_figure(clashes.mud(@clashing))}"
         </span>
       </p>
     </header>

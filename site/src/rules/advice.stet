@@ -1,5 +1,5 @@
 // Which strikes it would help most to soften, for one muddy moment of a draft.
-import ./clashes { clashes, mud, mud_score }
+import ./clashes { clashes, mud, mud_figure }
 import ./draft { changed }
 import ./review { MuddyMoment, strikes_in }
 import ./score { Score }
@@ -18,7 +18,7 @@ fn left_if_soft(score: Score, index: Size, place: Place, at: Time) -> Int {
     panic("a change of touch was refused")
   }
 
-  mud_score(mud(clashes(softened.tower, place, at)))
+  mud_figure(mud(clashes(softened.tower, place, at)))
 }
 
 spec fn comes_before(one: Offer, other: Offer) -> Bool {
@@ -26,7 +26,7 @@ spec fn comes_before(one: Offer, other: Offer) -> Bool {
 }
 
 pub fn offers(score: Score, place: Place, moment: MuddyMoment) -> List<Offer> {
-  spec figure = mud_score(mud(moment.clashes))
+  spec figure = mud_figure(mud(moment.clashes))
   claim result.size <= 3
   claim every offer in result {
     offer.index < score.strikes().size
@@ -46,7 +46,7 @@ pub fn offers(score: Score, place: Place, moment: MuddyMoment) -> List<Offer> {
     }
   }
 
-  (shown, involved) = (mud_score(mud(moment.clashes)), strikes_in(moment.clashes))
+  (shown, involved) = (mud_figure(mud(moment.clashes)), strikes_in(moment.clashes))
   var found = List<Offer>()
   for index, strike in score.strikes() {
     invariant every later in 0..found.size {

@@ -57,8 +57,8 @@ pub fn clashes(tower: Tower, place: Place, now: Time) -> List<Clash> {
 // How muddy these clashes sound together.
 pub fn mud(clashes: [Clash]) -> Int { clashes.sum(clash => clash.harshness()) }
 
-// Mud is shown in hundreds, rounded up so that only a moment with no clash at all scores 0.
-pub fn mud_score(mud: Int) -> Int { mud.ceil_div(100) }
+// Mud is shown in hundreds, rounded up so that the figure is only 0 with no clash at all.
+pub fn mud_figure(mud: Int) -> Int { mud.ceil_div(100) }
 
 // `fresh` would sound if a bell were struck now. Its strike hasn't happened, which is why this is
 // a warning and not a Clash.
@@ -119,7 +119,7 @@ fn warnings_of(fresh: Overtone, ringing: [Overtone]) -> List<Warning> {
 }
 
 // The warnings for every baton, from the heaviest bell's to the lightest's.
-pub fn forecast(tower: Tower, place: Place, now: Time, force: Force) -> List<List<Warning>> {
+pub fn baton_warnings(tower: Tower, place: Place, now: Time, force: Force) -> List<List<Warning>> {
   claim result.size == bell_count
   claim every bell in 0..bell_count {
     result[bell] == warnings(audible(tower, place, now), Strike { bell, force, at: now }, place)
@@ -143,7 +143,7 @@ pub proof fn warnings_come_true(
   warning: Warning,
 ) {
   require after.strikes == before.strikes + [stroke]
-  require forecast(before, place, stroke.at, stroke.force)[stroke.bell].has(warning)
+  require baton_warnings(before, place, stroke.at, stroke.force)[stroke.bell].has(warning)
   require audible(after, place, stroke.at) returns _  // It doesn't run out of memory.
   claim any clash in clashes(after, place, stroke.at) {
     (stands_for(clash.lower, warning.fresh) and stands_for(clash.upper, warning.ringing))
@@ -175,7 +175,7 @@ pub proof fn no_clash_is_unwarned(
 
   spec fresh = if clash.lower.strike == stroke { clash.lower } else { clash.upper }
   spec other = if clash.lower.strike == stroke { clash.upper } else { clash.lower }
-  claim any warning in forecast(before, place, stroke.at, stroke.force)[stroke.bell] {
+  claim any warning in baton_warnings(before, place, stroke.at, stroke.force)[stroke.bell] {
     warning.fresh == fresh and stands_for(warning.ringing, other)
   }
 

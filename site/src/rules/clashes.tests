@@ -7,7 +7,7 @@ const door = Spot.door.place
 
 fn tinted(tower: Tower, place: Place, now: Time, wanted: Tint) -> List<Text> {
   var names = List<Text>()
-  for bell, warnings in forecast(tower, place, now, :medium) {
+  for bell, warnings in baton_warnings(tower, place, now, :medium) {
     if tint(warnings) == wanted { names.push(note_name(bell)) }
   }
 
@@ -55,7 +55,7 @@ test "a baton's warnings are the clashes that pulling it makes" (
   var after = copy before
   expect after.strike(stroke)
 
-  warned = forecast(before, place, now, force)[bell]
+  warned = baton_warnings(before, place, now, force)[bell]
   made =
     clashes(after, place, now).filter(c => c.lower.strike == stroke or c.upper.strike == stroke)
   expect made.size == warned.size
@@ -90,7 +90,7 @@ test "the warnings of a bell that's already ringing come true, and no new clash 
   var after = copy before
   expect after.strike(stroke)
 
-  warned = forecast(before, place, now, second_force)[bell]
+  warned = baton_warnings(before, place, now, second_force)[bell]
   (had, made) = (clashes_of(bell, before, place, now), clashes_of(bell, after, place, now))
   expect made.all(clash => warned.has(clash) or had.has(clash))
 
@@ -112,7 +112,7 @@ test "a soft stroke is warned of a clash that its bell's hard stroke is still ma
     (Strike { bell: 0, force: :hard, at: 0 }, Strike { bell: 0, force: :soft, at: 1000 })
   var tower = Tower()
   expect tower.strike(hard) and tower.strike(Strike { bell: 4, force: :hard, at: 0 })
-  warned = forecast(tower, door, 1000, :soft)[0]
+  warned = baton_warnings(tower, door, 1000, :soft)[0]
   expect tower.strike(soft)
 
   // The hard stroke's tierce and nominal are still the louder, but its top octave isn't.

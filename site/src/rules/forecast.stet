@@ -1,6 +1,6 @@
 // What a draft would sound like from one place, in a tower that was silent before it began.
 import ./advice { Offer, offers }
-import ./clashes { clashes, mud, mud_score }
+import ./clashes { clashes, mud, mud_figure }
 import ./draft { Draft }
 import ./outline { Span }
 import ./review { MuddyMoment, Reading, Review, review }
@@ -17,7 +17,7 @@ fn judge(score: Score, place: Place, span: Span) -> Judgment {
   found = review(score.tower, place, score.strikes())
   Judgment {
     moments: found.moments,
-    worst: found.moments.first().map(moment => mud_score(mud(moment.clashes))) else 0,
+    worst: found.moments.first().map(moment => mud_figure(mud(moment.clashes))) else 0,
     outline: span.outline(score.tower, place, found.readings),
   }
 }

@@ -7,10 +7,10 @@ pub data Peg { gap: Int, bell: Bell, force: Force }
 pub data Tune { key title: Text, pegs: List<Peg> }
 
 pub const all: List<Tune> = [
-  Tune { title: "Westminster Quarters", pegs: read_score(620, quarters) },
-  Tune { title: "Greensleeves", pegs: read_score(215, greensleeves) },
-  Tune { title: "Frère Jacques", pegs: read_score(250, frere_jacques) },
-  Tune { title: "Carol of the Bells", pegs: read_score(190, carol) },
+  Tune { title: "Westminster Quarters", pegs: read_notation(620, quarters) },
+  Tune { title: "Greensleeves", pegs: read_notation(215, greensleeves) },
+  Tune { title: "Frère Jacques", pegs: read_notation(250, frere_jacques) },
+  Tune { title: "Carol of the Bells", pegs: read_notation(190, carol) },
 ]
 
 const quarters = "C5 E5 D5 G4:3 C5 D5 E5 C5:3 E5 C5 D5 G4:3 G4 D5 E5 C5:5 C4:4 C4:4 C4"
@@ -30,10 +30,11 @@ const carol = "C6:2 B5 C6 A5:2 C6:2 B5 C6 A5:2"
   + " E5+E4 F♯5 G♯5 A5 B5 C6 B5+B4:2 G♯5:2 E5:2"
   + " C6+A4:2 B5 C6 A5:2 C6+E4:2 B5 C6 A5+A4"
 
-// In a score, "F5+D4:3" is the note F5 over a soft D4, and the next note is three beats later.
-fn read_score(beat: Int, score: Str) -> List<Peg> {
+// In this notation, "F5+D4:3" is the note F5 over a soft D4, and the next note is three beats
+// later.
+fn read_notation(beat: Int, notation: Str) -> List<Peg> {
   var pegs = List<Peg>(), gap = 0
-  for chord in score.split(' ') {
+  for chord in notation.split(' ') {
     (notes, beats) = chord.cut(':')
     (melody, bass) = notes.cut('+')
     pegs.push(Peg { gap, bell: bell_named(melody), force: :medium })
@@ -52,7 +53,7 @@ fn bell_named(name: Str) -> Bell {
     if note_name(bell) == name { return bell }
   }
 
-  panic("a score has a note that the tower doesn't")
+  panic("a tune has a note that the tower doesn't")
 }
 
 // The pegs that would play these strikes again.

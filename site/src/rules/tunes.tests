@@ -1,7 +1,7 @@
 import ./tower { Tower }
 
-test "a score's chords and lengths become pegs" {
-  expect read_score(100, "F5+D4:3 C♯4 C6") == [
+test "a notation's chords and lengths become pegs" {
+  expect read_notation(100, "F5+D4:3 C♯4 C6") == [
     Peg { gap: 0, bell: 17, force: :medium },
     Peg { gap: 0, bell: 2, force: :soft },
     Peg { gap: 300, bell: 1, force: :medium },
