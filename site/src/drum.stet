@@ -2,8 +2,10 @@
 import icons { Icon }
 import ./sharing
 import ./carillon
+import ./rules/pegs { Peg, pegs_for }
+import ./rules/timing
 import ./rules/tower { Strike, Time }
-import ./rules/tunes { Peg, Tune }
+import ./rules/tunes { Tune }
 
 // What the drum can play. A take is known by its number, and a draft by its id.
 pub type Piece =
@@ -25,7 +27,7 @@ fn start(piece: Piece, performance: Performance) {
     }
     :replay(strikes) => {
       carillon.end_take()
-      turn(piece, tunes.pegs_for(strikes), is_replay: true)
+      turn(piece, pegs_for(strikes), is_replay: true)
     }
   }
 }
@@ -52,7 +54,7 @@ action turn(piece: Piece, pegs: List<Peg>, is_replay: Bool) {
     // A timer may go off early, and someone who's playing along may take the clapper meanwhile.
     while wait_for(peg, due) > 0s { await sleep(wait_for(peg, due)) }
     carillon.strike(peg.bell, peg.force, is_replay: is_replay)
-    due = tunes.counted_from(due, carillon.now, is_first: i == 0)
+    due = timing.start_of_next_gap(due, carillon.now, is_first: i == 0)
   }
 
   finish()

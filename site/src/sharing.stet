@@ -4,6 +4,7 @@ import icons { Icon }
 import router
 import widgets/toasts
 import ./rules/links
+import ./rules/pegs { pegs_for }
 import ./rules/tower { Strike }
 import ./rules/tunes { Tune }
 
@@ -31,7 +32,7 @@ action copy_link(subject: Subject, strikes: List<Strike>) {
 
   @uncopied = none
   here = window.location
-  link = "{here.origin}{here.pathname}?take={links.write(tunes.pegs_for(strikes))}"
+  link = "{here.origin}{here.pathname}?take={links.write(pegs_for(strikes))}"
   if await Clipboard.write(link) {
     toasts.show("Copied a link that plays this {subject.noun}.", kind: :success)
   } else {

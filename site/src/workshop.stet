@@ -5,6 +5,7 @@ import ./carillon
 import ./drafts
 import ./drum { PlayButton }
 import ./forecaster { Forecaster }
+import ./rules/pegs { pegs_for }
 import ./rules/score { Score }
 import ./rules/tunes { Tune }
 import ./sharing { ShareButton, UncopiedLink }
@@ -56,7 +57,7 @@ pub view Workshop() {
 }
 
 view DraftPicker(kept: Kept) {
-  live tune = Tune { title: kept.draft.name(), pegs: tunes.pegs_for(kept.draft.score.strikes()) }
+  live tune = Tune { title: kept.draft.name(), pegs: pegs_for(kept.draft.score.strikes()) }
 
   <div class="tools">
     <select aria-label="Draft" value={kept.id} on.change={drafts.switch_to(value)}>

@@ -2,8 +2,8 @@ import ../words
 import ./bells { note_name }
 import ./helpers { Attempts, Press, arpeggio, draft_of, go_to, link_of, play, press }
 import ./links
+import ./pegs { Peg }
 import ./score { Pair }
-import ./tunes { Peg }
 
 fn pair(earlier: Size, later: Size, apart: Int) -> Pair { Pair { earlier, later, apart } }
 

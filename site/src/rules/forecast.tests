@@ -1,8 +1,8 @@
 import ./helpers { Attempts, Press, arpeggio, draft_of, go_to, play, press }
+import ./pegs { pegs_for }
 import ./square { Spot }
 import ./takes { Takes }
 import ./tower { Strike, Time }
-import ./tunes
 
 test "the first copy and the present draft are judged at one place, over one span" {
   var draft = draft_of(arpeggio)
@@ -59,7 +59,7 @@ test "any draft, played from silence, makes one take with just the moments that 
   takes.cut()
   start = end + 14_000
   var now: Time = start
-  for peg in tunes.pegs_for(draft.score.strikes()) {
+  for peg in pegs_for(draft.score.strikes()) {
     now += peg.gap
     expect takes.strike(Strike { bell: peg.bell, force: peg.force, at: now })
   }

@@ -3,11 +3,11 @@ import ./bells { Bell, Partial }
 import ./draft { Change, Draft }
 import ./links
 import ./overtones { loudness }
+import ./pegs { pegs_for }
 import ./saving
 import ./square { Place }
 import ./tempo { Nudge, Tempo }
 import ./tower { Force, Strike, Time, Tower }
-import ./tunes
 
 // A tower that has had a medium stroke of each of these bells, at each of these times.
 pub fn tower_after(notes: [(Bell, Time)]) -> Tower {
@@ -76,7 +76,7 @@ pub fn press(edit draft: Draft, pressed: Press) {
   }
 }
 
-pub fn link_of(draft: Draft) -> Text { links.write(tunes.pegs_for(draft.score.strikes())) }
+pub fn link_of(draft: Draft) -> Text { links.write(pegs_for(draft.score.strikes())) }
 
 // A hard C4, a medium E4, a medium G4 and a soft B4, half a second apart.
 pub const arpeggio = "0.0.2-500.4.1-500.7.1-500.11.0"

@@ -2,9 +2,9 @@
 // A peg is its gap, its bell and its force, as in "500.4.1", and a dash goes between two.
 import ./bells { Bell }
 import ./overtones { longest_ring }
+import ./pegs { Peg }
 import ./takes { most_strikes }
 import ./tower { Force }
-import ./tunes { Peg }
 
 pub fn write(pegs: [Peg]) -> Text {
   pegs.map(peg => "{peg.gap}.{peg.bell}.{Int(peg.force)}").join("-")

@@ -2,10 +2,10 @@
 import json { Json }
 import ./draft { Draft }
 import ./links
+import ./pegs { pegs_for, strikes_for }
 import ./score { Score }
 import ./tempo { Tempo, written_gap_limit }
-import ./tower { Strike, Time }
-import ./tunes
+import ./tower { Strike }
 
 // `first` and `now` are in a link's form, and `now` has the written times. A draft from before
 // there were tempos has none. The limit leaves room to number the next draft.
@@ -38,18 +38,12 @@ pub fn parse(text: Str) -> Draft? {
   Draft.restore(saved.number, saved.title, first, now, saved.tempo, saved.origins)
 }
 
-fn write_strikes(strikes: [Strike]) -> Text { links.write(tunes.pegs_for(strikes)) }
+fn write_strikes(strikes: [Strike]) -> Text { links.write(pegs_for(strikes)) }
 
 pub fn parse_score(text: Str) -> Score? {
   Score.of(try parse_strikes(text)) catch _ { return none }
 }
 
 fn parse_strikes(text: Str) -> List<Strike>? {
-  var strikes = List<Strike>(), at: Time = 0
-  for peg in try links.parse(text, gap_limit: written_gap_limit) {
-    at += peg.gap
-    strikes.push(Strike { bell: peg.bell, force: peg.force, at })
-  }
-
-  strikes
+  strikes_for(try links.parse(text, gap_limit: written_gap_limit))
 }

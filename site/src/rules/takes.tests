@@ -1,6 +1,6 @@
 import ./bells { Bell }
 import ./links
-import ./tunes
+import ./pegs { pegs_for }
 
 fn strike(edit takes: Takes, bell: Bell, at: Time) {
   expect takes.strike(Strike { bell, force: :medium, at })
@@ -70,7 +70,7 @@ test "the takes agree with plain lists of strikes, and each fits in a link" (ste
 
   expect takes.all.map(made => made.strikes(takes.tower)) == lists
   for strikes in lists {
-    pegs = tunes.pegs_for(strikes)
+    pegs = pegs_for(strikes)
     expect links.parse(links.write(pegs)) == pegs
   }
 }

@@ -1,9 +1,7 @@
 // Tunes for the drum, the pegged barrel that plays a carillon when nobody's at the keyboard.
 import ./bells { Bell, bell_count, note_name }
-import ./tower { Force, Strike }
+import ./pegs { Peg }
 
-// `gap` is the number of milliseconds since the peg before.
-pub data Peg { gap: Int, bell: Bell, force: Force }
 pub data Tune { key title: Text, pegs: List<Peg> }
 
 pub const all: List<Tune> = [
@@ -54,31 +52,4 @@ fn bell_named(name: Str) -> Bell {
   }
 
   panic("a tune has a note that the tower doesn't")
-}
-
-// The pegs that would play these strikes again.
-pub fn pegs_for(strikes: [Strike]) -> List<Peg> {
-  var pegs = List<Peg>()
-  for i, strike in strikes {
-    gap = if i == 0 { 0 } else { strike.at - strikes[i - 1].at }
-    pegs.push(Peg { gap, bell: strike.bell, force: strike.force })
-  }
-
-  pegs
-}
-
-// The drum makes up a delay of up to this many milliseconds.
-const most_to_catch_up = 1000
-
-// Once a note has sounded, this is the time that the next one's gap is counted from.
-pub fn counted_from(due: Int, sounded: Int, is_first: Bool) -> Int {
-  // A small delay isn't passed on, so small delays can't add up.
-  claim if not is_first and sounded <= due + 1000 { result == due }
-  claim if is_first or sounded > due + 1000 { result == sounded }
-
-  // A late note never brings the rest forward, or leaves more than a second of them to come at
-  // once.
-  claim if sounded >= due { result >= due and sounded - 1000 <= result <= sounded }
-
-  if is_first or sounded - due > most_to_catch_up { sounded } else { due }
 }

@@ -1,4 +1,5 @@
-import ./tower { Tower }
+import ./pegs { pegs_for }
+import ./tower { Strike, Tower }
 
 test "a notation's chords and lengths become pegs" {
   expect read_notation(100, "F5+D4:3 C♯4 C6") == [
