@@ -9,6 +9,7 @@ import ./drafts
 import ./drum { Drum }
 import ./guide { Guide }
 import ./keyboard { Keyboard, TintLegend, TouchPicker }
+import ./pointing
 import ./reviewer { Reviewer }
 import ./rules/score { Score }
 import ./rules/takes { Takes }
@@ -59,7 +60,12 @@ view Page() {
   claim never uses Tower.new except [carillon.takes, Score.of]
   claim never uses Takes.new except [carillon.takes]
 
-  <div class="page dark" on.keydown={keyboard.play_key(event)} on.pointerup={sound.wake()}>
+  fn pass_on_key(event: KeyEvent) {
+    pointing.notice_key(event)
+    keyboard.play_key(event)
+  }
+
+  <div class="page dark" on.keydown={pass_on_key(event)} on.pointerup={sound.wake()}>
     <header class="masthead">
       <hgroup>
         <h1>"The Town Carillon"</h1>

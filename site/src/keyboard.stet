@@ -1,32 +1,13 @@
 // The keyboard of wooden batons.
 import ./carillon
 import ./layout
+import ./pointing { look_away, point_at }
 import ./rules/bells { Bell, bell_count, is_sharp, note_name }
 import ./rules/clashes { Tint }
 import ./rules/pull { Pull }
 import ./rules/tower { Force }
 
-type Source = pointer(id: Int) | focus
-
-// What's on a baton now, with the latest to arrive last.
-var pointing = List<(Source, Bell)>()
-
-// The baton whose warnings are explained.
-pub live pointed_at = @pointing.last()?.1
-
-// A press gives its baton the focus too, and a finger's does so after it has lifted. So the focus
-// points at nothing from a press until the next Tab.
-var does_focus_point = true
-
-fn point_at(bell: Bell, source: Source) {
-  look_away(source)
-  @pointing.push((source, bell))
-}
-
-fn look_away(source: Source) { @pointing.retain(((other, _)) => other != source) }
-
 pub fn play_key(event: KeyEvent) {
-  if event.key == "Tab" { @does_focus_point = true }
   if event.repeat or event.ctrl or event.alt or event.meta { return }
   bell = layout.bell_for_key(event.code) else return
 
@@ -49,8 +30,7 @@ view Baton(bell: Bell) {
   live drop = max(@swing, @hand?.fraction() else 0.0)
 
   fn grab(event: PointerEvent) {
-    @does_focus_point = false
-    look_away(:focus)
+    pointing.notice_press()
     if event.button == 0 { @hand = Pull(event.id, event.client_y) }
   }
 
@@ -81,7 +61,7 @@ view Baton(bell: Bell) {
     style.--drop={@drop}
     on.pointerenter={point_at(bell, :pointer(event.id))}
     on.pointerleave={look_away(:pointer(event.id))}
-    on.focus={if @does_focus_point { point_at(bell, :focus) }}
+    on.focus={point_at(bell, :focus)}
     on.blur={look_away(:focus)}
     on.pointerdown={grab(event)}
     on.pointermove={follow(event)}

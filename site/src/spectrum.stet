@@ -1,6 +1,6 @@
 // The chart of every overtone that can be heard, by pitch.
 import ./carillon
-import ./keyboard
+import ./pointing
 import ./rules/bells { Bell, Partial, Pitch, lowest_pitch, highest_pitch, note_name }
 import ./rules/clashes { Clash }
 import ./rules/overtones { Loudness, Overtone }
@@ -9,13 +9,13 @@ import ./words
 
 live clashing = clashes.clashes(carillon.tower, carillon.listener, carillon.now)
 
-// The overtones that the baton under the pointer would add.
-live preview = match keyboard.pointed_at {
+// The overtones that a baton would add, while a mouse, a finger or the keyboard's focus is on it.
+live preview = match pointing.pointed_at {
   some(bell) => overtones_of(bell)
   none => []
 }
 
-live caption = match keyboard.pointed_at {
+live caption = match pointing.pointed_at {
   some(bell) => describe_baton(bell)
   none => describe_air()
 }
