@@ -1,5 +1,5 @@
 import test_tabs { css, open_blank_tab, wait }
-import ./helpers { open_page, summary }
+import ./helpers { full_take, open_page, summary }
 
 with test_tabs
 
@@ -35,10 +35,7 @@ test "bells go on fading while the tab is hidden" {
 
 test "a full take with every bell ringing is reviewed, and the next strike begins another" {
   set_time_limit(180s)
-
-  // This runs up 24 bells ten times, in chords of six that are 200 ms apart.
-  pegs = List.filled_by(240, i => "{if i > 0 and i % 6 == 0 { 200 } else { 0 }}.{i % 24}.2")
-  tab = open_page("/?take={pegs.join("-")}")
+  tab = open_page("/?take={full_take()}")
   tab.click("A friend's take")
   wait(8s)
   expect summary(tab) == "240 strikes in 7.8 s" and tab.count(css(".moment")) == 3

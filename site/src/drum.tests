@@ -1,5 +1,5 @@
 import test_tabs { BrowserTab, css, wait }
-import ./helpers { arpeggio, open_page, summary }
+import ./helpers { arpeggio, link_from, open_page, summary }
 import ./rules/bells { note_name }
 import ./rules/links
 
@@ -16,10 +16,8 @@ fn shown_playing(tab: BrowserTab) -> List<Text> {
 
 // The reviewed take's strikes, to the millisecond, as in "C4 0, D5 720".
 fn strikes(tab: BrowserTab) -> Text {
-  tab.click("Copy a link")
-  (_, written) = (tab.copied() else "").cut('=')
   var listed = List<Text>(), at = 0
-  for peg in links.parse(written else "") else [] {
+  for peg in links.parse(link_from(tab, panel: "#review")) else [] {
     at += peg.gap
     listed.push("{note_name(peg.bell)} {at}")
   }

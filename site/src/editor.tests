@@ -1,7 +1,7 @@
 import test_tabs { BrowserTab, css, wait }
 import ./helpers {
-  arpeggio, go_to, in_draft, link_from, open_draft, open_page, pick, picked, summary, tempo_of,
-  worst,
+  arpeggio, click_in_draft, go_to, in_draft, link_from, open_draft, open_greensleeves_draft,
+  open_page, pick, picked, summary, tempo_of, worst,
 }
 
 with test_tabs
@@ -95,7 +95,6 @@ test "a refusal stays through a walk and a strike, and goes with another pick or
 
 test "a tempo that couldn't be played is refused with the reason, and is no step" {
   tab = open_draft("0.0.1-720.0.1-9000.4.1", length: 10s)
-  _ = worst(tab)
   tab.click("Faster")
   expect refusal(tab)
     == "That change is refused: strikes 1 and 2 would be 655 ms apart, and C4's clapper needs 720 ms to return."
@@ -112,10 +111,7 @@ test "a tempo that couldn't be played is refused with the reason, and is no step
 
 test "a refused tempo names the strikes in Greensleeves that are too close" {
   set_time_limit(180s)
-  tab = open_page()
-  tab.click("Greensleeves")
-  wait(19s)
-  tab.click("Rework this take")
+  tab = open_greensleeves_draft()
   go_to(tab, 110)
   tab.click("Faster")
   expect refusal(tab)
@@ -148,20 +144,17 @@ test "a refusal goes when another tab changes its draft, since its numbers may n
   tab = open_draft("0.4.1-100.0.1-720.0.1")
   tab.click("Rework this take")
   other = open_page()
-  _ = worst(tab)
-  tab.click("Faster")
+  click_in_draft(tab, "Faster")
   other.type("Draft", "Draft 1: A friend's take")
   go_to(other, 90)
   expect refusal(tab).contains("720 ms")
   other.type("Draft", "Draft 2: A friend's take")
-  _ = worst(other)
-  other.click("Remove this strike")
+  click_in_draft(other, "Remove this strike")
   expect strikes(tab).size == 2 and refusal(tab) == ""
 }
 
 test "the batons' keys still play once the focused Slower has gone off" {
   tab = open_draft(arpeggio)
-  _ = worst(tab)
   tab.focus("Slower")
   for _ in 0..6 { tab.press("enter") }
   expect tempo_of(tab) == "Tempo 50%"
@@ -196,7 +189,6 @@ test "a written gap that's played as none can still be narrowed" {
 
 test "each draft has its own history, which goes when it's deleted" {
   tab = open_draft(arpeggio)
-  _ = worst(tab)
   tab.click("Remove this strike")
   tab.click("Rework this take")
   expect tab.is_disabled("Undo") and strikes(tab).size == 4
@@ -225,7 +217,6 @@ test "the arrows go past a bell that would be refused, and Enter chooses one" {
 
 test "changing a draft leaves the review, the tints and the air as they are" {
   tab = open_draft(arpeggio)
-  _ = worst(tab)
   wait(500ms)
   tab.hover("Volume")
   parts = ["#review", ".counts", ".baton", ".returning"]

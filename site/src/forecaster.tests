@@ -37,7 +37,6 @@ test "a forecast leaves out what was still ringing before its take" {
 test "a shorter, clearer draft is drawn on its first copy's scales" {
   // The mud is 18,791 at first, and 10,454 without the C4.
   tab = open_draft("0.0.2-1000.1.2-0.2.2")
-  _ = worst(tab)
   tab.click("Remove this strike")
   expect in_draft(tab, ".tick") == ["0 s", "1 s", "2 s", "3 s"]
   expect tab.attribute(css(".first-mud"), "d") == tab.attribute(css("#review .mud"), "d")

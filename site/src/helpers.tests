@@ -17,13 +17,43 @@ pub fn summary(tab: BrowserTab) -> Text {
 // A hard C4, a medium E4, a medium G4 and a soft B4, half a second apart.
 pub const arpeggio = "0.0.2-500.4.1-500.7.1-500.11.0"
 
+// 240 hard strikes, which run up 24 bells ten times in chords of six that are 200 ms apart.
+pub fn full_take() -> Text {
+  List.filled_by(240, i => "{if i > 0 and i % 6 == 0 { 200 } else { 0 }}.{i % 24}.2").join("-")
+}
+
 // Opens a page that has played the strikes in a link, and has reworked their take.
 pub fn open_draft(link: Str, length: Duration = 2s) -> BrowserTab {
   tab = open_page("/?take={link}")
   tab.click("A friend's take")
   wait(length)
-  tab.click("Rework this take")
+  rework(tab)
   tab
+}
+
+// The whole tune takes a while to play, so a test that does this needs a longer time limit.
+pub fn open_greensleeves_draft() -> BrowserTab {
+  tab = open_page()
+  tab.click("Greensleeves")
+  wait(19s)
+  rework(tab)
+  tab
+}
+
+fn rework(tab: BrowserTab) {
+  tab.click("Rework this take")
+  wait_for_forecast(tab)
+}
+
+// A worker makes the forecast. The editor isn't drawn until the first has come, and the figures and
+// offers are out of date until the latest has.
+pub fn wait_for_forecast(tab: BrowserTab) {
+  expect becomes_true(5s, () => tab.count(css(".forecast[aria-busy=false]")) == 1)
+}
+
+pub fn click_in_draft(tab: BrowserTab, button: Str) {
+  wait_for_forecast(tab)
+  tab.click(button)
 }
 
 // Picks the draft's strike that has this number, counting from 1.
@@ -35,7 +65,7 @@ pub fn picked(tab: BrowserTab) -> Text { in_draft(tab, "[aria-label=Strike] :che
 
 // The texts that match in the drafts' panel, once its forecast is up to date.
 pub fn in_draft(tab: BrowserTab, selector: Str) -> List<Text> {
-  expect becomes_true(5s, () => tab.count(css(".forecast[aria-busy=false]")) == 1)
+  wait_for_forecast(tab)
   tab.texts(css("#drafts {selector}"))
 }
 

@@ -58,61 +58,62 @@ test "a soft touch leaves a shorter ring" {
   expect tinted(tab, "clear").size == 25
 }
 
-fn grab(tab: BrowserTab, note: Str) {
-  tab.point_at(note, 20.0, 30.0)
-  tab.pointer_down()
+type Hand = mouse | finger
+
+// A hand that's down on a baton. `from` is the point of it that was pressed.
+data Grip { tab: BrowserTab, hand: Hand, note: Text, from: (F64, F64) }
+
+fn grab(tab: BrowserTab, note: Str, hand: Hand = :mouse, from: (F64, F64) = (20.0, 30.0)) -> Grip {
+  if hand == :mouse {
+    tab.point_at(note, from.0, from.1)
+    tab.pointer_down()
+  } else {
+    tab.finger_down(note, from.0, from.1)
+  }
+
+  Grip { tab, hand, note, from }
+}
+
+// Goes through points that are this far right of the press, and this far below it.
+fn Grip.move(self, path: [(Int, Int)]) {
+  for (right, down) in path {
+    (x, y) = (@from.0 + F64(right), @from.1 + F64(down))
+    if @hand == :mouse { @tab.point_at(@note, x, y) } else { @tab.finger_move(@note, x, y) }
+  }
+}
+
+fn Grip.release(self) {
+  if @hand == :mouse { @tab.pointer_up() } else { @tab.finger_up() }
 }
 
 test "a baton strikes when it's pulled to the bottom, and not again when it's let go" {
   tab = open_page()
-  grab(tab, "C6")
-  tab.point_at("C6", 20.0, 50.0)
+  grip = grab(tab, "C6")
+  grip.move([(0, 20)])
   expect returning(tab).is_empty()
-  tab.point_at("C6", 20.0, 75.0)
+  grip.move([(0, 45)])
   expect returning(tab) == ["C6"]
   wait(1s)
-  tab.pointer_up()
+  grip.release()
   expect returning(tab).is_empty()
 }
 
 test "a baton that's let go halfway down doesn't strike" {
   tab = open_page()
-  grab(tab, "C4")
-  tab.point_at("C4", 20.0, 50.0)
+  grip = grab(tab, "C4")
+  grip.move([(0, 20)])
   expect tab.attribute(css("[aria-label=C4]"), "style")?.contains("--drop: 0.5") == true
-  tab.pointer_up()
+  grip.release()
   expect tinted(tab, "clear").size == 25
 }
 
 test "a press that slides off its baton is still a tap" {
   tab = open_page()
-  grab(tab, "G4")
-  (x, y) = each((200.0, 30.0), (20.0, -150.0))
-  tab.point_at("G4", x, y)
+  grip = grab(tab, "G4")
+  grip.move([each((180, 0), (0, -180))])
   expect returning(tab).is_empty()
-  tab.pointer_up()
+  grip.release()
   expect returning(tab) == ["G4"]
-}
-
-type Hand = mouse | finger
-
-// Presses a point of E4, and goes through points that are this far right of it and below it.
-fn press_along(tab: BrowserTab, hand: Hand, from: (F64, F64), path: [(Int, Int)]) {
-  if hand == :mouse {
-    tab.point_at("E4", from.0, from.1)
-    tab.pointer_down()
-  } else {
-    tab.finger_down("E4", from.0, from.1)
-  }
-
-  for (right, down) in path {
-    (x, y) = (from.0 + F64(right), from.1 + F64(down))
-    if hand == :mouse { tab.point_at("E4", x, y) } else { tab.finger_move("E4", x, y) }
-  }
-}
-
-fn release(tab: BrowserTab, hand: Hand) {
-  if hand == :mouse { tab.pointer_up() } else { tab.finger_up() }
 }
 
 fn middle_of_e4(tab: BrowserTab) -> (F64, F64) {
@@ -127,9 +128,10 @@ test "a press that wavers strikes once with the chosen touch, when it's let go" 
   tab.click("Hard")
   paths: List<List<(Int, Int)>> = [[(0, -80), (0, -70)], [(80, 10)], [(0, -15), (0, 0)], [(0, 9)]]
   for path in paths {
-    press_along(tab, hand, middle_of_e4(tab), path)
+    grip = grab(tab, "E4", hand: hand, from: middle_of_e4(tab))
+    grip.move(path)
     expect returning(tab).is_empty()
-    release(tab, hand)
+    grip.release()
     expect returning(tab) == ["E4"]
     wait(1s)
   }
@@ -143,21 +145,24 @@ test "half a pull is silent, and a full one that slides off is no tap as well" {
   tab = open_page()
   halves: List<List<(Int, Int)>> = [[(0, 25)], [(0, 25), (0, 0)], [(0, 10)]]
   for path in halves {
-    press_along(tab, hand, middle_of_e4(tab), path)
-    release(tab, hand)
+    grip = grab(tab, "E4", hand: hand, from: middle_of_e4(tab))
+    grip.move(path)
+    grip.release()
     expect returning(tab).is_empty()
   }
 
-  press_along(tab, hand, middle_of_e4(tab), [(0, 45), (80, 45)])
+  grip = grab(tab, "E4", hand: hand, from: middle_of_e4(tab))
+  grip.move([(0, 45), (80, 45)])
   expect returning(tab) == ["E4"]
   wait(1s)
-  release(tab, hand)
+  grip.release()
   expect returning(tab).is_empty()
 }
 
 test "a press that has slid off is silent if the browser cancels it" {
   tab = open_page()
-  press_along(tab, :finger, middle_of_e4(tab), [(80, 0)])
+  grip = grab(tab, "E4", hand: :finger, from: middle_of_e4(tab))
+  grip.move([(80, 0)])
   tab.cancel_touch()
   expect returning(tab).is_empty()
 }
@@ -195,10 +200,11 @@ test "any press is a full pull, a tap or half a pull, and strikes as that does" 
 
     kinds.add((is_pulled, has_sunk, has_left))
 
-    press_along(tab, hand, from, path)
+    grip = grab(tab, "E4", hand: hand, from: from)
+    grip.move(path)
     expect returning(tab) == if is_pulled { ["E4"] } else { [] }
     if is_pulled { wait(1s) }
-    release(tab, hand)
+    grip.release()
     is_tap = not is_pulled and (has_left or not has_sunk)
     expect returning(tab) == if is_tap { ["E4"] } else { [] }
     if is_tap { wait(1s) }
@@ -212,10 +218,10 @@ test "any press is a full pull, a tap or half a pull, and strikes as that does" 
 test "a slow pull is a soft stroke, whichever touch is chosen" {
   tab = open_page()
   tab.click("Hard")
-  grab(tab, "C4")
-  tab.point_at("C4", 20.0, 50.0)
+  grip = grab(tab, "C4")
+  grip.move([(0, 20)])
   wait(400ms)
-  tab.point_at("C4", 20.0, 75.0)
+  grip.move([(0, 45)])
   wait(8s)
   expect tinted(tab, "faint") == ["C♯4"]
   wait(2s)

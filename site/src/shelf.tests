@@ -1,7 +1,7 @@
 import test_tabs { BrowserTab, css, open_blank_tab, wait }
 import ./helpers {
-  arpeggio, delete_open, go_to, in_draft, link_from, names, open_draft, open_page, picked, reload,
-  tempo_of, worst,
+  arpeggio, click_in_draft, delete_open, go_to, in_draft, link_from, names, open_draft, open_page,
+  picked, reload, tempo_of, worst,
 }
 import ./rules/bells { note_name }
 
@@ -9,17 +9,12 @@ with test_tabs
 
 fn notices(tab: BrowserTab) -> Text { tab.texts(css(".notice [role=alert], p.notice")).join(" ") }
 
-fn press(tab: BrowserTab, button: Str) {
-  _ = worst(tab)
-  tab.click(button)
-}
-
 test "changes, undoing and deleting all outlast a reload, and the history doesn't" {
   tab = open_draft(arpeggio)
   tab.click("Rework this take")
   delete_open(tab)
   for button in ["Remove this strike", "Change to E♭4", "Change to Hard", "Undo"] {
-    press(tab, button)
+    click_in_draft(tab, button)
   }
 
   before = worst(tab)
@@ -61,7 +56,7 @@ test "when the browser won't store a draft, the page says so, works on and tries
   tab = open_draft(arpeggio)
   tab.set_storage_full(true)
   tab.click("Rework this take")
-  press(tab, "Change to Soft")
+  click_in_draft(tab, "Change to Soft")
   expect notices(tab).contains("won't store") and worst(tab) == "Worst mud 46 → 35"
 
   // Another tab's save doesn't cost what's only in this one.
@@ -75,7 +70,7 @@ test "when the browser won't store a draft, the page says so, works on and tries
   expect notices(tab).contains("won't store")
 
   tab.type("Draft", "Draft 1: A friend's take")
-  press(tab, "Remove this strike")
+  click_in_draft(tab, "Remove this strike")
   expect notices(tab) == ""
   reload(tab)
   tab.type("Draft", "Draft 2: A friend's take")
@@ -120,8 +115,8 @@ test "two tabs share the drafts, and neither undoes the other's work" {
   other = open_page()
   other.press("z")
   other.click("Rework this take")
-  press(one, "Change to Soft")
-  press(other, "Change to D4")
+  click_in_draft(one, "Change to Soft")
+  click_in_draft(other, "Change to D4")
   expect names(one) == ["Draft 1: A friend's take", "Draft 2: Your playing"]
   expect not one.is_disabled("Undo") and not other.is_disabled("Undo")
 
@@ -160,7 +155,7 @@ fn open_with_unsaved_change() -> (BrowserTab, BrowserTab) {
   for _ in 0..2 { one.click("Rework this take") }
   other = open_page()
   one.set_storage_full(true)
-  press(one, "Change to C6")
+  click_in_draft(one, "Change to C6")
   expect notices(one).contains("won't store")
   (one, other)
 }
@@ -169,9 +164,9 @@ test "an unsaved change becomes a new draft when another tab changes the same on
   set_time_limit(120s)
   (one, other) = open_with_unsaved_change()
   one.set_storage_full(false)
-  for button in ["Change to Soft", "Slower", "Slower"] { press(other, button) }
+  for button in ["Change to Soft", "Slower", "Slower"] { click_in_draft(other, button) }
   open_numbered(one, 2)
-  press(one, "Faster")
+  click_in_draft(one, "Faster")
 
   expected: List<Text> = [
     "Draft 1, Tempo 100%: {arpeggio}",
@@ -195,7 +190,7 @@ test "an unsaved change is saved at the next change if no other tab has touched 
   (one, _) = open_with_unsaved_change()
   one.set_storage_full(false)
   open_numbered(one, 2)
-  press(one, "Faster")
+  click_in_draft(one, "Faster")
   expect names(one).size == 3 and notices(one) == "" and kept_versions(one).is_empty()
   reload(one)
   expect contents(one)[2] == "Draft 3, Tempo 100%: 0.24.2-500.4.1-500.7.1-500.11.0"
@@ -204,8 +199,8 @@ test "an unsaved change is saved at the next change if no other tab has touched 
 test "an unsaved version keeps its tempo and first copy, and waits for room like any other" {
   set_time_limit(120s)
   (one, other) = open_with_unsaved_change()
-  press(one, "Slower")
-  press(one, "Next strike")
+  click_in_draft(one, "Slower")
+  click_in_draft(one, "Next strike")
   before = (worst(one), picked(one), link_from(one))
   delete_open(other)
 
@@ -216,7 +211,7 @@ test "an unsaved version keeps its tempo and first copy, and waits for room like
 
   one.set_storage_full(false)
   open_numbered(one, 1)
-  press(one, "Faster")
+  click_in_draft(one, "Faster")
   expect notices(one) == "" and kept_versions(one).size == 1
   reload(one)
   expect tempo_of(one) == "Tempo 90%" and in_draft(one, ".altered").size == 1
@@ -227,9 +222,9 @@ test "no draft is added when two tabs make the same change, or this one's was un
   set_time_limit(120s)
   (one, other) = open_with_unsaved_change()
   (is_undone, button) = each((false, "Change to C6"), (true, "Slower"))
-  if is_undone { press(one, "Undo") }
+  if is_undone { click_in_draft(one, "Undo") }
   one.set_storage_full(false)
-  press(other, button)
+  click_in_draft(other, button)
   expect names(one).size == 3 and notices(one) == "" and kept_versions(one).is_empty()
   expect link_from(one) == link_from(other) and link_from(one) != arpeggio
 }
@@ -241,7 +236,7 @@ test "an older draft that's only written in today's form hasn't been changed, in
   tab.store(:local, "draft/1", older)
   tab.visit("/")
   tab.set_storage_full(true)
-  press(tab, "Change to {here}")
+  click_in_draft(tab, "Change to {here}")
   tab.store(:local, "draft/1", one_strike(1, there))
   expect names(tab) == ["Draft 1: X"] and picked(tab) == "1. {expected} at 0.0 s, Medium"
 }
@@ -251,10 +246,10 @@ test "an unsaved change isn't written over a draft that has since been damaged" 
   tab.store(:local, "draft/1", one_strike(1, 0))
   tab.visit("/")
   tab.set_storage_full(true)
-  press(tab, "Change to D4")
+  click_in_draft(tab, "Change to D4")
   tab.set_storage_full(false)
   tab.store(:local, "draft/1", "cut")
-  press(tab, "Change to Soft")
+  click_in_draft(tab, "Change to Soft")
   expect tab.stored(:local, "draft/1") == "cut" and picked(tab) == "1. D4 at 0.0 s, Soft"
   expect notices(tab) == "1 saved draft is damaged, and can't be opened."
 }
@@ -265,7 +260,7 @@ test "a tab that hasn't heard of another's work doesn't write over it" {
   tab.visit("/")
   theirs = each(none, some(one_strike(1, 4)))
   tab.store(:local, "draft/1", theirs, is_heard: false)
-  press(tab, "Change to D4")
+  click_in_draft(tab, "Change to D4")
   expect tab.stored(:local, "draft/1") == theirs and picked(tab) == "1. D4 at 0.0 s, Medium"
   expect kept_versions(tab).size == 1 and notices(tab) == ""
 }
@@ -384,7 +379,7 @@ test "neither tab's work is lost, however they take turns and the storage fills"
         number = choose(plain.shown, at) else continue
         tab.type("Draft", "Draft {number}: X")
         if step is :change_here(_) {
-          press(tab, "Change to {note_name(bell)}")
+          click_in_draft(tab, "Change to {note_name(bell)}")
           plain.shown[number] = bell
         } else {
           delete_open(tab)

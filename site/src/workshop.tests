@@ -1,7 +1,7 @@
 import test_tabs { BrowserTab, css, open_blank_tab, wait }
 import ./helpers {
-  arpeggio, delete_open, in_draft, link_from, names, picked, reload, open_draft, open_page, pick,
-  go_to, summary, tempo_of, worst,
+  arpeggio, click_in_draft, delete_open, full_take, go_to, in_draft, link_from, names, open_draft,
+  open_greensleeves_draft, open_page, pick, picked, reload, summary, tempo_of, worst,
 }
 
 with test_tabs
@@ -107,10 +107,7 @@ test "a draft's button stops its playing" {
 
 fn offers(tab: BrowserTab) -> List<Text> { in_draft(tab, ".offer") }
 
-fn take_best_offer(tab: BrowserTab) {
-  _ = worst(tab)
-  tab.click(css(".offer:first-child"))
-}
+fn take_best_offer(tab: BrowserTab) { click_in_draft(tab, css(".offer:first-child")) }
 
 test "the arpeggio is softened, kept through a reload, and played as forecast" {
   set_time_limit(120s)
@@ -209,10 +206,7 @@ test "a gap of 40 ms is narrowed to none, and widened to 100" {
 
 test "three offers clear Greensleeves' muddiest moment" {
   set_time_limit(180s)
-  tab = open_page()
-  tab.click("Greensleeves")
-  wait(19s)
-  tab.click("Rework this take")
+  tab = open_greensleeves_draft()
   expect worst(tab) == "Worst mud 190 → 190"
     and in_draft(tab, "#advice") == ["What would help at 17.2 s"]
   expect offers(tab) == [
@@ -314,10 +308,7 @@ test "a draft is played at the tempo that it had, and each draft keeps its own" 
 
 test "Greensleeves is clearer at 70%" {
   set_time_limit(180s)
-  tab = open_page()
-  tab.click("Greensleeves")
-  wait(19s)
-  tab.click("Rework this take")
+  tab = open_greensleeves_draft()
   go_to(tab, 70)
   expect worst(tab) == "Worst mud 190 → 129"
   expect in_draft(tab, ".premise")[0].starts_with("51 strikes in 26.4 s,")
@@ -327,8 +318,7 @@ test "Greensleeves is clearer at 70%" {
 
 test "every strike of a full draft can be picked on a phone, where the page still fits" {
   set_time_limit(180s)
-  pegs =
-    List.filled_by(240, i => "{if i > 0 and i % 6 == 0 { 200 } else { 0 }}.{i % 24}.2").join("-")
+  pegs = full_take()
   origins = List.filled_by(240, i => "{i}").join(",")
   title = "Draft 11: Draft 10: Draft 9: Westminster Quarters"
   tab = open_blank_tab()
@@ -360,6 +350,5 @@ test "every strike of a full draft can be picked on a phone, where the page stil
 test "nothing that a person does at random breaks a page that has a draft" {
   set_time_limit(180s)
   tab = open_draft(arpeggio)
-  _ = worst(tab)
   tab.run_random_steps(60)
 }
