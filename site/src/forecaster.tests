@@ -1,5 +1,8 @@
 import test_tabs { css, open_blank_tab, wait }
-import ./helpers { arpeggio, in_draft, open_draft, open_page, pick, picked, worst }
+import ./helpers {
+  arpeggio, go_to, in_draft, link_from, names, offers, open_draft, open_greensleeves_draft,
+  open_page, pick, picked, reload, take_best_offer, tempo_of, worst,
+}
 
 with test_tabs
 
@@ -18,6 +21,20 @@ test "a new draft's forecast is its take's review, in words that say what would 
   expect tab.attribute(css("#drafts .mud"), "d") == tab.attribute(css("#review .mud"), "d")
   tab.click("Fountain")
   expect worst(tab) == "Worst mud 17 → 17"
+}
+
+test "the arpeggio is given another bell, and then loses its first strike" {
+  tab = open_draft(arpeggio)
+  pick(tab, 2)
+  tab.click("Change to E♭4")
+  expect worst(tab) == "Worst mud 46 → 64"
+  tab.click("Undo")
+  pick(tab, 1)
+  tab.click("Remove this strike")
+  expect worst(tab) == "Worst mud 46 → 15" and in_draft(tab, ".heading strong") == ["At 1.0 s"]
+  expect link_from(tab) == "0.4.1-500.7.1-500.11.0"
+  tab.click("Undo")
+  expect link_from(tab) == arpeggio and tab.is_disabled("Undo")
 }
 
 test "a forecast leaves out what was still ringing before its take" {
@@ -104,4 +121,85 @@ test "the advice is for the chosen moment, and one press takes it as an ordinary
   expect tab.is_visible("Making any one strike Soft wouldn't lower the mud at this moment.")
   tab.click("Undo")
   expect in_draft(tab, ".offer").size == 1 and tab.is_disabled("Undo")
+}
+
+test "the arpeggio is softened, kept through a reload, and played as forecast" {
+  set_time_limit(120s)
+  tab = open_page()
+  for (touch, key) in [("Hard", "z"), ("Medium", "c"), ("Medium", "b"), ("Soft", "m")] {
+    tab.click(touch)
+    tab.press(key)
+    wait(500ms)
+  }
+
+  tab.click("Rework this take")
+  expect names(tab) == ["Draft 1: Your playing"] and worst(tab) == "Worst mud 46 → 46"
+  expect in_draft(tab, ".moment .heading, .tally") == ["1 At 1.5 s mud 46", "11 clashes"]
+  expect offers(tab) == [
+    "Soften C4 at 0.0 s would leave mud 35",
+    "Soften E4 at 0.5 s would leave mud 41",
+    "Soften G4 at 1.0 s would leave mud 44",
+  ]
+  take_best_offer(tab)
+  expect worst(tab) == "Worst mud 46 → 35" and in_draft(tab, ".tally") == ["9 clashes"]
+  expect offers(tab)
+    == ["Soften E4 at 0.5 s would leave mud 32", "Soften G4 at 1.0 s would leave mud 32"]
+  expect tab.texts(css("#review .moment .heading")) == ["1 At 1.5 s mud 46"]
+  tab.click("Fountain")
+  expect worst(tab) == "Worst mud 17 → 8"
+    and offers(tab) == ["Soften G4 at 1.0 s would leave mud 7"]
+
+  tab.click("Tower door")
+  reload(tab)
+  expect worst(tab) == "Worst mud 46 → 35" and link_from(tab) == "0.0.0-500.4.1-500.7.1-500.11.0"
+  expect tab.has_text(css("#review"), "Play a few notes") and tab.is_visible("All is quiet.")
+  tab.click("Play this draft")
+  wait(2s)
+  expect tab.texts(css("[aria-label=Take] option")) == ["Take 1: Draft 1: Your playing"]
+  expect tab.texts(css("#review .moment .heading")) == ["1 At 1.5 s mud 35"]
+  expect tab.has_text(css("#review"), "1–5 of 9")
+  expect tab.texts(css("#review tbody tr")) == in_draft(tab, "tbody tr")
+}
+
+test "three offers clear Greensleeves' muddiest moment" {
+  set_time_limit(180s)
+  tab = open_greensleeves_draft()
+  expect worst(tab) == "Worst mud 190 → 190"
+    and in_draft(tab, "#advice") == ["What would help at 17.2 s"]
+  expect offers(tab) == [
+    "Soften D5 at 16.8 s would leave mud 164",
+    "Soften F5 at 15.9 s would leave mud 169",
+    "Soften C5 at 14.6 s would leave mud 176",
+  ]
+  for _ in 0..3 { take_best_offer(tab) }
+  expect worst(tab) == "Worst mud 190 → 143" and in_draft(tab, ".heading strong")[0] == "At 5.6 s"
+}
+
+test "the arpeggio is forecast, advised on and shared at 80%" {
+  tab = open_draft(arpeggio)
+  expect tempo_of(tab) == "Tempo 100%"
+  pick(tab, 2)
+  for _ in 0..2 { tab.click("Slower") }
+  expect tempo_of(tab) == "Tempo 80%" and worst(tab) == "Worst mud 46 → 43"
+  expect in_draft(tab, ".moment .heading, .tally") == ["1 At 1.9 s mud 43", "9 clashes"]
+  expect offers(tab) == [
+    "Soften C4 at 0.0 s would leave mud 29",
+    "Soften E4 at 0.6 s would leave mud 39",
+    "Soften G4 at 1.3 s would leave mud 40",
+  ]
+  expect picked(tab) == "2. E4 at 0.6 s, Medium"
+  expect in_draft(tab, ".gap .hint") == ["Gap before: 625 ms"]
+  expect in_draft(tab, ".altered").is_empty()
+  expect link_from(tab) == "0.0.2-625.4.1-625.7.1-625.11.0"
+  expect link_from(tab, panel: "#review") == arpeggio
+}
+
+test "Greensleeves is clearer at 70%" {
+  set_time_limit(180s)
+  tab = open_greensleeves_draft()
+  go_to(tab, 70)
+  expect worst(tab) == "Worst mud 190 → 129"
+  expect in_draft(tab, ".premise")[0].starts_with("51 strikes in 26.4 s,")
+  expect in_draft(tab, ".heading strong")[0] == "At 24.6 s"
+  expect offers(tab)[0] == "Soften D5 at 24.0 s would leave mud 108"
 }

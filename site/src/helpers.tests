@@ -71,6 +71,10 @@ pub fn in_draft(tab: BrowserTab, selector: Str) -> List<Text> {
 
 pub fn worst(tab: BrowserTab) -> Text { in_draft(tab, ".worst").join("") }
 
+pub fn offers(tab: BrowserTab) -> List<Text> { in_draft(tab, ".offer") }
+
+pub fn take_best_offer(tab: BrowserTab) { click_in_draft(tab, css(".offer:first-child")) }
+
 pub fn tempo_of(tab: BrowserTab) -> Text { in_draft(tab, ".tempo [role=status]").join("") }
 
 // Presses Slower or Faster until the open draft shows this tempo.

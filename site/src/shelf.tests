@@ -265,17 +265,22 @@ test "a tab that hasn't heard of another's work doesn't write over it" {
   expect kept_versions(tab).size == 1 and notices(tab) == ""
 }
 
-test "discarding what's damaged spares every draft that another tab has mended" {
+test "discarding what's damaged spares each draft that another tab has mended" {
+  (cut, mended) = each((1, 1), (3, 2))
   tab = open_blank_tab()
-  for number in 1..=3 { tab.store(:local, "draft/{number}", "cut") }
+  for number in 1..=cut { tab.store(:local, "draft/{number}", "cut") }
   tab.visit("/")
-  for number in 1..=2 {
+  for number in 1..=mended {
     tab.store(:local, "draft/{number}", one_strike(number, 0), is_heard: false)
   }
 
   tab.click("Discard what's damaged")
-  expect tab.stored_keys(:local).sorted() == ["draft/1", "draft/2"]
-  expect names(tab) == ["Draft 1: X", "Draft 2: X"] and notices(tab) == ""
+  for number in 1..=mended {
+    expect tab.stored(:local, "draft/{number}") == one_strike(number, 0)
+  }
+
+  expect tab.stored_keys(:local).size == mended and notices(tab) == ""
+  expect names(tab) == List.filled_by(mended, i => "Draft {i + 1}: X")
 }
 
 test "a deleted draft that another tab has changed comes back, and isn't opened again" {
@@ -285,15 +290,6 @@ test "a deleted draft that another tab has changed comes back, and isn't opened 
   tab.store(:local, "draft/2", one_strike(2, 4), is_heard: false)
   delete_open(tab)
   expect names(tab) == ["Draft 1: X", "Draft 2: X"] and picked(tab) == "1. C4 at 0.0 s, Medium"
-}
-
-test "discarding what's damaged spares a draft that another tab has mended" {
-  tab = open_blank_tab()
-  tab.store(:local, "draft/1", "cut")
-  tab.visit("/")
-  tab.store(:local, "draft/1", one_strike(1, 0), is_heard: false)
-  tab.click("Discard what's damaged")
-  expect tab.stored(:local, "draft/1") == one_strike(1, 0) and names(tab) == ["Draft 1: X"]
 }
 
 // `at` chooses among the drafts that there are. A tab that's frozen or busy doesn't hear another's
