@@ -12,6 +12,7 @@ from contextlib import contextmanager
 from http.server import SimpleHTTPRequestHandler, ThreadingHTTPServer
 from pathlib import Path
 
+FOLDER = Path(__file__).parent
 SITE = Path(os.environ["SITE"])
 CHROMIUM = os.environ.get("CHROME_PATH") or shutil.which("chromium")
 
@@ -19,9 +20,10 @@ CHROMIUM = os.environ.get("CHROME_PATH") or shutil.which("chromium")
 def serve(probe, job, results):
     """Serves the site with the probe added to its page."""
     page = (SITE / "index.html").read_text().replace("<head>", '<head><script src="/probe"></script>')
+    script = (FOLDER / "probe_tools.js").read_text() + (FOLDER / probe / "probe.js").read_text()
     added = {
         "/": ("text/html; charset=utf-8", page),
-        "/probe": ("text/javascript", (Path(__file__).parent / probe / "probe.js").read_text()),
+        "/probe": ("text/javascript", script),
         "/job": ("application/json", json.dumps(job)),
     }
 

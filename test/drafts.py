@@ -7,6 +7,7 @@ FULL_TAKE = "-".join(f"{200 if i and i % 6 == 0 else 0}.{i % 24}.2" for i in ran
 
 DRUM_STOPS = ("until", ".sent [aria-pressed=false]")
 FORECAST_COMES = ("until", ".forecast[aria-busy=false]")
+TAKE_OFFER = ("take_offer",)
 REWORK = [("click", "A friend's take"), ("hear",), DRUM_STOPS, ("click", "Rework this take"), FORECAST_COMES]
 
 
@@ -25,7 +26,7 @@ def test_playing_neither_works_out_nor_redraws_a_full_draft():
 
 
 def test_bells_are_struck_and_changes_are_made_while_a_forecast_is_slow_to_come():
-    steps = [("hold",), ("click", "Fountain"), ("click", "Remove this strike"), ("click", "Soften")]
+    steps = [("hold",), ("click", "Fountain"), ("click", "Remove this strike"), TAKE_OFFER]
     steps += [("key", "KeyI"), ("click", "Tower door"), ("release",), FORECAST_COMES]
     first, _, _, _, offered, struck, *_, last = play("0.24.0-" + CHORD, steps)
     assert struck["worst"] == first["worst"] and struck["tones"] > offered["tones"], struck
@@ -35,15 +36,16 @@ def test_bells_are_struck_and_changes_are_made_while_a_forecast_is_slow_to_come(
 
 
 def test_no_change_starts_a_tone():
-    labels = ["Soften", "Change to Hard", "Change to C6", "Next strike", "Widen", "Narrow", "Remove", "Undo"]
-    labels += ["Slower", "Faster"]
-    steps = [step for label in labels for step in [("click", label), FORECAST_COMES]]
+    labels = ["Change to Hard", "Change to C6", "Next strike", "Widen the gap", "Narrow the gap"]
+    labels += ["Remove this strike", "Undo", "Slower", "Faster"]
+    changes = [TAKE_OFFER] + [("click", label) for label in labels]
+    steps = [step for change in changes for step in [change, FORECAST_COMES]]
     first, *_, last = play(CHORD, steps)
     assert last["strike"] == "2. E4 at 0.0 s, Soft" and last["tones"] == first["tones"] > 0, last
 
 
 def test_a_full_draft_goes_to_half_speed_while_its_forecast_is_slow_to_come():
-    steps = [("hold",)] + [("click", "Slower")] * 5 + [("click", "Soften"), ("release",), FORECAST_COMES]
+    steps = [("hold",)] + [("click", "Slower")] * 5 + [TAKE_OFFER, ("release",), FORECAST_COMES]
     first, *_, last = play(FULL_TAKE, steps)
     was, now = map(int, last["worst"].removeprefix("Worst mud ").split(" → "))
     assert first["worst"] == f"Worst mud {was} → {was}" and now < was, (first, last)

@@ -62,7 +62,7 @@ def draw_playing(dice):
 
 
 def presses(strokes):
-    return [(at, "keydown", KEYS[bell]) for at, bell in strokes]
+    return [(at, "key", KEYS[bell]) for at, bell in strokes]
 
 
 def by_the_rules(pegs, strokes=(), stalls=(), start=0):
@@ -115,7 +115,7 @@ def test_the_review_and_its_link_have_each_strike_when_it_really_sounded():
     for seed in range(4):
         dice = random.Random(seed)
         pegs, strokes, stalls = draw_playing(dice)
-        first = PLAY_LINK if seed % 2 == 0 else ("keydown", "KeyZ")
+        first = PLAY_LINK if seed % 2 == 0 else ("key", "KeyZ")
         seen = play(write_link(pegs), first, presses(strokes), stalls, sound_setup=dice.randint(1, 500))
 
         assert list(accumulate(gap for gap, _ in pegs_in(seen["link"]))) == times(seen), seed

@@ -33,7 +33,7 @@ def test_the_link_of_a_long_take_is_shown_whole_and_is_ready_to_copy():
 
 def test_the_link_of_a_draft_is_shown_beside_it_and_takes_the_place_of_another():
     steps = [("clipboard", "refusing"), ("key", "KeyZ"), ("wait", 500), ("key", "KeyS"), COPY]
-    steps += [("click", "Rework this take"), ("until", ".editor"), ("click_in_draft", "Soft")]
+    steps += [("click", "Rework this take"), ("until", ".editor"), ("click_in_draft", "Change to Soft")]
     steps += [("click_in_draft", "Copy a link")]
     result = chromium.run("sharing", {"steps": steps})
     link = f"{result['origin']}/?take=0.0.0-500.1.1"
@@ -47,7 +47,7 @@ def test_the_link_of_a_draft_is_shown_beside_it_and_takes_the_place_of_another()
 
 def test_the_last_link_that_was_asked_for_is_copied_or_else_shown_until_it_is_dismissed():
     dice = random.Random(0)
-    choices = [COPY, COPY, ("click", "Dismiss this link"), ("click", "End this take"), ("click", "Fountain")]
+    choices = [COPY, COPY, ("click_if_shown", "Dismiss this link"), ("click", "End this take"), ("click", "Fountain")]
     choices += [("clipboard", kind) for kind in ["willing", "refusing", "missing"]]
     choices += [("wait", 1000), ("wait", 20_000), ("key", "KeyZ"), ("key", "KeyZ")]
     steps = [("clipboard", "refusing"), ("key", "KeyZ")] + dice.choices(choices, k=150)
@@ -68,7 +68,7 @@ def test_the_last_link_that_was_asked_for_is_copied_or_else_shown_until_it_is_di
                 struck_at, is_ended = now, False
             case "click", "End this take":
                 is_ended = True
-            case "click", "Dismiss this link":
+            case "click_if_shown", "Dismiss this link":
                 shown = []
             case "click", "Copy a link":
                 link = start + "-".join(pegs)

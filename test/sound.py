@@ -17,7 +17,7 @@ def record(score, readings=()):
 
 
 def press(*keys):
-    return [["key", "keydown", f"Digit{key}" if key.isdigit() else f"Key{key}"] for key in keys]
+    return [["key", f"Digit{key}" if key.isdigit() else f"Key{key}"] for key in keys]
 
 
 def click(label):
@@ -50,7 +50,7 @@ def test_a_bell_has_a_strong_minor_third():
 def test_only_a_returned_clapper_changes_a_ring():
     readings = [(HUM, 1), (HUM, 6), (NOMINAL, 1), (NOMINAL, 6)]
     _, held = record([(0, press("Z"))], readings)
-    _, released = record([(0, press("Z")), (0.1, [["key", "keyup", "KeyZ"]]), (0.6, press("Z"))], readings)
+    _, released = record([(0, press("Z")), (0.1, [["key", "KeyZ", "keyup"]]), (0.6, press("Z"))], readings)
     assert all(abs(one - other) < 0.01 for one, other in zip(held, released))
 
     # The rules fade these by 3.2 and 7.6 dB a second. A tone's shimmer can add or take 3.5 dB.

@@ -1,17 +1,11 @@
 // Runs in the built page. It plays on a clock that stands still, and reads pictures of the page.
-const pause = time => new Promise(done => setTimeout(done, time));
-const all = selector => [...document.querySelectorAll(selector)];
-const click = label => all("button").find(button => (button.ariaLabel ?? button.textContent).startsWith(label)).click();
-const until = async selector => { while (all(selector).length == 0) await pause(20); };
-
-let now = 0;
-performance.now = () => now;
+const clock = new FakeClock(0);
 
 // Leaves the arpeggio at 1.5 s, with a changed draft of it, and with F4 pointed at.
 async function playArpeggio() {
   await until(".baton");
   for (const [i, [touch, note]] of [["Hard", "C4"], ["Medium", "E4"], ["Medium", "G4"], ["Soft", "B4"]].entries()) {
-    now = 500 * i;
+    clock.now = 500 * i;
     click(touch);
     click(note);
   }
@@ -21,7 +15,7 @@ async function playArpeggio() {
   click("Change to Medium");
   await pause(50);
   await until(".forecast[aria-busy=false]");
-  all("[aria-label=F4]")[0].dispatchEvent(new PointerEvent("pointerenter"));
+  send("[aria-label=F4]", new PointerEvent("pointerenter"));
   await until(".ghost-bar");
   await settle();
 }
@@ -29,7 +23,7 @@ async function playArpeggio() {
 // Waits until the page has been drawn, and its colors and sizes have stopped changing.
 async function settle() {
   scrollTo({ top: 0, behavior: "instant" });
-  for (let i = 0; i < 2; i++) await new Promise(requestAnimationFrame);
+  await untilDrawn();
   for (const transition of document.getAnimations()) transition.finish();
 }
 

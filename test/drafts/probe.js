@@ -1,7 +1,5 @@
 // Runs in the built page. It takes some steps in a browser whose worker or storage may misbehave,
 // and reports what the drafts' panel shows after each one.
-const pause = time => new Promise(done => setTimeout(done, time));
-const all = selector => [...document.querySelectorAll(selector)];
 const options = new URLSearchParams(location.search);
 
 if (options.has("no_storage")) {
@@ -41,19 +39,20 @@ OscillatorNode.prototype.start = function (...args) {
 };
 
 const actions = {
-  click: label => all("button").find(button => (button.ariaLabel ?? button.textContent).startsWith(label)).click(),
-  key: code => all(".page")[0].dispatchEvent(new KeyboardEvent("keydown", { code, bubbles: true })),
-  async until(selector) { while (all(selector).length == 0) await pause(20); },
+  click,
+  key,
+  until,
+  take_offer: () => all(".offer")[0].click(),
   async hear() { while (tones == 0) await pause(20); },
   hold() { held = []; },
   release() {
-    for (const send of held) send();
+    for (const post of held) post();
     held = null;
   },
 };
 
 async function play({ steps }) {
-  await actions.until("#drafts");
+  await until("#drafts");
   const everything = { subtree: true, childList: true, attributes: true, characterData: true };
   new MutationObserver(() => redraws++).observe(all("#drafts")[0], everything);
   const looks = [];
@@ -67,6 +66,4 @@ async function play({ steps }) {
   return { looks };
 }
 
-fetch("/job").then(reply => reply.json()).then(play)
-  .catch(error => ({ error: String(error) }))
-  .then(result => fetch("/result", { method: "POST", body: JSON.stringify(result) }));
+doJob(play);

@@ -61,14 +61,9 @@ let missedFrames = null;
 const requestFrame = requestAnimationFrame.bind(window);
 window.requestAnimationFrame = draw => requestFrame(time => missedFrames ? missedFrames.push(draw) : draw(time));
 
-const pause = () => new Promise(done => setTimeout(done, 50));
-
-const all = selector => [...document.querySelectorAll(selector)];
-const send = (selector, event) => document.querySelector(selector).dispatchEvent(event);
-
 const actions = {
-  click: label => all("button").find(button => button.textContent == label).click(),
-  key: (type, code) => send(".page", new KeyboardEvent(type, { code, bubbles: true })),
+  click,
+  key,
 
   // The pointer is `down` pixels below the middle of the baton.
   baton(note, type, down) {
@@ -87,7 +82,7 @@ const actions = {
   // nothing is recorded.
   hold(state = "suspended") { setHeld({ state, requests: [] }); },
   async wait(seconds) {
-    await pause();
+    await pause(50);
     secondsHeld += seconds;
   },
   release() {
@@ -118,14 +113,14 @@ const actions = {
 
   // Notes the height of each bar in the chart of overtones, as a percentage, or 0 if there's none.
   async look() {
-    for (let frame = 0; frame < 2; frame++) await new Promise(requestAnimationFrame);
+    await untilDrawn();
     charts.push(all(".slot").map(slot => parseFloat(slot.querySelector(".bar")?.style.height ?? 0)));
   },
 };
 
 async function perform(steps) {
   for (const [kind, ...details] of steps) await actions[kind](...details);
-  await pause();
+  await pause(50);
 }
 
 function at(seconds, steps) {
@@ -193,7 +188,7 @@ async function record({
   recordFor(length);
   if (no_limiter) bypassLimiter();
   if (only_overtones) keepOnlyOvertones(spared);
-  while (!document.querySelector(".page")) await pause();
+  await until(".page");
   for (const [seconds, steps] of score) {
     if (seconds == 0) await perform(steps);
     else at(seconds, steps);
@@ -205,6 +200,4 @@ async function record({
   return { peak, levels, bands: bands.map(band => bandLevel(sound, ...band)), course: course(sound), charts };
 }
 
-fetch("/job").then(reply => reply.json()).then(record)
-  .catch(error => ({ error: String(error) }))
-  .then(result => fetch("/result", { method: "POST", body: JSON.stringify(result) }));
+doJob(record);
