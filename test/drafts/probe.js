@@ -20,13 +20,17 @@ window.Worker = class extends Worker {
 };
 
 // A take has each strike at the time when it really sounded, so a busy machine would spread a chord
-// out, and change its mud and its offers. Here the clock stands still until the page next waits.
+// out or run several together, and change its mud and its offers. Here the clock stands still until
+// the page next waits, and then moves by at most 100 ms.
 const readClock = performance.now.bind(performance);
-let now = null;
+let now = 0, lastReading = 0, isStill = false;
 performance.now = () => {
-  if (now == null) {
-    now = readClock();
-    setTimeout(() => { now = null; });
+  if (!isStill) {
+    const reading = readClock();
+    now += Math.min(reading - lastReading, 100);
+    lastReading = reading;
+    isStill = true;
+    setTimeout(() => { isStill = false; });
   }
   return now;
 };
