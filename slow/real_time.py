@@ -8,10 +8,10 @@ from pathlib import Path
 
 sys.path.insert(0, str(Path(__file__).parent.parent / "test"))
 import chromium
-import drum
+from links import PLAY_LINK, quick_take, scale
 
-for take, count, seconds in [(drum.scale(), 161, 40.0), (drum.quick_take(), 240, 29.9)]:
-    summary = chromium.run("drum", {"first": drum.PLAY_LINK, "steps": []}, f"/?take={take}")["summary"]
+for take, count, seconds in [(scale(), 161, 40.0), (quick_take(), 240, 29.9)]:
+    summary = chromium.run("drum", {"first": PLAY_LINK, "steps": []}, f"/?take={take}")["summary"]
     print(summary)
     shown_count, _, _, shown_seconds, *_ = summary.split()
     assert int(shown_count) == count and round(abs(float(shown_seconds) - seconds), 1) <= 0.2

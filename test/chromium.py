@@ -17,8 +17,10 @@ SITE = Path(os.environ["SITE"])
 CHROMIUM = os.environ.get("CHROME_PATH") or shutil.which("chromium")
 
 
-def serve(probe, job, results):
-    """Serves the site with the probe added to its page."""
+@contextmanager
+def served(probe, job=None):
+    """Serves the site with the probe added to its page. Gives its origin, and a queue of results."""
+    results = queue.Queue()
     page = (SITE / "index.html").read_text().replace("<head>", '<head><script src="/probe"></script>')
     script = (FOLDER / "probe_tools.js").read_text() + (FOLDER / probe / "probe.js").read_text()
     added = {
@@ -46,25 +48,38 @@ def serve(probe, job, results):
 
     server = ThreadingHTTPServer(("127.0.0.1", 0), lambda *args: Handler(*args, directory=SITE))
     threading.Thread(target=server.serve_forever, daemon=True).start()
-    return server
+    try:
+        yield f"http://127.0.0.1:{server.server_port}", results
+    finally:
+        server.shutdown()
+
+
+@contextmanager
+def started(*arguments):
+    """Starts Chromium with a new profile, and ends it afterward. Its DevTools pipe, if it's asked
+    for one, is the process's standard input and output."""
+    with tempfile.TemporaryDirectory(ignore_cleanup_errors=True) as profile:
+        # Chromium takes commands on file 3, and replies on file 4.
+        browser = subprocess.Popen(
+            ["sh", "-c", 'exec "$@" 3<&0 4>&1 </dev/null >/dev/null', "sh",
+             CHROMIUM, "--headless", "--no-sandbox", f"--user-data-dir={profile}",
+             "--disable-background-networking", *arguments],
+            stdin=subprocess.PIPE, stdout=subprocess.PIPE, stderr=subprocess.DEVNULL, start_new_session=True)
+        watchdog = threading.Timer(300, os.killpg, [browser.pid, signal.SIGKILL])
+        watchdog.start()
+        try:
+            yield browser
+        finally:
+            watchdog.cancel()
+            os.killpg(browser.pid, signal.SIGKILL)
+            browser.wait()
 
 
 def run(probe, job, address="/"):
     """Gives a job to the probe.js in the folder that `probe` names, and returns its result."""
-    results = queue.Queue()
-    server = serve(probe, job, results)
-    with tempfile.TemporaryDirectory(ignore_cleanup_errors=True) as profile:
-        browser = subprocess.Popen(
-            [CHROMIUM, "--headless", "--no-sandbox", f"--user-data-dir={profile}",
-             "--disable-background-networking", "--autoplay-policy=no-user-gesture-required",
-             f"http://127.0.0.1:{server.server_port}{address}"],
-            stdout=subprocess.DEVNULL, stderr=subprocess.DEVNULL, start_new_session=True)
-        try:
+    with served(probe, job) as (origin, results):
+        with started("--autoplay-policy=no-user-gesture-required", origin + address):
             result = results.get(timeout=120)
-        finally:
-            os.killpg(browser.pid, signal.SIGKILL)
-            browser.wait()
-            server.shutdown()
     assert "error" not in result, result
     return result
 
@@ -73,16 +88,7 @@ def run(probe, job, address="/"):
 def debugged(probe):
     """Opens a tab, for what a probe can't do by itself. Gives the page's address, and a function
     that sends the tab a command of the DevTools protocol and returns the result."""
-    server = serve(probe, None, None)
-    with tempfile.TemporaryDirectory(ignore_cleanup_errors=True) as profile:
-        # Chromium takes commands on file 3, and replies on file 4.
-        browser = subprocess.Popen(
-            ["sh", "-c", 'exec "$@" 3<&0 4>&1 </dev/null >/dev/null', "sh",
-             CHROMIUM, "--headless", "--no-sandbox", f"--user-data-dir={profile}",
-             "--disable-background-networking", "--hide-scrollbars", "--remote-debugging-pipe"],
-            stdin=subprocess.PIPE, stdout=subprocess.PIPE, stderr=subprocess.DEVNULL, start_new_session=True)
-        watchdog = threading.Timer(300, os.killpg, [browser.pid, signal.SIGKILL])
-        watchdog.start()
+    with served(probe) as (origin, _), started("--hide-scrollbars", "--remote-debugging-pipe") as browser:
         session, unread = {}, b""
 
         def send(method, **params):
@@ -99,15 +105,9 @@ def debugged(probe):
                     assert "error" not in reply, reply
                     return reply["result"]
 
-        try:
-            tab = send("Target.createTarget", url="about:blank")
-            session = send("Target.attachToTarget", **tab, flatten=True)
-            yield f"http://127.0.0.1:{server.server_port}/", send
-        finally:
-            watchdog.cancel()
-            os.killpg(browser.pid, signal.SIGKILL)
-            browser.wait()
-            server.shutdown()
+        tab = send("Target.createTarget", url="about:blank")
+        session = send("Target.attachToTarget", **tab, flatten=True)
+        yield f"{origin}/", send
 
 
 def run_tests(names, at_once=1):

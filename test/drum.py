@@ -7,8 +7,8 @@ import random
 from itertools import accumulate, count, pairwise
 
 import chromium
+from links import PLAY_LINK, quick_take, scale, write_link
 
-PLAY_LINK = ("click", "A friend's take")
 NOTES = [f"{letter}{octave}" for octave in (4, 5, 6) for letter in "C C♯ D E♭ E F F♯ G G♯ A B♭ B".split()]
 
 # These are the keys of a few bells, so that clappers are often wanted while they're away.
@@ -30,10 +30,6 @@ def play(take, first=PLAY_LINK, steps=(), stalls=(), sound_setup=100, haste=0):
 
 def times(seen):
     return [at for at, _ in seen["strikes"]]
-
-
-def write_link(pegs):
-    return "-".join(f"{gap}.{bell}.1" for gap, bell in pegs)
 
 
 def pegs_in(link):
@@ -92,17 +88,6 @@ def by_the_rules(pegs, strokes=(), stalls=(), start=0):
             if note == 0 or now > due + 1000:
                 counted_from, counted_from_at = note, now
             note += 1
-
-
-def scale():
-    """161 notes, 250 ms apart, that go up and down the white notes from C5 to C6."""
-    up_and_down = [12, 14, 16, 17, 19, 21, 23, 24, 23, 21, 19, 17, 16, 14]
-    return write_link((250 if i else 0, up_and_down[i % 14]) for i in range(161))
-
-
-def quick_take():
-    """A full take of 240 notes, 125 ms apart, each 7 bells above the last."""
-    return write_link((125 if i else 0, 7 * i % 25) for i in range(240))
 
 
 def test_the_first_strike_is_dated_from_when_it_sounded():

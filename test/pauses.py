@@ -4,8 +4,9 @@ import math
 import random
 
 import chromium
-from sound import KEYS, click, press
-from square import FULL_SCALE, INTERVALS, MURMUR, clank_of, draw_places, draw_stroke, hertz, walk
+from recording import (
+    FULL_SCALE, INTERVALS, KEYS, MURMUR, clank_of, click, draw_places, draw_stroke, hertz, press, walk,
+)
 
 
 def test_once_held_back_sound_is_let_through_it_is_as_if_it_had_never_been_held():

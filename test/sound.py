@@ -1,12 +1,10 @@
 #!/usr/bin/env python3
 """Records the built page's sound in Chromium, and measures what's in it."""
 import chromium
+from recording import KEYS, click, press
 
 # These are frequencies in hertz. The first four are overtones of the bell C4, and the last isn't.
 HUM, PRIME, TIERCE, NOMINAL, MAJOR_THIRD = 130.81, 261.63, 311.13, 523.25, 329.63
-
-# Each bell's key, from the heaviest to the lightest.
-KEYS = "ZSXDCVGBHNJMQ2W3ER5T6Y7UI"
 
 
 def record(score, readings=()):
@@ -14,14 +12,6 @@ def record(score, readings=()):
     result = chromium.run("sound", {"score": score, "readings": readings})
     print(result["peak"], result["levels"])
     return result["peak"], result["levels"]
-
-
-def press(*keys):
-    return [["key", f"Digit{key}" if key.isdigit() else f"Key{key}"] for key in keys]
-
-
-def click(label):
-    return [["click", label]]
 
 
 def hand(note, *moves):

@@ -5,26 +5,9 @@ import random
 from itertools import pairwise
 
 import chromium
-from sound import KEYS, click, press
-
-INTERVALS = [-12, 0, 3, 7, 12, 19, 24]
-
-# Levels are in decibels. At the first volume, a tone that the rules put at 88 has a size of 0.64.
-MURMUR = 26
-FULL_SCALE = 88 - 20 * math.log10(0.64)
-
-
-def hertz(pitch):
-    return 440 * 2 ** ((pitch - 9) / 12)
-
-
-def clank_of(bell):
-    """One of the untuned tones of a bell's clank."""
-    return 2.69 * hertz(bell)
-
-
-def walk(place):
-    return [["walk", *place]]
+from recording import (
+    FULL_SCALE, INTERVALS, KEYS, MURMUR, clank_of, click, draw_places, draw_stroke, hertz, press, walk,
+)
 
 
 def full_noise_at(place):
@@ -35,17 +18,6 @@ def full_noise_at(place):
 def noise_at(place, pitch):
     """It's 0.6 decibels less for each semitone below F♯5, but never less than the murmur."""
     return max(full_noise_at(place) - 0.6 * max(18 - pitch, 0), MURMUR)
-
-
-def draw_places(dice):
-    """The corners, the tower's foot, the fountain, both sides of the arcade's edge, and then any."""
-    yield from [(0, 0), (100, 76), (100, 0), (0, 76), (50, 0), (70, 42), (64, 44), (34, 65), (34, 66)]
-    while True:
-        yield dice.randint(0, 100), dice.randint(0, 76)
-
-
-def draw_stroke(dice, bell):
-    return click(dice.choice(["Soft", "Medium", "Hard"])) + press(KEYS[bell])
 
 
 def test_every_overtone_sounds_as_loud_as_the_chart_says_wherever_you_stand():
