@@ -2,7 +2,7 @@
 //
 // - A draft is written when it's added or updated.
 // - It's erased when it's deleted, or when it's damaged and is discarded.
-// - A write or an erasure that fails is tried again after each later one.
+// - A write or an erasure that fails is tried again at each later change.
 // - The drafts are read at the start, and whenever this tab learns that another has changed one.
 // - If that overtakes an unsaved version here, the version is kept as a new draft.
 import page
