@@ -1,5 +1,5 @@
 import test_tabs { css, open_blank_tab, wait }
-import ./helpers { full_take, open_page, summary }
+import ./helpers { full_take, offers, open_draft, open_page, summary, take_best_offer, worst }
 
 with test_tabs
 
@@ -58,4 +58,16 @@ test "the page tells you to press a baton's key just when it shows the keys" {
   expect tab.is_visible(", or press the key beneath it") == tab.is_visible("Z")
   if is_touch_screen { expect not tab.is_visible("Z") }
   if not is_touch_screen and width > 640 { expect tab.is_visible("Z") }
+}
+
+// Its figures are the same if a note is up to 40 ms late, as it may be in real time.
+test "README.md's example works as it's shown" {
+  tab = open_draft("0.0.2-1000.7.1-1000.4.1", length: 3s)
+  expect summary(tab) == "3 strikes in 2.0 s"
+  expect tab.texts(css("#review .moment .heading")) == ["1 At 2.0 s mud 20"]
+  expect tab.texts(css("#review .culprit strong")) == ["E4", "C4", "G4"]
+  expect worst(tab) == "Worst mud 20 → 20"
+  expect offers(tab)[0] == "Soften C4 at 0.0 s would leave mud 14"
+  take_best_offer(tab)
+  expect worst(tab) == "Worst mud 20 → 14"
 }
